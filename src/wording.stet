@@ -1,0 +1,114 @@
+// Reads the numbers in what sellers write, such as "2 bigha 3½ katha". A number that could be read
+// in two ways, such as "2,5", is refused.
+import big { Nat }
+import unicode
+import ./fraction { Fraction }
+
+// A number, and the words after it. There may be none.
+pub data Term { count: Fraction, words: Text }
+
+const number_characters = ascii_set("0123456789.,/ ")
+
+// Reads a text that's only a number: "12", "2.5", ".5", "1,00,000", "3/4", "2 1/2" or "2½", in the
+// digits of any script.
+pub fn read_number(text: Str) -> Fraction? { read_plain_number(in_plain_digits(text).trim()) }
+
+// Reads a text that begins with a number, as a term for each number in it.
+pub fn read_terms(text: Str) -> List<Term>? {
+  plain = in_plain_digits(text)
+  var rest = plain.trim(), terms = List<Term>()
+  while not rest.is_empty() {
+    number_end = end_of_number(rest)
+    words_end = next_number(rest, number_end)
+    count = try read_plain_number(rest[..number_end])
+    terms.push(Term { count, words: without_connector(rest[number_end..words_end]) })
+    rest = rest[words_end..]
+  }
+
+  if terms.is_empty() { none } else { terms }
+}
+
+// Writes every digit and space in ASCII, and "2½" as "2 1/2".
+fn in_plain_digits(text: Str) -> Text {
+  var plain = ""
+  for character in text.chars {
+    if unicode.digit_value(character) is some(digit) {
+      plain.add_int(digit)
+    } else if character is '¼'..='¾' | '⅐'..='⅞' {
+      plain.add(" " + unicode.nfkc("{character}").replace("\u{2044}", "/"))
+    } else if character.is_space() or character == '\u{a0}' {
+      plain.push(' ')
+    } else {
+      plain.push_char(character)
+    }
+  }
+
+  plain
+}
+
+fn end_of_number(text: Str) -> Size {
+  var end = text.skip(0, number_characters)
+  while end > 0 and not text[end - 1].is_digit() { end -= 1 }
+  end
+}
+
+// Returns where the first number at or after `from` begins, or the end of the text.
+fn next_number(text: Str, from: Size) -> Size {
+  for at in from..text.size {
+    follows_letter = at > 0 and text[at - 1].is_letter()
+    is_last = at == text.size - 1
+
+    // The 2 of "100 m2" isn't a number, and the dot of "2 ac.5 guntha" isn't a decimal point.
+    if text[at].is_digit() and not (text[at] == '2' and follows_letter and is_last) { return at }
+    if text[at] == '.' and not follows_letter and not is_last and text[at + 1].is_digit() {
+      return at
+    }
+  }
+
+  text.size
+}
+
+// Drops what joins a term to the next, as in "2 bigha, and 3 katha".
+fn without_connector(words: Str) -> Str {
+  var kept = words.trim()
+  for connector in [" and", "&", "+", ","] { kept = kept.trim_suffix(connector).trim() }
+  kept
+}
+
+fn read_plain_number(text: Str) -> Fraction? {
+  match text.words().list() {
+    [only] => if only.has('/') { read_ratio(only) } else { read_decimal(only) }
+    [whole, ratio] => {
+      part = try read_ratio(ratio)
+      if not part.is_below(fraction.whole(1)) { return none }
+      fraction.of(try Nat.parse_decimal(whole), Nat.from_u64(1)).plus(part)
+    }
+    else => none
+  }
+}
+
+fn read_ratio(text: Str) -> Fraction? {
+  (top, some(bottom)) = text.cut('/') else return none
+  denominator = try Nat.parse_decimal(bottom)
+  if denominator.is_zero() { return none }
+  fraction.of(try Nat.parse_decimal(top), denominator)
+}
+
+fn read_decimal(text: Str) -> Fraction? {
+  (whole, after_point) = text.cut('.')
+  if not is_well_grouped(whole) or after_point == "" { return none }
+  places = after_point else ""
+  digits = try Nat.parse_decimal(whole.replace(",", "") + places)
+  fraction.of(digits, fraction.power_of_ten(places.size))
+}
+
+// Commas may group digits as in 1,234,567 or as in 12,34,567.
+fn is_well_grouped(digits: Str) -> Bool {
+  groups = digits.split(',').list()
+  if groups.size <= 1 { return true }
+  (first, last) = (groups[0], groups[groups.size - 1])
+  1 <= first.size <= 3
+    and not first.starts_with("0")
+    and groups[1..].all(group => 2 <= group.size <= 3)
+    and last.size == 3
+}
