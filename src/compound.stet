@@ -1,0 +1,61 @@
+// Converts an area in nested units to square meters and back, once the units' sizes are known.
+import ./fraction { Fraction, same }
+
+// So many of a unit, and that unit's size in square meters.
+pub data Part { count: Fraction, size: Fraction }
+
+// The exact sum of the parts is `sum_top` over `sum_bottom`.
+pub spec fn sum_top(parts: [Part]) -> Int {
+  first = parts.first() else return 0
+  first.count.top() * first.size.top() * sum_bottom(parts[1..])
+    + sum_top(parts[1..]) * (first.count.bottom() * first.size.bottom())
+}
+
+pub spec fn sum_bottom(parts: [Part]) -> Int {
+  claim result > 0
+
+  first = parts.first() else return 1
+  first.count.bottom() * first.size.bottom() * sum_bottom(parts[1..])
+}
+
+pub fn total(parts: [Part]) -> Fraction {
+  claim result.top() == sum_top(parts) and result.bottom() == sum_bottom(parts)
+
+  first = parts.first() else return fraction.whole(0)
+  first.count.times(first.size).plus(total(parts[1..]))
+}
+
+// Takes as many whole units of each size as will fit, and gives all that's left to the last size.
+pub fn split(area: Fraction, sizes: [Fraction]) -> List<Part> {
+  require not sizes.is_empty(), sizes.all(size => not size.is_zero())
+  claim sum_top(result) * area.bottom() == area.top() * sum_bottom(result)
+  claim result.size == sizes.size and every at in 0..sizes.size { result[at].size == sizes[at] }
+
+  size = sizes[0]
+  if sizes.size == 1 { return [Part { count: area.over(size), size }] }
+
+  count = area.over(size).floor()
+  rest = area.minus(count.times(size)) else panic("the whole units fit in the area")
+  var parts = split(rest, sizes[1..])
+  parts.insert(0, Part { count, size })
+  parts
+}
+
+// Converting to square meters and back gives the same exact area, in any units.
+pub proof fn converts_back_exactly(parts: [Part], sizes: [Fraction]) {
+  require not sizes.is_empty(), sizes.all(size => not size.is_zero())
+  claim if total(parts) returns area and split(area, sizes) returns back {
+    if total(back) returns again { same(again, area) }
+  }
+}
+
+// Returns true if what follows each part comes to less than one of that part's units. So "1 bigha
+// 18 katha" isn't nested where a bigha has 16 katha, and nor is one area that's given twice, as in
+// "5 katha 3600 sq ft".
+pub fn is_nested(parts: [Part]) -> Bool {
+  for at in 1..parts.size {
+    if not total(parts[at..]).is_below(parts[at - 1].size) { return false }
+  }
+
+  true
+}

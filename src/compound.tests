@@ -1,0 +1,41 @@
+type Positive = u32 where it > 0
+type Subdivisions = u8 where it >= 2
+
+fn part(count: u64, size: u64) -> Part {
+  Part { count: fraction.whole(count), size: fraction.whole(size) }
+}
+
+fn counts(parts: [Part]) -> Text { parts.map(each_part => each_part.count.exact()).join(" ") }
+
+test "parts add up to square meters, and the last one takes what's left over" {
+  expect total([part(2, 2000), part(3, 100)]).exact() == "4300"
+  sizes = [fraction.whole(2000), fraction.whole(100), fraction.whole(3)]
+  expect counts(split(fraction.whole(4310), sizes)) == "2 3 10/3"
+  expect counts(split(fraction.whole(4000), sizes)) == "2 0 0"
+}
+
+test "small parts may not make up a whole large one" {
+  expect is_nested([part(25, 100)])
+  expect is_nested([part(1, 2000), part(19, 100), part(99, 1)])
+  expect not is_nested([part(1, 2000), part(20, 100)])
+  expect not is_nested([part(1, 2050), part(20, 100), part(50, 1)])
+  expect not is_nested([part(3, 100), part(2, 2000)])
+}
+
+test "a nested area comes back with the counts that it was written in" (
+  top: Positive,
+  bottom: Positive,
+  subdivisions: Subdivisions,
+  large_count: u32,
+  small_quarters: u16,
+) {
+  large = fraction.ratio(top, bottom)
+  small = large.over(fraction.whole(subdivisions))
+  small_count = fraction.ratio(u64(small_quarters) % (4 * u64(subdivisions)), 4)
+  written = [
+    Part { count: fraction.whole(large_count), size: large },
+    Part { count: small_count, size: small },
+  ]
+  expect is_nested(written)
+  expect counts(split(total(written), [large, small])) == counts(written)
+}
