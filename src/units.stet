@@ -1,0 +1,97 @@
+// The names of units of area, and the reading of an area such as "2 bigha 3 katha" into them. How
+// large a local unit is depends on the region, and isn't known here.
+import unicode
+import ./fraction { Fraction }
+import ./wording
+
+// The units that are the same everywhere. A size is in square meters, times 100,000,000.
+pub table Standard | size: u64         | spellings: Str {
+  square_meter     | 100_000_000       | "sq m, m2, sq mt, sq mtr, sq meter, sq metre, square meter, square metre"
+  square_foot      | 9_290_304         | "sq ft, ft2, sft, sq foot, sq feet, square foot, square feet"
+  square_yard      | 83_612_736        | "sq yd, yd2, sq yard, square yard"
+  acre             | 404_685_642_240   | "acre, ac"
+  hectare          | 1_000_000_000_000 | "hectare, ha"
+}
+
+pub fn Standard.square_meters(self) -> Fraction { fraction.ratio(@size, 100_000_000) }
+
+pub type Unit = standard(Standard) | local(name: Text)
+
+pub fn Unit.label(self) -> Text {
+  match self {
+    :standard(standard) => standard.spellings.cut(',').0
+    :local(name) => name
+  }
+}
+
+pub data Amount { count: Fraction, unit: Unit }
+
+// Why some wording can't be used, in words for the staff.
+pub data Unreadable { reason: Text }
+
+pub type Vocabulary { by_key: Map<Text, Unit> }
+
+pub fn Vocabulary.new() -> Vocabulary {
+  var by_key = Map<Text, Unit>()
+  for standard in Standard.all {
+    for spelling in standard.spellings.split(',') { by_key[key(spelling)] = :standard(standard) }
+  }
+
+  Vocabulary { by_key }
+}
+
+// Makes these the spellings of one unit, which is a new one unless the first is already known.
+pub fn Vocabulary.declare(edit self, spellings: [Str]) {
+  require not spellings.is_empty()
+
+  unit: Unit = @by_key.get(key(spellings[0])) else :local(spellings[0])
+  for spelling in spellings {
+    if not is_name(spelling) {
+      fail Unreadable { reason: "\"{spelling}\" can't be the name of a unit" }
+    }
+
+    named = @by_key.get_or_insert(key(spelling), unit)
+    if named != unit {
+      fail Unreadable { reason: "\"{spelling}\" is already a name for {named.label()}" }
+    }
+  }
+}
+
+// Finds the unit with this spelling, or with this as its plural.
+pub fn Vocabulary.unit(self, spelling: Str) -> Unit {
+  wanted = key(spelling)
+  if wanted.is_empty() { fail Unreadable { reason: "a unit is missing" } }
+  @by_key.get(wanted)
+    else @by_key.get(wanted.trim_suffix("s"))
+    else fail Unreadable { reason: "\"{spelling.trim()}\" isn't a known unit" }
+}
+
+// Reads an area that's more than zero, and that names no unit twice.
+pub fn Vocabulary.read_area(self, text: Str) -> List<Amount> {
+  terms = wording.read_terms(text)
+    else fail Unreadable { reason: "expected numbers and units, as in 2 acre 300 sq ft" }
+  var amounts = List<Amount>()
+  for term in terms {
+    unit = @unit(term.words)
+    if amounts.any(earlier => earlier.unit == unit) {
+      fail Unreadable { reason: "{unit.label()} is given twice" }
+    }
+
+    amounts.push(Amount { count: term.count, unit })
+  }
+
+  if amounts.all(amount => amount.count.is_zero()) { fail Unreadable { reason: "it's zero" } }
+
+  amounts
+}
+
+// Case, spaces and dots don't matter, so "Sq. Ft." is "sqft".
+pub fn key(spelling: Str) -> Text {
+  unicode.name_key(spelling).replace(" ", "").replace(".", "").replace("²", "2")
+}
+
+// A name has to read back whole when it follows a number.
+fn is_name(spelling: Str) -> Bool {
+  terms = wording.read_terms("1 {spelling}") else return false
+  terms.size == 1 and not key(spelling).is_empty() and key(terms[0].words) == key(spelling)
+}

@@ -1,0 +1,48 @@
+fn sample() -> Vocabulary {
+  var vocabulary = Vocabulary.new()
+  vocabulary.declare(["bigha", "बीघा"])
+  vocabulary.declare(["katha", "cottah"])
+  vocabulary.declare(["sq yd", "gaj"])
+  vocabulary
+}
+
+fn area(text: Str) -> Text {
+  amounts = sample().read_area(text) catch Unreadable(problem) { return problem.reason }
+  amounts.map(amount => "{amount.count.exact()} {amount.unit.label()}").join(" ")
+}
+
+test area {
+  "2 Bighas 3 cottah"    => "2 bigha 3 katha"
+  "२ बीघा"               => "2 bigha"
+  "0 bigha 200 gaj"      => "0 bigha 200 sq yd"
+  "1 acre 1,200 Sq. Ft." => "1 acre 1200 sq ft"
+  "1 ha 20 m²"           => "1 hectare 20 sq m"
+  "2 furlong"            => "\"furlong\" isn't a known unit"
+  "2-3 bigha"            => "\"-\" isn't a known unit"
+  "2 bigha 3"            => "a unit is missing"
+  "2 katha 3 cottah"     => "katha is given twice"
+  "0 bigha 0 katha"      => "it's zero"
+  ""                     => "expected numbers and units, as in 2 acre 300 sq ft"
+}
+
+test "the standard units have their legal sizes" {
+  foot = fraction.ratio(3048, 10_000)
+  square_foot = foot.times(foot)
+  expect Standard.square_meter.square_meters().exact() == "1"
+  expect Standard.square_foot.square_meters().equals(square_foot)
+  expect Standard.square_yard.square_meters().equals(square_foot.times(fraction.whole(9)))
+  expect Standard.acre.square_meters().equals(square_foot.times(fraction.whole(43_560)))
+  expect Standard.hectare.square_meters().exact() == "10000"
+}
+
+test "a spelling can't name two units" {
+  var vocabulary = sample()
+  expect vocabulary.declare(["dhur", "Cottah"]) fails Unreadable {
+    reason: "\"Cottah\" is already a name for katha",
+  }
+}
+
+test "a name that couldn't be read in an area is refused" {
+  var vocabulary = sample()
+  expect vocabulary.declare([each("", ".", "type 3 bigha", "bigha &")]) fails Unreadable { .. }
+}
