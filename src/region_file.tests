@@ -1,0 +1,48 @@
+import ./samples
+
+fn mistake(lines: [Str]) -> Text {
+  _ = read_tree("unit bigha\nunit katha\n" + lines.join("\n")) catch found {
+    return "{found.line}: {found.reason}"
+  }
+
+  "none"
+}
+
+test "a region has its own sizes, and inherits the rest" {
+  tree = samples.tree()
+  (bihar, patna, danapur) = (2, 3, 4)
+  expect tree.path(danapur) == "Danapur, Patna, Bihar, India"
+  expect tree.sizes(bihar, [:local("bigha")]) is none
+  expect tree.sizes(each(patna, danapur), [:local("bigha"), :standard(:hectare)]) is some(sizes)
+    and sizes.map(size => size.exact()).join(" ") == "2529.285264 10000"
+}
+
+test "comments, blank lines, CR LF and a byte-order mark are allowed" {
+  tree = read_tree("\u{feff}unit katha\r\n\r\n # Note\r\nregion A\r\n  katha = 5 m2 # Survey\r\n")
+  expect tree.sizes(1, [:local("katha")]) is some([size]) and size.exact() == "5"
+}
+
+test mistake {
+  ["region A", "  region B", "region C", "  region B"] => "none"
+  ["region A", "region C, a"]                          => "4: there's already a region named \"a\" here"
+  ["region A,"]                                        => "3: a region's name is missing"
+  ["district A"]                                       => "3: expected unit NAME, region NAME or UNIT = NUMBER UNIT"
+  ["region A", "\tkatha = 1 ha"]                       => "4: indent with spaces, and not with tabs"
+  ["region A", "    region B", "  katha = 1 ha"]       => "5: this line's indent doesn't match the lines above it"
+  ["region A", "katha = 1 ha"]                         => "4: a definition goes inside a region"
+  ["region A", "  unit dhur"]                          => "4: a unit's names go outside any region"
+  ["region A", "  kattha = 1 ha"]                      => "4: \"kattha\" isn't a known unit"
+  ["region A", "  acre = 32 katha"]                    => "4: acre is the same everywhere, so put it after the ="
+  ["region A", "  katha = 0 ha"]                       => "4: it's zero"
+  ["region A", "  bigha = 1 ha 2 ac"]                  => "4: expected one number and one unit after the ="
+}
+
+test "a conflict names its line and its region" {
+  expect mistake([
+    "region A",
+    "  bigha = 20 katha",
+    "  region B",
+    "    bigha = 2000 m2",
+    "    katha = 90 m2",
+  ]) == "7: in B, A, the other definitions give katha = 100 sq m"
+}
