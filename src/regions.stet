@@ -29,6 +29,9 @@ pub type Tree {
 // A region as the staff wrote it.
 pub data Outline { names: List<Text>, parent: RegionId?, definitions: List<Definition> = [] }
 
+// Where a location says that a plot is. With no location at all, it's within `anywhere`.
+pub type Place = within(List<RegionId>) | unknown | contradictory
+
 pub data RegionConflict { region: Text, conflict: Conflict }
 
 // The outlines are in the order of their ids, so the first is `anywhere`.
@@ -88,6 +91,66 @@ pub fn Tree.sizes(self, id: RegionId, wanted: [Unit]) -> List<Fraction>? {
   var found = List<Fraction>()
   for unit in wanted { found.push(try sizes.get(unit)) }
   found
+}
+
+// Finds the regions that a location such as "Boring Road, Patna, Bihar" may mean. Parts that name
+// no region are passed over, and the rest must all be on one path up the tree.
+pub fn Tree.locate(self, location: Str) -> Place {
+  parts = location.split(',').map(part => name_key(part)).filter(part => not part.is_empty())
+  if parts.is_empty() { return :within([anywhere]) }
+  named = Set.of(parts).keys().filter_map(part => @by_name.get(part))
+  if named.is_empty() { return :unknown }
+
+  var matches = List<RegionId>()
+  for candidates in named {
+    for id in candidates {
+      if named.all(ids => ids.any(above => above <= id < @regions[above].end)) {
+        matches.push_unique(id)
+      }
+    }
+  }
+
+  if matches.is_empty() { :contradictory } else { :within(matches.sorted()) }
+}
+
+// The regions whose sizes for these units are the most local ones for a place. A region that has
+// them speaks for itself. If it hasn't, the plot may be in any region inside it that has.
+pub fn Tree.most_local(self, place: Place, wanted: [Unit]) -> List<RegionId> {
+  :within(ids) = place else return if @has_sizes(anywhere, wanted) { [anywhere] } else { [] }
+  ids.flat_map(id => if @has_sizes(id, wanted) { [id] } else { @defining_within(id, wanted) })
+}
+
+// The regions at or inside one that have definitions of their own, and a size for all these units.
+pub fn Tree.defining_within(self, id: RegionId, wanted: [Unit]) -> List<RegionId> {
+  var found = List<RegionId>()
+  for inner in id..@regions[id].end {
+    if @regions[inner].sized_by == inner and @has_sizes(inner, wanted) { found.push(inner) }
+  }
+
+  found
+}
+
+fn Tree.has_sizes(self, id: RegionId, wanted: [Unit]) -> Bool {
+  wanted.all(unit => @regions[@regions[id].sized_by].sizes.has(unit))
+}
+
+// The region that these units' sizes come from, which is this one or one that it inherits them
+// from.
+pub fn Tree.origin(self, id: RegionId, wanted: [Unit]) -> RegionId {
+  var at = @regions[id].sized_by
+  while @regions[at].parent is some(parent) and @have_same_sizes(at, parent, wanted) {
+    at = @regions[parent].sized_by
+  }
+
+  at
+}
+
+fn Tree.have_same_sizes(self, first: RegionId, second: RegionId, wanted: [Unit]) -> Bool {
+  wanted.all(unit => {
+    @regions[@regions[first].sized_by].sizes.get(unit) is some(one)
+      and @regions[@regions[second].sized_by].sizes.get(unit) is some(other)
+      and one.equals(other)
+  })
 }
 
 // Regions are told apart by this form of their names.
