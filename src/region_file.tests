@@ -12,14 +12,15 @@ test "a region has its own sizes, and inherits the rest" {
   tree = samples.tree()
   (bihar, patna, danapur) = (2, 3, 4)
   expect tree.path(danapur) == "Danapur, Patna, Bihar, India"
-  expect tree.sizes(bihar, [:local("bigha")]) is none
-  expect tree.sizes(each(patna, danapur), [:local("bigha"), :standard(:hectare)]) is some(sizes)
-    and sizes.map(size => size.exact()).join(" ") == "2529.285264 10000"
+  expect not tree.has_sizes(bihar, [:local("bigha")])
+  region = each(patna, danapur)
+  expect tree.size(region, :local("bigha")).exact() == "2529.285264"
+  expect tree.size(region, :standard(:hectare)).exact() == "10000"
 }
 
 test "comments, blank lines, CR LF and a byte-order mark are allowed" {
   tree = read_tree("\u{feff}unit katha\r\n\r\n # Note\r\nregion A\r\n  katha = 5 m2 # Survey\r\n")
-  expect tree.sizes(1, [:local("katha")]) is some([size]) and size.exact() == "5"
+  expect tree.size(1, :local("katha")).exact() == "5"
 }
 
 test mistake {

@@ -32,6 +32,16 @@ pub data Outline { names: List<Text>, parent: RegionId?, definitions: List<Defin
 // Where a location says that a plot is. With no location at all, it's within `anywhere`.
 pub type Place = within(List<RegionId>) | unknown | contradictory
 
+// Says why a place has no most local sizes for these units.
+pub fn Place.why_unsized(self, wanted: [Unit]) -> Text {
+  names = wanted.filter(unit => unit is :local(_)).map(unit => unit.label()).join(" and ")
+  match self {
+    :within(_) => "no region at this location defines {names}"
+    :unknown => "the location names no known region"
+    :contradictory => "the location names regions that aren't inside one another"
+  }
+}
+
 pub data RegionConflict { region: Text, conflict: Conflict }
 
 // The outlines are in the order of their ids, so the first is `anywhere`.
@@ -85,12 +95,9 @@ pub fn Tree.path(self, id: RegionId) -> Text {
   @lineage(id).filter_map(above => @regions[above].names.first()).join(", ")
 }
 
-// Returns the sizes of these units in a region, or none unless all of them have one.
-pub fn Tree.sizes(self, id: RegionId, wanted: [Unit]) -> List<Fraction>? {
-  sizes = @regions[@regions[id].sized_by].sizes
-  var found = List<Fraction>()
-  for unit in wanted { found.push(try sizes.get(unit)) }
-  found
+// In square meters. The region must be one that was found to have a size for this unit.
+pub fn Tree.size(self, id: RegionId, unit: Unit) -> Fraction {
+  @regions[@regions[id].sized_by].sizes.get(unit) else panic("the region has a size for the unit")
 }
 
 // Finds the regions that a location such as "Boring Road, Patna, Bihar" may mean. Parts that name
@@ -130,7 +137,7 @@ pub fn Tree.defining_within(self, id: RegionId, wanted: [Unit]) -> List<RegionId
   found
 }
 
-fn Tree.has_sizes(self, id: RegionId, wanted: [Unit]) -> Bool {
+pub fn Tree.has_sizes(self, id: RegionId, wanted: [Unit]) -> Bool {
   wanted.all(unit => @regions[@regions[id].sized_by].sizes.has(unit))
 }
 

@@ -1,0 +1,40 @@
+import ./samples
+
+type Positive = u64 where it > 0
+
+test "an area has a line for each size that its location may have" {
+  tree = samples.tree()
+  expect to_metric(tree, "Danapur", "2 bigha 3 katha") == "5437.9633176\tPatna, Bihar, India\n"
+  expect to_metric(tree, "", "1 marla")
+    == "25.29285264\tPunjab, India\n19.23092928\tJalandhar, Punjab, India\n"
+  expect to_metric(tree, "Patna", "1 kanal 2 marla") fails Unreadable {
+    reason: "no region at this location defines kanal and marla",
+  }
+}
+
+test "square meters are written in the largest units first" {
+  tree = samples.tree()
+  expect from_metric(tree, "Patna", "5437.9633176", "dhur, bigha, katha, cottah")
+    == "2 bigha 3 katha\tPatna, Bihar, India\n"
+  expect from_metric(tree, "", "1", "sq ft") == "1562500/145161 sq ft\tanywhere\n"
+  expect from_metric(tree, "Patna", each("0", "many"), "katha") fails Unreadable { .. }
+}
+
+table Ladder | location: Str | unit_names: Str {
+  patna      | "Patna"       | "bigha, katha, dhur"
+  kolkata    | "Kolkata"     | "bigha, katha, chatak, sq ft"
+  jalandhar  | "Jalandhar"   | "acre, kanal, marla"
+  metric     | ""            | "ha, m2"
+}
+
+test "what's printed converts back to the same text, both ways" (
+  top: Positive,
+  bottom: Positive,
+  ladder: Ladder,
+) {
+  tree = samples.tree()
+  square_meters = fraction.ratio(top, bottom).exact()
+  local = from_metric(tree, ladder.location, square_meters, ladder.unit_names)
+  back = to_metric(tree, ladder.location, local.cut('\t').0)
+  expect back.cut('\t').0 == square_meters
+}
