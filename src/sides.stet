@@ -1,0 +1,99 @@
+// Works out what a plot's side lengths say about its area.
+import big { Nat }
+import unicode
+import ./fraction { Fraction }
+import ./span { Span }
+import ./units { Unreadable }
+import ./wording { Term }
+
+// The spellings are in the form of `units.key`, and may also end in s.
+table Length | tenths_of_mm: u64 | spellings: Str {
+  meter      | 10_000            | "m mt mtr meter metre"
+  yard       | 9144              | "yd yard gaj"
+  foot       | 3048              | "ft foot feet ' ’ ′"
+  inch       | 254               | "in inch inches \" ” \u{2033} ''"
+}
+
+// Reads sides such as "60 x 40 ft". Two make a rectangle, and three a triangle. Four don't fix a
+// shape, so they only give the most that they could enclose.
+pub fn read_area(text: Str) -> Span {
+  lengths = read_lengths(text)
+  match lengths {
+    [length, width] => span.exactly(length.times(width))
+    [_, _, _] => largest_area(lengths + [fraction.whole(0)])
+    [_, _, _, _] => Span { low: fraction.whole(0), high: largest_area(lengths).high }
+    else => fail Unreadable { reason: "expected two, three or four sides, as in 60 x 40 ft" }
+  }
+}
+
+// In meters. A side that's only a number has the unit that the last side begins with.
+fn read_lengths(text: Str) -> List<Fraction> {
+  separated = unicode.lower(text).replace("×", "x").replace("*", "x").replace(" by ", "x")
+  sides = separated.split('x').map(side => {
+    wording.read_terms(side) else fail Unreadable { reason: "expected lengths, as in 60 x 40 ft" }
+  })
+
+  last_unit = sides[sides.size - 1][0].words
+  sides.map(terms => {
+    length = if terms is [only] and only.words.is_empty() {
+      only.count.times(meters_in(last_unit))
+    } else {
+      add_up(terms)
+    }
+
+    if length.is_zero() { fail Unreadable { reason: "a side is zero" } }
+    length
+  })
+}
+
+// Adds up one side, as in "40 ft 6 in". Its units must get smaller, or it may be a list of sides.
+fn add_up(terms: [Term]) -> Fraction {
+  var length = fraction.whole(0)
+  for at, term in terms {
+    unit = meters_in(term.words)
+    if at > 0 and not unit.is_below(meters_in(terms[at - 1].words)) {
+      fail Unreadable { reason: "expected an x between sides" }
+    }
+
+    length = length.plus(term.count.times(unit))
+  }
+
+  length
+}
+
+fn meters_in(spelling: Str) -> Fraction {
+  key = units.key(spelling)
+  if key.is_empty() { fail Unreadable { reason: "a unit is missing" } }
+  length = Length.all.first_where(
+    length => length.spellings.words().has(key.trim_suffix("s"))
+      or length.spellings.words().has(key)
+  ) else fail Unreadable { reason: "\"{spelling}\" isn't a known unit of length" }
+  fraction.ratio(length.tenths_of_mm, 10_000)
+}
+
+// Brahmagupta's formula for the largest area with four given sides. If one of them is zero, it's
+// Heron's for the area of a triangle.
+fn largest_area(lengths: [Fraction]) -> Span {
+  var perimeter = fraction.whole(0), square = fraction.whole(1)
+  for length in lengths { perimeter = perimeter.plus(length) }
+
+  half = perimeter.over(fraction.whole(2))
+  for length in lengths {
+    if half.minus(length) is some(slack) and not slack.is_zero() {
+      square = square.times(slack).reduced()
+    } else {
+      fail Unreadable { reason: "one side is too long for the others to meet" }
+    }
+  }
+
+  square_root(square)
+}
+
+// A span that includes the root, and is at most a square millimeter wide.
+fn square_root(square: Fraction) -> Span {
+  scale = fraction.power_of_ten(6)
+  scaled = square.numerator.mul(square.denominator).mul(scale).mul(scale)
+  (root, denominator) = (scaled.sqrt(), square.denominator.mul(scale))
+  above = if root.mul(root) == scaled { root } else { root.add(Nat.from_u64(1)) }
+  Span { low: fraction.of(root, denominator), high: fraction.of(above, denominator) }
+}
