@@ -1,0 +1,104 @@
+// Decides among the possible meanings of a listing's area.
+import ./fraction { Fraction, at_most, same }
+import ./regions { RegionId }
+import ./span { Span }
+
+pub type Source = sides | price
+
+// What one of a listing's own figures says of its area. It has several spans if it's a price for a
+// unit whose own size is in doubt, and none if that unit has no size.
+pub data Figure { source: Source, allowed: List<Span> }
+
+// The listing as it reads by the definitions of one region.
+pub data Meaning {
+  region: RegionId,
+  square_meters: Fraction,
+  is_nested: Bool,
+  figures: List<Figure>,
+}
+
+pub type Outcome = resolved(square_meters: Fraction) | ambiguous | flagged
+
+pub data Verdict { outcome: Outcome, possible: List<Meaning> }
+
+pub spec fn agrees(figure: Figure, area: Fraction) -> Bool {
+  any allowed in figure.allowed { at_most(allowed.low, area) and at_most(area, allowed.high) }
+}
+
+pub spec fn is_consistent(meaning: Meaning) -> Bool {
+  meaning.is_nested and every figure in meaning.figures { agrees(figure, meaning.square_meters) }
+}
+
+pub spec fn has_support(meaning: Meaning) -> Bool {
+  is_consistent(meaning) or any figure in meaning.figures { agrees(figure, meaning.square_meters) }
+}
+
+pub fn Figure.allows(self, area: Fraction) -> Bool {
+  claim result == agrees(self, area)
+
+  @allowed.any(allowed => allowed.includes(area))
+}
+
+// Returns true if nothing in the listing contradicts this meaning.
+pub fn Meaning.fits(self) -> Bool {
+  claim result == is_consistent(self)
+
+  @is_nested and @figures.all(figure => figure.allows(@square_meters))
+}
+
+fn Meaning.is_supported(self) -> Bool {
+  claim result == has_support(self)
+
+  @fits() or @figures.any(figure => figure.allows(@square_meters))
+}
+
+// `local` has the meanings by the most local definitions, and `others` those by any other region's.
+pub fn decide(local: [Meaning], others: [Meaning]) -> Verdict {
+  // A listing is flagged exactly when it contradicts every one of its most local meanings.
+  claim (result.outcome is :flagged) == every meaning in local { not is_consistent(meaning) }
+
+  // It's given a size only by a local meaning that it fits, and only if no other size fits as well.
+  claim if result.outcome is :resolved(area) {
+    (any meaning in local { is_consistent(meaning) and meaning.square_meters == area })
+      and every meaning in local {
+        if is_consistent(meaning) { same(meaning.square_meters, area) }
+      }
+  }
+
+  // Otherwise the most local definition wins, unless there's a real choice of sizes.
+  claim if result.outcome is :ambiguous {
+    any one in local {
+      any other in local {
+        is_consistent(one)
+          and is_consistent(other)
+          and not same(one.square_meters, other.square_meters)
+      }
+    }
+  }
+
+  // No possible value is dropped.
+  claim every meaning in local {
+    if is_consistent(meaning) or result.outcome is :flagged { result.possible.has(meaning) }
+  }
+
+  claim if result.outcome is :flagged {
+    every meaning in others {
+      if local.is_empty() or has_support(meaning) { result.possible.has(meaning) }
+    }
+  }
+
+  // Unless it's flagged, it keeps no value that's from elsewhere or that it contradicts.
+  claim if result.outcome is not :flagged {
+    every meaning in result.possible { local.has(meaning) and is_consistent(meaning) }
+  }
+
+  fitting = local.filter(meaning => meaning.fits())
+  if fitting.is_empty() {
+    rivals = others.filter(meaning => local.is_empty() or meaning.is_supported())
+    return Verdict { outcome: :flagged, possible: local + rivals }
+  }
+
+  area = fitting[0].square_meters
+  is_settled = fitting.all(meaning => meaning.square_meters.equals(area))
+  Verdict { outcome: if is_settled { :resolved(area) } else { :ambiguous }, possible: fitting }
+}
