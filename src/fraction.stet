@@ -2,9 +2,12 @@
 // nothing is rounded until it's shown.
 import big { Nat }
 
-// Arithmetic doesn't reduce a fraction, so compare two with `equals` and not with `==`.
+// Arithmetic doesn't reduce a fraction, so compare two with `equals`, and reduce one before it's a
+// key.
 pub type Fraction { pub readonly numerator: Nat, pub readonly denominator: Nat }
   where not denominator.is_zero()
+
+Fraction is Equal
 
 pub spec fn Fraction.top(self) -> Int { @numerator.value() }
 

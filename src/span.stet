@@ -1,12 +1,23 @@
 import ./fraction { Fraction, at_most }
 
-// The areas that a figure allows, in square meters, including both ends.
+// A range of areas in square meters, which includes both of its ends.
 pub data Span { low: Fraction, high: Fraction }
 
 // How far an area may be from a figure and still agree with it, as a percentage of the figure.
 pub type Tolerance = Decimal(2) where 0 <= it <= 100
 
 pub fn exactly(area: Fraction) -> Span { Span { low: area, high: area } }
+
+// The span from the least of these areas to the greatest, or none if there aren't any.
+pub fn around(areas: [Fraction]) -> Span? {
+  var found = exactly(try areas.first())
+  for area in areas {
+    if area.is_below(found.low) { found.low = area }
+    if found.high.is_below(area) { found.high = area }
+  }
+
+  found
+}
 
 pub fn Span.includes(self, area: Fraction) -> Bool {
   claim result == (at_most(@low, area) and at_most(area, @high))
@@ -30,4 +41,10 @@ test "a tolerance reaches exactly that far on each side" {
   allowed = exactly(fraction.whole(200)).widened(2.5)
   expect allowed.includes(fraction.whole(each(195, 200, 205)))
   expect not allowed.includes(fraction.ratio(each(194_999, 205_001), 1000))
+}
+
+test "a span around some areas ends at the least and the greatest" (areas: List<u64>) {
+  found = around(areas.map(area => fraction.whole(area)))
+  expect found?.low == areas.min().map(area => fraction.whole(area))
+  expect found?.high == areas.max().map(area => fraction.whole(area))
 }

@@ -1,0 +1,190 @@
+// Tests the meanings of one listing's area against its location and its figures.
+import unicode
+import ./compound
+import ./convert
+import ./fraction { Fraction }
+import ./listings { Listing }
+import ./prices
+import ./regions { Place, RegionId, Tree, anywhere }
+import ./sides
+import ./span { Span, Tolerance }
+import ./units { Amount, Unit, Unreadable }
+import ./verdict { Figure, Meaning, Outcome, Source }
+
+// One possible size, and the regions whose definitions give it.
+pub data Value { square_meters: Fraction, regions: List<Text> }
+
+// `problems` are for the staff. `suggestion` is the one value that fits a flagged listing's
+// figures.
+pub data Resolution {
+  outcome: Outcome,
+  values: List<Value>,
+  problems: List<Text>,
+  suggestion: Value? = none,
+}
+
+// What could be read from a listing. `bought` is the area that its price buys.
+data Facts { amounts: List<Amount>, sides: Span?, bought: Amount?, tolerance: Tolerance }
+
+pub fn resolve(tree: Tree, listing: Listing, tolerance: Tolerance) -> Resolution {
+  // A flagged listing always has a reason, which is what puts it in the queue.
+  claim if result.outcome is :flagged { not result.problems.is_empty() }
+
+  var problems = List<Text>()
+  facts = read_facts(tree, listing, tolerance, edit problems) catch problem {
+    problems.push("can't read the area: {problem.reason}")
+    return Resolution { outcome: :flagged, values: [], problems }
+  }
+
+  place = tree.locate(listing.location)
+  local_ids = tree.most_local(place, facts.units())
+  local = local_ids.map(id => facts.meaning_in(tree, id, is_local: true))
+
+  // There may be thousands of other meanings, and they only matter if no local one fits.
+  others = if local.any(meaning => meaning.fits()) {
+    []
+  } else {
+    facts.meanings_elsewhere(tree, local_ids)
+  }
+
+  decided = verdict.decide(local, others)
+  values = facts.values_of(tree, decided.possible)
+  if decided.outcome is not :flagged {
+    if place is :contradictory { problems.push(place.why_unsized([])) }
+    return Resolution { outcome: decided.outcome, values, problems }
+  }
+
+  problems.push(
+    if local.is_empty() { place.why_unsized(facts.units()) } else { facts.contradiction(local) }
+  )
+  fitting = facts.values_of(tree, decided.possible.filter(meaning => meaning.fits()))
+  has_figures = facts.sides is not none or facts.bought is not none
+  suggestion = if has_figures and fitting is [only] { some(only) } else { none }
+  Resolution { outcome: :flagged, values, problems, suggestion }
+}
+
+// Fails if the area can't be read. A figure that can't be read is a problem, but contradicts
+// nothing.
+fn read_facts(
+  tree: Tree,
+  listing: Listing,
+  tolerance: Tolerance,
+  edit problems: List<Text>,
+) -> Facts {
+  var facts = Facts {
+    amounts: tree.vocabulary.read_area(listing.area),
+    sides: none,
+    bought: none,
+    tolerance,
+  }
+
+  if is_given(listing.sides) {
+    {
+      facts.sides = sides.read_area(listing.sides)
+    } catch problem {
+      problems.push("can't use the sides: {problem.reason}")
+    }
+  }
+
+  if is_given(listing.price) and is_given(listing.unit_price) {
+    {
+      facts.bought = prices.read_area(tree.vocabulary, listing.price, listing.unit_price)
+    } catch problem {
+      problems.push("can't use the prices: {problem.reason}")
+    }
+  }
+
+  facts
+}
+
+fn is_given(cell: Str) -> Bool { not unicode.trim(cell).is_empty() }
+
+fn Facts.units(self) -> List<Unit> { @amounts.map(amount => amount.unit) }
+
+fn Facts.meanings_elsewhere(self, tree: Tree, local_ids: [RegionId]) -> List<Meaning> {
+  local = Set.of(local_ids)
+  tree.defining_within(anywhere, @units())
+    .filter(id => not local.has(id))
+    .map(id => @meaning_in(tree, id, is_local: false))
+}
+
+fn Facts.meaning_in(self, tree: Tree, id: RegionId, is_local: Bool) -> Meaning {
+  var figures = List<Figure>()
+  if @sides is some(enclosed) {
+    figures.push(Figure { source: :sides, allowed: [enclosed.widened(@tolerance)] })
+  }
+
+  if @bought is some(bought) {
+    // The location may be too wide to give the price's unit a size, as for "1200 sq ft" in Bihar at
+    // so much per katha. Then any size that's used there will do.
+    sized_in: List<RegionId> = if is_local or tree.has_sizes(id, [bought.unit]) {
+      tree.most_local(:within([id]), [bought.unit])
+    } else {
+      []
+    }
+
+    areas = sized_in.map(region => bought.count.times(tree.size(region, bought.unit)))
+    figures.push(Figure {
+      source: :price,
+      allowed: areas.map(area => span.exactly(area).widened(@tolerance)),
+    })
+  }
+
+  parts = convert.parts_in(tree, id, @amounts)
+  Meaning {
+    region: id,
+    square_meters: compound.total(parts),
+    is_nested: compound.is_nested(parts),
+    figures,
+  }
+}
+
+// Merges the meanings that come to the same size.
+fn Facts.values_of(self, tree: Tree, meanings: [Meaning]) -> List<Value> {
+  var by_size = Map<Fraction, Set<RegionId>>()
+  for meaning in meanings {
+    var used = @units()
+    if @bought is some(bought) and tree.has_sizes(meaning.region, [bought.unit]) {
+      used.push(bought.unit)
+    }
+
+    by_size.get_or_insert(meaning.square_meters.reduced(), Set())
+      .add(tree.origin(meaning.region, used))
+  }
+
+  by_size.map((square_meters, origins) => Value {
+    square_meters,
+    regions: origins.map(id => tree.path(id)),
+  })
+}
+
+// Says why none of these local meanings fits.
+fn Facts.contradiction(self, local: [Meaning]) -> Text {
+  var reasons = List<Text>()
+  if local.all(meaning => not meaning.is_nested) {
+    reasons.push("the later parts of the area make up a whole unit of an earlier part")
+  }
+
+  if @sides is some(enclosed) and rules_out_all(:sides, local) {
+    reasons.push("the sides give {enclosed.describe()} sq m")
+  }
+
+  if @bought is some(bought) and rules_out_all(:price, local) {
+    is_sized = local.any(meaning => meaning.figures.all(figure => not figure.allowed.is_empty()))
+    doubt = if is_sized { "" } else { ", which isn't defined there" }
+    reasons.push("the price buys {bought.count.rounded(2)} {bought.unit.label()}{doubt}")
+  }
+
+  if reasons.is_empty() { reasons.push("no one size fits all of the figures") }
+  local_span =
+    span.around(local.map(meaning => meaning.square_meters)) else panic("there's a local meaning")
+  "the area is {local_span.describe()} sq m at this location, but {reasons.join(", and ")}"
+}
+
+fn rules_out_all(source: Source, meanings: [Meaning]) -> Bool {
+  meanings.all(meaning => {
+    meaning.figures.any(
+      figure => figure.source == source and not figure.allows(meaning.square_meters)
+    )
+  })
+}

@@ -1,0 +1,89 @@
+import ./samples
+
+fn resolved(
+  location: Str,
+  area: Str,
+  sides_text: Str = "",
+  price: Str = "",
+  unit_price: Str = "",
+) -> Resolution {
+  resolve(samples.tree(), Listing { location, area, sides: sides_text, price, unit_price }, 5)
+}
+
+fn Resolution.summary(self) -> Text {
+  status = match @outcome {
+    :resolved(_) => "resolved"
+    :ambiguous => "ambiguous"
+    :flagged => "flagged"
+  }
+
+  ([status + ""] + @values.map(value => value.square_meters.rounded(2))).join(" ")
+}
+
+test "the most local definition wins" {
+  expect resolved("Ludhiana", "10 marla").summary() == "resolved 252.93"
+  expect resolved("Jalandhar", "10 marla").summary() == "resolved 192.31"
+  expect resolved("Jalandhar", "10 marla", "45 x 46 ft").problems == []
+  expect resolved("Atlantis", "1200 sq ft").summary() == "resolved 111.48"
+}
+
+test "a wide or shared location keeps every value, until a figure settles it" {
+  expect resolved("Bihar", "2 katha").summary() == "ambiguous 252.93 353.26"
+  expect resolved("Bihar", "2 katha").values[0].regions
+    == ["Patna, Bihar, India", "Aurangabad, Bihar, India"]
+  expect resolved("Bihar", "2 katha", "50 x 76 ft").summary() == "resolved 353.26"
+  expect resolved("Aurangabad", "1 bigha").summary() == "ambiguous 2529.29 3035.14"
+  expect resolved("Aurangabad", "1 bigha", "", "30 lakh", "1 lakh/guntha").summary()
+    == "resolved 3035.14"
+}
+
+test "a price in the area's own unit can't tell the districts apart" {
+  expect resolved("Bihar", "2 katha", "", "10 lakh", "5 lakh per katha").summary()
+    == "ambiguous 252.93 353.26"
+}
+
+test "a price may be in any size of its unit that the location has" {
+  expect resolved("Bihar", "3800 sq ft", "", "10 lakh", "5 lakh/katha").summary()
+    == "resolved 353.03"
+  expect resolved("Bihar", "1440 sq ft", "", "10 lakh", "5 lakh/katha").suggestion?.regions
+    == some(["West Bengal, India"])
+  expect resolved("Patna", "2 katha", "", "10 lakh", "5 lakh/kanal").problems == [
+    "the area is 252.93 sq m at this location, but the price buys 2 kanal, which isn't defined there",
+  ]
+}
+
+test "figures that fit a neighbor flag the listing, which keeps both values" {
+  found = resolved("Patna", "2 katha", "50 x 76 ft")
+  expect found.summary() == "flagged 252.93 353.26"
+  expect found.problems
+    == ["the area is 252.93 sq m at this location, but the sides give 353.03 sq m"]
+  expect found.suggestion?.regions == some(["Muzaffarpur, Bihar, India"])
+}
+
+test "figures that contradict each other flag the listing, with no suggestion" {
+  found = resolved("Bihar", "2 katha", "50 x 76 ft", "27 lakh", "1000/sqft")
+  expect found.summary() == "flagged 252.93 353.26"
+  expect found.problems == [
+    "the area is 252.93 to 353.26 sq m at this location, but no one size fits all of the figures",
+  ]
+  expect found.suggestion is none
+}
+
+test "an area that's given twice isn't doubled" {
+  expect resolved("Kolkata", "5 katha 3600 sq ft").outcome is :flagged
+}
+
+test "with no local definition, every value is kept" {
+  location = each("Patna", "Atlantis", "Patna, Punjab")
+  expect resolved(location, "10 marla").summary() == "flagged 252.93 192.31"
+  expect resolved(location, "10 marla").suggestion is none
+}
+
+test "what can't be read is reported, and contradicts nothing" {
+  found = resolved("Patna", "2 katha", "corner plot", "on request", "500/sqft")
+  expect found.summary() == "resolved 252.93" and found.problems.size == 2
+  expect resolved("Patna", "2 katha", "", "on request").problems == []
+  expect resolved("Patna, Punjab", "1 ha").problems
+    == ["the location names regions that aren't inside one another"]
+  expect resolved("Patna", "big").summary() == "flagged"
+}
