@@ -1,3 +1,6 @@
+// Reads the website's CSV file of listings.
+import csv
+
 // The cells of a listing, just as the seller wrote them. `line` is where it starts in its file.
 pub data Listing {
   line: Int = 0,
@@ -8,3 +11,43 @@ pub data Listing {
   price: Text = "",
   unit_price: Text = "",
 }
+
+// `missing_columns` are reported, since a misspelled heading would turn a check off unnoticed.
+pub data Batch { listings: List<Listing>, missing_columns: List<Text> }
+
+pub data BadFile { reason: Text }
+
+const required_columns: List<Text> = ["id", "location", "area"]
+const figure_columns: List<Text> = ["sides", "price", "unit_price"]
+
+pub fn read_batch(bytes: [u8]) -> Batch {
+  text = bytes.utf8() else fail BadFile { reason: "it isn't UTF-8" }
+  read_rows(text) catch csv.ParseError(e) {
+    fail BadFile { reason: "line {e.line}: {e.kind.message()}" }
+  }
+}
+
+fn read_rows(text: Str) -> Batch {
+  var rows = csv.named_reader(text, ',')
+  rows.rename_columns(name => name.trim().lower_ascii().replace(" ", "_"))
+  for name in required_columns {
+    if not rows.names.has(name) { fail BadFile { reason: "there's no column named {name}" } }
+  }
+
+  var listings = List<Listing>()
+  while rows.next() {
+    listings.push(Listing {
+      line: rows.line,
+      id: cell(rows, "id"),
+      location: cell(rows, "location"),
+      area: cell(rows, "area"),
+      sides: cell(rows, "sides"),
+      price: cell(rows, "price"),
+      unit_price: cell(rows, "unit_price"),
+    })
+  }
+
+  Batch { listings, missing_columns: figure_columns.filter(name => not rows.names.has(name)) }
+}
+
+fn cell(rows: csv.Reader, column: Str) -> Text { rows.get(column) else "" }

@@ -3,16 +3,27 @@ import cli
 import io
 import system
 import ./convert
+import ./listings { Batch }
 import ./region_file
 import ./regions { Tree }
+import ./resolve
+import ./results
+import ./span { Tolerance }
 import ./units { Unreadable }
 
 // Reads plot sizes in traditional units, whose sizes vary by district.
 data Options { command: Command }
 
 type Command =
+  | resolve(Resolve)                              // print a line of JSON for each listing
   | to_metric(area: Text, ToMetric)               // print an area in square meters, exactly
   | from_metric(square_meters: Text, FromMetric)  // print square meters in other units, exactly
+
+data Resolve {
+  listings: cli.File?,       // a CSV file, or standard input if there's none
+  regions: cli.File,         // the tree of regions and their units
+  tolerance: Tolerance = 5,  // how far an area may be from a figure
+}
 
 data ToMetric {
   regions: cli.File,    // the tree of regions and their units
@@ -26,6 +37,7 @@ data FromMetric {
 }
 
 Options is cli.Cli { command as "COMMAND" }
+Resolve is cli.Cli { listings as "LISTINGS", tolerance as "--tolerance PERCENT" }
 ToMetric is cli.Cli { location as "--location PLACE" }
 FromMetric is cli.Cli { location as "--location PLACE", units as "--units UNITS" }
 
@@ -39,6 +51,28 @@ fn read_regions(file: cli.File) -> Tree {
   }
 }
 
+fn read_listings(file: cli.File?) -> Batch {
+  bytes = io.reader_or_stdin(file?.path()).read_all() catch e { fail Failure.read_failed("{e}") }
+  listings.read_batch(bytes) catch e {
+    fail Failure.bad_input("{file?.text() else "standard input"}: {e.reason}")
+  }
+}
+
+// Both inputs are read in full first, so a mistake in either leaves no partial output.
+fn resolve_listings(options: Resolve) {
+  tree = read_regions(options.regions)
+  batch = read_listings(options.listings)
+  for name in batch.missing_columns { note("there's no column named {name}, so it isn't checked") }
+
+  io.with_stdout(add => {
+    for listing in batch.listings {
+      add(results.line(listing, resolve.resolve(tree, listing, options.tolerance)))
+    }
+  }) catch e {
+    fail Failure.write_failed("the output is incomplete: {e}")
+  }
+}
+
 fn print_conversion(conversion: fn() -> Text fails Unreadable) {
   lines = conversion() catch e { fail Failure.bad_input("can't convert the area: {e.reason}") }
   io.with_stdout(add => add(lines)) catch e {
@@ -48,6 +82,7 @@ fn print_conversion(conversion: fn() -> Text fails Unreadable) {
 
 fn run(command: Command) {
   match command {
+    :resolve(options) => resolve_listings(options)
     :to_metric(area, options) => {
       tree = read_regions(options.regions)
       print_conversion(() => convert.to_metric(tree, options.location, area))
@@ -61,9 +96,12 @@ fn run(command: Command) {
   }
 }
 
-// Prints the message on standard error, with any control characters escaped, and returns the code.
+// Prints the message on standard error, with any control characters escaped.
+fn note(message: Str) { Log.line("landmeasure: {system.unquoted_line(message)}") }
+
 fn report(exit_code: u8, message: Str) -> u8 {
-  io.report(exit_code, "landmeasure: {system.unquoted_line(message)}")
+  note(message)
+  exit_code
 }
 
 fn main() -> u8 {

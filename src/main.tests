@@ -1,10 +1,13 @@
 // These tests run the real main on a simulated machine.
+import csv
+import json
 import server/scenarios { CommandResult, run_command, start_command, write_file }
 import ./samples
 
 fn with_tool(scene: fn()) {
   scenarios.run(main, autostart: false, () => {
     write_file("regions", samples.regions_file)
+    write_file("listings", samples.listings_file)
     scene()
   })
 }
@@ -41,5 +44,77 @@ test "a reader that goes away ends the tool with 141" with scenarios {
     process = start_command("to-metric --regions regions '1 ha'")
     process.close_output()
     expect process.wait_for_exit(1m) == 141
+  })
+}
+
+const header = "id,location,area,sides,price,unit_price\n"
+
+fn field_of_each(lines: Str, name: Str) -> List<Text> {
+  lines.lines().map(line => json.parse(line).at(name).text() + "")
+}
+
+test "each listing gets a line of JSON" with scenarios {
+  with_tool(() => {
+    ran = run_command("resolve --regions regions listings")
+    expect ran.exit_code == 0
+    expect field_of_each(ran.stdout, "status").join(" ")
+      == "resolved resolved resolved ambiguous flagged resolved flagged"
+    expect ran.stdout.lines()[0]
+      == `{"id":"a1","wording":"2 bigha 3 katha","status":"resolved",`
+        + `"square_meters":5437.96,"exact":"5437.9633176",`
+        + `"min_square_meters":5437.96,"max_square_meters":5437.96,"possible":[`
+        + `{"square_meters":5437.96,"exact":"5437.9633176","regions":["Patna, Bihar, India"]}],`
+        + `"problems":[]}`
+    expect ran.stdout.lines()[4]
+      == `{"id":"a5","wording":"2 katha","status":"flagged",`
+        + `"min_square_meters":252.93,"max_square_meters":353.26,"possible":[`
+        + `{"square_meters":252.93,"exact":"252.9285264","regions":["Patna, Bihar, India"]},`
+        + `{"square_meters":353.26,"exact":"353.2638096","regions":["Muzaffarpur, Bihar, India"]}],`
+        + `"problems":["the area is 252.93 sq m at this location, but the sides give 353.03 sq m"]}`
+  })
+}
+
+test "every listing comes out once, in order, in the seller's words" (rows: List<(Text, Text)>)
+    with scenarios {
+  var input = csv.Writer.for_programs(',')
+  input.write_row(["Area ", "notes", "Location", "ID"])
+  for (id, area) in rows { input.write_row([area[..], "", "Patna", id[..]]) }
+  text = input.take_text()
+  with_tool(() => {
+    printed = run_command("resolve --regions regions", input: text).stdout
+    expect field_of_each(printed, "id") == rows.map(row => row.0)
+    expect field_of_each(printed, "wording") == rows.map(row => row.1)
+  })
+}
+
+test "the tolerance can be changed" with scenarios {
+  with_tool(() => {
+    input = header + "1,,105 m2,10 x 10 m,,\n"
+    expect run_command("resolve --regions regions", input: input).stdout.contains("resolved")
+    expect run_command("resolve --regions regions --tolerance 4.99", input: input).stdout
+      .contains("flagged")
+    expect run_command("resolve --regions regions --tolerance 101", input: input).exit_code == 2
+  })
+}
+
+test "a damaged file of listings stops the run before any output" with scenarios {
+  with_tool(() => {
+    expect run_command(
+      "resolve --regions regions",
+      input: header + "1,,1 ha,,,\n2,Patna, Bihar,1 ha,,,\n",
+    ) == refusal(1, "standard input: line 3: a row has a different number of cells than the header")
+    expect run_command("resolve --regions regions", input: "id,area\n")
+      == refusal(1, "standard input: there's no column named location")
+    expect run_command("resolve --regions regions", input: [0xff])
+      == refusal(1, "standard input: it isn't UTF-8")
+  })
+}
+
+test "a figure with no column is reported" with scenarios {
+  with_tool(() => {
+    expect run_command(
+      "resolve --regions regions",
+      input: "id,location,area,side,price,Unit Price\n",
+    ).stderr.starts_with("landmeasure: there's no column named sides, so it isn't checked\n")
   })
 }

@@ -11,13 +11,7 @@ fn resolved(
 }
 
 fn Resolution.summary(self) -> Text {
-  status = match @outcome {
-    :resolved(_) => "resolved"
-    :ambiguous => "ambiguous"
-    :flagged => "flagged"
-  }
-
-  ([status + ""] + @values.map(value => value.square_meters.rounded(2))).join(" ")
+  ([@outcome.status()] + @values.map(value => value.square_meters.rounded(2))).join(" ")
 }
 
 test "the most local definition wins" {

@@ -19,6 +19,14 @@ pub data Meaning {
 
 pub type Outcome = resolved(square_meters: Fraction) | ambiguous | flagged
 
+pub fn Outcome.status(self) -> Text {
+  match self {
+    :resolved(_) => "resolved"
+    :ambiguous => "ambiguous"
+    :flagged => "flagged"
+  }
+}
+
 pub data Verdict { outcome: Outcome, possible: List<Meaning> }
 
 pub spec fn agrees(figure: Figure, area: Fraction) -> Bool {

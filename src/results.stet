@@ -1,0 +1,51 @@
+// Writes a listing's result as one line of JSON, for the website's search index.
+import json { Json, RawJson }
+import ./fraction { Fraction }
+import ./listings { Listing }
+import ./resolve { Resolution }
+import ./span
+
+// The searchable numbers are rounded to this many places. The exact ones are text.
+const places = 2
+
+data Result {
+  id: Text,
+  wording: Text,
+  status: Text,
+  square_meters: RawJson?,
+  exact: Text?,
+  min_square_meters: RawJson?,
+  max_square_meters: RawJson?,
+  possible: List<Possible>,
+  problems: List<Text>,
+}
+
+data Possible { square_meters: RawJson, exact: Text, regions: List<Text> }
+
+Result is Json
+
+pub fn line(listing: Listing, resolution: Resolution) -> Text {
+  settled = if resolution.outcome is :resolved(area) { some(area) } else { none }
+  range = span.around(resolution.values.map(value => value.square_meters))
+  written = Result {
+    id: listing.id,
+    wording: listing.area,
+    status: resolution.outcome.status(),
+    square_meters: settled.map(area => searchable(area)),
+    exact: settled?.exact(),
+    min_square_meters: range.map(ends => searchable(ends.low)),
+    max_square_meters: range.map(ends => searchable(ends.high)),
+    possible: resolution.values.map(value => Possible {
+      square_meters: searchable(value.square_meters),
+      exact: value.square_meters.exact(),
+      regions: value.regions,
+    }),
+    problems: resolution.problems,
+  }
+
+  json.encode(written) + "\n"
+}
+
+fn searchable(area: Fraction) -> RawJson {
+  RawJson.read_json(area.rounded(places)) else panic("a decimal is a JSON number")
+}
