@@ -8,6 +8,7 @@ import ./region_file
 import ./regions { Tree }
 import ./resolve
 import ./results
+import ./review_queue { Queue }
 import ./span { Tolerance }
 import ./units { Unreadable }
 
@@ -22,6 +23,7 @@ type Command =
 data Resolve {
   listings: cli.File?,       // a CSV file, or standard input if there's none
   regions: cli.File,         // the tree of regions and their units
+  queue: cli.File?,          // save the listings that have problems to this CSV file
   tolerance: Tolerance = 5,  // how far an area may be from a figure
 }
 
@@ -42,7 +44,7 @@ ToMetric is cli.Cli { location as "--location PLACE" }
 FromMetric is cli.Cli { location as "--location PLACE", units as "--units UNITS" }
 
 // The ways that a run can fail. Each one holds the message for the user.
-type Failure = bad_input(Text) | read_failed(Text) | write_failed(Text)
+type Failure = bad_input(Text) | bad_option(Text) | read_failed(Text) | write_failed(Text)
 
 fn read_regions(file: cli.File) -> Tree {
   text = io.read_text(file.path()) catch e { fail Failure.read_failed("{e}") }
@@ -51,26 +53,59 @@ fn read_regions(file: cli.File) -> Tree {
   }
 }
 
-fn read_listings(file: cli.File?) -> Batch {
-  bytes = io.reader_or_stdin(file?.path()).read_all() catch e { fail Failure.read_failed("{e}") }
+fn refuse_queue_over(input: io.Stat?, queue: cli.File?) {
+  if input is some(read_from) and queue is some(file) and io.stat(file.path()) is some(saved_to) {
+    if saved_to.kind is :file and saved_to.is_same_file(read_from) {
+      fail Failure.bad_option("--queue is one of the inputs")
+    }
+  }
+}
+
+// Refuses to go on if saving the queue would replace an input.
+fn read_listing_bytes(options: Resolve) -> List<u8> {
+  refuse_queue_over(io.stat(options.regions.path()), options.queue)
+  if options.listings is some(named) {
+    refuse_queue_over(io.stat(named.path()), options.queue)
+    return io.reader(named.path()).read_all()
+  }
+
+  // Once this has opened a file that's redirected to standard input, only that File can read it.
+  redirected = io.open_stdin() else return io.read_stdin()
+  refuse_queue_over(redirected.stat(), options.queue)
+  redirected.read_all()
+}
+
+fn read_listings(options: Resolve) -> Batch {
+  bytes = read_listing_bytes(options) catch io.Error(e) { fail Failure.read_failed("{e}") }
   listings.read_batch(bytes) catch e {
-    fail Failure.bad_input("{file?.text() else "standard input"}: {e.reason}")
+    fail Failure.bad_input("{options.listings?.text() else "standard input"}: {e.reason}")
   }
 }
 
 // Both inputs are read in full first, so a mistake in either leaves no partial output.
 fn resolve_listings(options: Resolve) {
   tree = read_regions(options.regions)
-  batch = read_listings(options.listings)
+  batch = read_listings(options)
   for name in batch.missing_columns { note("there's no column named {name}, so it isn't checked") }
 
+  var queue = Queue.new()
   io.with_stdout(add => {
     for listing in batch.listings {
-      add(results.line(listing, resolve.resolve(tree, listing, options.tolerance)))
+      resolution = resolve.resolve(tree, listing, options.tolerance)
+      add(results.line(listing, resolution))
+      queue.add_if_doubtful(listing, resolution)
     }
   }) catch e {
     fail Failure.write_failed("the output is incomplete: {e}")
   }
+
+  if options.queue is some(file) {
+    io.save_or_print(file.path(), add => add(queue.take_text())) catch e {
+      fail Failure.write_failed("the queue wasn't saved: {e}")
+    }
+  }
+
+  note("{batch.listings.size.with_noun("listing", "listings")}, {queue.size} to review")
 }
 
 fn print_conversion(conversion: fn() -> Text fails Unreadable) {
@@ -109,7 +144,7 @@ fn main() -> u8 {
   run(options.command) catch failure {
     return match failure {
       :bad_input(message) => report(1, message)
-      :read_failed(message) => report(2, message)
+      :bad_option(message) | :read_failed(message) => report(2, message)
       :write_failed(message) => report(3, message)
     }
   }

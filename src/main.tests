@@ -1,7 +1,9 @@
 // These tests run the real main on a simulated machine.
 import csv
 import json
-import server/scenarios { CommandResult, run_command, start_command, write_file }
+import server/scenarios {
+  CommandResult, check_all_or_nothing, read_file, run_command, start_command, write_file,
+}
 import ./samples
 
 fn with_tool(scene: fn()) {
@@ -116,5 +118,54 @@ test "a figure with no column is reported" with scenarios {
       "resolve --regions regions",
       input: "id,location,area,side,price,Unit Price\n",
     ).stderr.starts_with("landmeasure: there's no column named sides, so it isn't checked\n")
+  })
+}
+
+fn queued() -> List<List<Text>> {
+  csv.rows(read_file("queue") else panic("the queue was saved"), ',')[1..]
+}
+
+test "the listings that have problems are saved in the queue" with scenarios {
+  with_tool(() => {
+    expect run_command("resolve --regions regions listings --queue queue").stderr
+      == "landmeasure: 7 listings, 2 to review\n"
+    expect queued().map(row => row.join("|")) == [
+      "6|a5|Patna|2 katha|50 x 76 ft|||flagged"
+        + "|the area is 252.93 sq m at this location, but the sides give 353.03 sq m|252.93 or 353.26"
+        + "|the figures fit 353.26 sq m, as in Muzaffarpur, Bihar, India",
+      "8|a7|Patna|10 marla||||flagged|no region at this location defines marla|252.93 or 192.31|",
+    ]
+
+    // A later run leaves none of the old rows behind.
+    expect run_command("resolve --regions regions --queue queue", input: header).exit_code == 0
+    expect queued() == []
+  })
+}
+
+test "a seller's cell can't run as a formula in the queue" with scenarios {
+  with_tool(() => {
+    _ = run_command("resolve --regions regions --queue queue", input: header + "1,,1 ha,=A1,,\n")
+    expect queued()[0][4] == "'=A1" and queued()[0][7] == "resolved"
+  })
+}
+
+test "the queue can't replace an input" with scenarios {
+  with_tool(() => {
+    expect run_command("resolve --regions regions listings --queue ./{each("regions", "listings")}")
+      == refusal(2, "--queue is one of the inputs")
+  })
+}
+
+test "a queue that can't be saved is reported" with scenarios {
+  with_tool(() => {
+    ran = run_command("resolve --regions regions listings --queue missing/queue")
+    expect ran.exit_code == 3 and ran.stderr.contains("the queue wasn't saved")
+  })
+}
+
+test "whatever fails, the queue is the old one or the new one" with scenarios {
+  with_tool(() => {
+    write_file("queue", "old")
+    check_all_or_nothing("resolve --regions regions listings --queue queue")
   })
 }

@@ -35,6 +35,19 @@ expect_exit 0 "$PROGRAM" from-metric --regions regions --location Patna --units 
   "$square_meters"
 expect_text out '2 bigha 22/7 katha'
 
+cat > listings <<'END'
+id,location,area,sides,price,unit_price
+good,Bihar,2 katha,50 x 76 ft,,
+bad,Patna,2 katha,50 x 76 ft,,
+END
+
+expect_exit 0 "$PROGRAM" resolve --regions regions --queue queue < listings
+expect_text out '"id":"good","wording":"2 katha","status":"resolved","square_meters":353.26'
+expect_text queue '3,bad,Patna,2 katha'
+
+expect_exit 2 "$PROGRAM" resolve --regions regions --queue listings < listings
+expect_text err 'one of the inputs'
+
 expect_exit 2 "$PROGRAM" to-metric --regions missing '1 acre'
 expect_text err 'no such file or folder'
 
