@@ -46,7 +46,7 @@ pub fn Vocabulary.declare(edit self, spellings: [Str]) {
 
   unit: Unit = @by_key.get(key(spellings[0])) else :local(spellings[0])
   for spelling in spellings {
-    if not is_name(spelling) {
+    if not @by_key.has(key(spelling)) and not is_name(spelling) {
       fail Unreadable { reason: "\"{spelling}\" can't be the name of a unit" }
     }
 
@@ -90,8 +90,9 @@ pub fn key(spelling: Str) -> Text {
   unicode.name_key(spelling).replace(" ", "").replace(".", "").replace("²", "2")
 }
 
-// A name has to read back whole when it follows a number.
+// A name has to read back whole from the middle of an area, so it can't have a digit.
 fn is_name(spelling: Str) -> Bool {
-  terms = wording.read_terms("1 {spelling}") else return false
-  terms.size == 1 and not key(spelling).is_empty() and key(terms[0].words) == key(spelling)
+  wording.read_terms("1 {spelling} 1") is some([term, _])
+    and not key(spelling).is_empty()
+    and key(term.words) == key(spelling)
 }

@@ -2,7 +2,7 @@ fn sample() -> Vocabulary {
   var vocabulary = Vocabulary.new()
   vocabulary.declare(["bigha", "बीघा"])
   vocabulary.declare(["katha", "cottah"])
-  vocabulary.declare(["sq yd", "gaj"])
+  vocabulary.declare(["yd2", "gaj"])
   vocabulary
 }
 
@@ -44,5 +44,7 @@ test "a spelling can't name two units" {
 
 test "a name that couldn't be read in an area is refused" {
   var vocabulary = sample()
-  expect vocabulary.declare([each("", ".", "type 3 bigha", "bigha &")]) fails Unreadable { .. }
+  expect vocabulary.declare([each("", ".", "type 3 bigha", "bigha2", "bigha &")]) fails Unreadable {
+    ..,
+  }
 }
