@@ -15,6 +15,7 @@ test money {
   "1 crore 20 lakh rupees" => "12000000"
   "25-30 lakh"             => "refused"
   "25 and 30 lakh"         => "refused"
+  "25 lakh, 30 lakh"       => "refused"
   "under 50 lakh"          => "refused"
   "-500"                   => "refused"
   "0"                      => "refused"

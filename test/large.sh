@@ -1,0 +1,52 @@
+#!/bin/sh
+# Runs the built program on a country's worth of regions, and on very long cells.
+set -eu
+
+expect_count() {
+  count=$(grep -c -- "$2" "$1" || true)
+  [ "$count" = "$3" ] || { echo "expected $3 lines with '$2' in $1, but got $count"; exit 1; }
+}
+
+# 750 districts, which have 100 different sizes of katha, and 75,000 villages.
+awk 'BEGIN {
+  print "unit bigha\nunit katha\nregion Country\n  bigha = 20 katha"
+  for (district = 0; district < 750; district++) {
+    print "  region D" district "\n    katha = " 100 + district % 100 " m2"
+    for (village = 0; village < 100; village++) print "    region V" district "-" village
+  }
+}' > regions
+
+# Of each thousand listings, one has no location and one has the wrong sides.
+awk 'BEGIN {
+  print "id,location,area,sides,price,unit_price"
+  for (id = 0; id < 100000; id++) {
+    district = id % 750
+    if (id % 1000 == 0) { print id ",,1 bigha 3 katha,,,"; continue }
+    width = id % 1000 == 1 ? 46 : 23
+    print id ",V" district "-7,1 bigha 3 katha," width " x " 100 + district % 100 " m,23 lakh,1 lakh/katha"
+  }
+}' > listings
+
+"$PROGRAM" resolve --regions regions --queue queue listings > out
+expect_count out '"status":"resolved"' 99800
+expect_count out '"status":"ambiguous","min_square_meters":2300,"max_square_meters":4577,' 100
+expect_count out '"status":"flagged"' 100
+expect_count queue ',flagged,' 100
+
+# The longest number that's read, one digit more, and cells of about a megabyte.
+awk 'function repeat(text, times,  all) {
+  for (; times > 0; times = int(times / 2)) { if (times % 2) all = all text; text = text text }
+  return all
+}
+BEGIN {
+  print "id,location,area,sides,price,unit_price"
+  long = "1." repeat("3", 4999)
+  print "longest,D1," long " bigha " long " katha," long " x " long " x " long " m," long "," long "/katha"
+  print "too-long,D1," long "3 bigha,,,"
+  print "cells,\"" repeat("D1,x,", 200000) "\"," repeat("1 katha ", 120000) ",,,"
+  print "figures,\"" repeat("D1,x,", 200000) "\",1 katha," repeat("1 x ", 250000) "1 m,1," repeat("/", 1000000)
+}' > listings
+
+"$PROGRAM" resolve --regions regions --queue queue listings > out
+expect_count out '"status":"flagged"' 3
+expect_count out '"id":"figures".*"status":"resolved","square_meters":101,' 1
