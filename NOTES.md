@@ -18,3 +18,27 @@
 4. An unresolved area keeps all its possible values.
 5. Converting to square meters and back gives exactly the same area.
 6. Every listing comes out once, in order, with the seller's wording unchanged.
+
+## Other rules
+- Parts of a location that name no region are passed over, so "Gaya, Bihar" is read as Bihar if Gaya
+  isn't in the tree. So is a misspelled district. Parts are separated by commas, in any order.
+- A name that several regions share means any of them that define the units, until another part of
+  the location or a figure tells them apart. A blank location means the whole tree.
+- An area in standard units alone is resolved even if its location is unknown.
+- What follows a part of an area must come to less than one of that part's units. So "1 bigha 18
+  katha" contradicts a bigha of 16 katha, and "5 katha 3600 sq ft", which is one area given twice, is
+  flagged and not doubled.
+- Sides or prices that can't be read or used, such as "30 x 40" with no unit, contradict nothing. The
+  listing is resolved without them, and is queued.
+- A price or a unit price alone says nothing about the area, and is ignored. Both are taken to be in
+  the same currency.
+- If the location is too wide to give a unit price's unit one size, any size used inside it will do.
+  If it has none there, the listing is flagged.
+- An area is unreadable if it's zero, names a unit twice, or has a number that's ambiguous, such as
+  "2,5", or has over 5,000 digits. A dot is always a decimal point and never groups digits.
+- Case, spaces, dots and a plural s don't matter in a unit's name, which can't have a digit.
+- The standard units can't be redefined. Subdivisions are settled before sizes, each from the most
+  local region upward, so a district's "bigha = 16 katha" keeps whichever size its state gave.
+- A file of listings that isn't valid CSV stops the run before anything is written.
+- Each run replaces the queue whole, and refuses a queue that's one of its inputs. A cell that a
+  spreadsheet would run as a formula gets a ' before it there.
