@@ -38,3 +38,12 @@ test "what's printed converts back to the same text, both ways" (
   back = to_metric(tree, ladder.location, local.cut('\t').0)
   expect back.cut('\t').0 == square_meters
 }
+
+test "the longest numbers that an area may have convert back" {
+  tree = samples.tree()
+  count = each("1." + "3".repeat(4999), "1/" + "7".repeat(5000), "9".repeat(5000))
+  square_meters = to_metric(tree, "Patna", "{count} katha").cut('\t').0 + ""
+  expect square_meters.size > 5001
+  expect from_metric(tree, "Patna", square_meters, "katha")
+    == "{count} katha\tPatna, Bihar, India\n"
+}

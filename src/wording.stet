@@ -1,17 +1,25 @@
 // Reads the numbers in what sellers write, such as "2 bigha 3½ katha". A number that could be read
 // in two ways, such as "2,5", is refused.
 import big { Nat }
+import system
 import unicode
 import ./fraction { Fraction }
 
 // A number, and the words after it. There may be none.
 pub data Term { count: Fraction, words: Text }
 
+// A longer number from a seller is refused, since arithmetic on it would hold up the other
+// listings.
+const max_seller_digits = 5000
+
 const number_characters = ascii_set("0123456789.,/ ")
 
 // Reads a text that's only a number: "12", "2.5", ".5", "1,00,000", "3/4", "2 1/2" or "2½", in the
-// digits of any script.
-pub fn read_number(text: Str) -> Fraction? { read_plain_number(in_plain_digits(text).trim()) }
+// digits of any script. It may be of any length, since an area's exact square meters can have many
+// more digits than its seller wrote.
+pub fn read_number(text: Str) -> Fraction? {
+  read_plain_number(in_plain_digits(text).trim(), system.no_limit)
+}
 
 // Reads a text that begins with a number, as a term for each number in it.
 pub fn read_terms(text: Str) -> List<Term>? {
@@ -20,7 +28,7 @@ pub fn read_terms(text: Str) -> List<Term>? {
   while not rest.is_empty() {
     number_end = end_of_number(rest)
     words_end = next_number(rest, number_end)
-    count = try read_plain_number(rest[..number_end])
+    count = try read_plain_number(rest[..number_end], max_seller_digits)
     terms.push(Term { count, words: without_connector(rest[number_end..words_end]) })
     rest = rest[words_end..]
   }
@@ -75,30 +83,34 @@ fn without_connector(words: Str) -> Str {
   kept
 }
 
-fn read_plain_number(text: Str) -> Fraction? {
+fn read_plain_number(text: Str, max_digits: Size) -> Fraction? {
   match text.words().list() {
-    [only] => if only.has('/') { read_ratio(only) } else { read_decimal(only) }
+    [only] => if only.has('/') {
+      read_ratio(only, max_digits)
+    } else {
+      read_decimal(only, max_digits)
+    }
     [whole, ratio] => {
-      part = try read_ratio(ratio)
+      part = try read_ratio(ratio, max_digits)
       if not part.is_below(fraction.whole(1)) { return none }
-      fraction.of(try Nat.parse_decimal(whole), Nat.from_u64(1)).plus(part)
+      fraction.of(try Nat.parse_decimal(whole, max_digits), Nat.from_u64(1)).plus(part)
     }
     else => none
   }
 }
 
-fn read_ratio(text: Str) -> Fraction? {
+fn read_ratio(text: Str, max_digits: Size) -> Fraction? {
   (top, some(bottom)) = text.cut('/') else return none
-  denominator = try Nat.parse_decimal(bottom)
+  denominator = try Nat.parse_decimal(bottom, max_digits)
   if denominator.is_zero() { return none }
-  fraction.of(try Nat.parse_decimal(top), denominator)
+  fraction.of(try Nat.parse_decimal(top, max_digits), denominator)
 }
 
-fn read_decimal(text: Str) -> Fraction? {
+fn read_decimal(text: Str, max_digits: Size) -> Fraction? {
   (whole, after_point) = text.cut('.')
   if not is_well_grouped(whole) or after_point == "" { return none }
   places = after_point else ""
-  digits = try Nat.parse_decimal(whole.replace(",", "") + places)
+  digits = try Nat.parse_decimal(whole.replace(",", "") + places, max_digits)
   fraction.of(digits, fraction.power_of_ten(places.size))
 }
 

@@ -63,3 +63,9 @@ test "an exact text reads back as the same number" (top: u64, bottom: Positive, 
     fraction.ratio(top, bottom).over(fraction.of(fraction.power_of_ten(tens), Nat.from_u64(1)))
   expect read_number(written.exact()) is some(back) and back.equals(written)
 }
+
+test "a seller's number may have 5,000 digits, and no more" {
+  (before, after) = each(("", ""), ("1/", ""), ("", "/3"), ("", " 1/2"), (".", ""))
+  expect read_terms("{before}{"7".repeat(5000)}{after} katha") is not none
+  expect read_terms("{before}{"7".repeat(5001)}{after} katha") is none
+}
