@@ -35,7 +35,8 @@
 - If the location is too wide to give a unit price's unit one size, any size used inside it will do.
   If it has none there, the listing is flagged.
 - An area is unreadable if it's zero, names a unit twice, or has a number that's ambiguous, such as
-  "2,5", or has over 5,000 digits. A dot is always a decimal point and never groups digits.
+  "2,5", or has over 5,000 digits. A dot never groups digits. It's a decimal point unless it follows
+  a letter of any script, so "2 ac.5 guntha" has 5 guntha.
 - Case, spaces, dots and a plural s don't matter in a unit's name, which can't have a digit.
 - The standard units can't be redefined. Subdivisions are settled before sizes, each from the most
   local region upward, so a district's "bigha = 16 katha" keeps whichever size its state gave.

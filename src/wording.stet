@@ -63,7 +63,8 @@ fn end_of_number(text: Str) -> Size {
 // Returns where the first number at or after `from` begins, or the end of the text.
 fn next_number(text: Str, from: Size) -> Size {
   for at in from..text.size {
-    follows_letter = at > 0 and text[at - 1].is_letter()
+    if not text[at].is_digit() and text[at] != '.' { continue }
+    follows_letter = ends_in_letter(text[..at])
     is_last = at == text.size - 1
 
     // The 2 of "100 m2" isn't a number, and the dot of "2 ac.5 guntha" isn't a decimal point.
@@ -74,6 +75,13 @@ fn next_number(text: Str, from: Size) -> Size {
   }
 
   text.size
+}
+
+// A mark counts too, since the vowel that ends "बीघा" is one.
+fn ends_in_letter(text: Str) -> Bool {
+  var rest = text
+  last = rest.next_back() else return false
+  unicode.is_letter(last) or unicode.category(last) is :nonspacing_mark | :spacing_mark
 }
 
 // Drops what joins a term to the next, as in "2 bigha, and 3 katha".

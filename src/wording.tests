@@ -50,6 +50,9 @@ test terms {
   "1 acre + 1,200 sq. ft." => "1 [acre] 1200 [sq. ft.]"
   "2 bigha .5 katha"       => "2 [bigha] 0.5 [katha]"
   "2 ac.5 guntha"          => "2 [ac.] 5 [guntha]"
+  "2 बीघा.5 कट्ठा"          => "2 [बीघा.] 5 [कट्ठा]"
+  "2 एकड़.5 धुर.5 m2"        => "2 [एकड़.] 5 [धुर.] 5 [m2]"
+  "40′.5\u{2033}"          => "40 [′] 0.5 [\u{2033}]"
   "1 ha 20 m2"             => "1 [ha] 20 [m2]"
   "२\u{a0}बीघा"            => "2 [बीघा]"
   "60"                     => "60 []"
