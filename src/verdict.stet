@@ -100,6 +100,13 @@ pub fn decide(local: [Meaning], others: [Meaning]) -> Verdict {
     every meaning in result.possible { local.has(meaning) and is_consistent(meaning) }
   }
 
+  // If it's flagged, a value from elsewhere needs support, unless there's no local one at all.
+  claim if result.outcome is :flagged {
+    every meaning in result.possible {
+      local.has(meaning) or (others.has(meaning) and (local.is_empty() or has_support(meaning)))
+    }
+  }
+
   fitting = local.filter(meaning => meaning.fits())
   if fitting.is_empty() {
     rivals = others.filter(meaning => local.is_empty() or meaning.is_supported())
