@@ -49,10 +49,19 @@ pub proof fn converts_back_exactly(parts: [Part], sizes: [Fraction]) {
   }
 }
 
-// Returns true if what follows each part comes to less than one of that part's units. So "1 bigha
-// 18 katha" isn't nested where a bigha has 16 katha, and nor is one area that's given twice, as in
-// "5 katha 3600 sq ft".
+// What follows each part comes to less than one of that part's units. So "1 bigha 18 katha" doesn't
+// nest where a bigha has 16 katha, and nor does one area that's given twice, as in "5 katha 3600 sq
+// ft".
+pub spec fn nests(parts: [Part]) -> Bool {
+  every at in 1..parts.size {
+    sum_top(parts[at..]) * parts[at - 1].size.bottom()
+      < parts[at - 1].size.top() * sum_bottom(parts[at..])
+  }
+}
+
 pub fn is_nested(parts: [Part]) -> Bool {
+  claim result == nests(parts)
+
   for at in 1..parts.size {
     if not total(parts[at..]).is_below(parts[at - 1].size) { return false }
   }

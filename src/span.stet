@@ -10,6 +10,13 @@ pub fn exactly(area: Fraction) -> Span { Span { low: area, high: area } }
 
 // The span from the least of these areas to the greatest, or none if there aren't any.
 pub fn around(areas: [Fraction]) -> Span? {
+  claim (result is none) == areas.is_empty()
+  claim if result is some(ends) {
+    areas.has(ends.low)
+      and areas.has(ends.high)
+      and every area in areas { at_most(ends.low, area) and at_most(area, ends.high) }
+  }
+
   var found = exactly(try areas.first())
   for area in areas {
     if area.is_below(found.low) { found.low = area }
@@ -25,7 +32,21 @@ pub fn Span.includes(self, area: Fraction) -> Bool {
   @low.is_at_most(area) and area.is_at_most(@high)
 }
 
+// The area is at most `tolerance` percent below the span's low end, or above its high end.
+pub spec fn Span.is_near(self, area: Fraction, tolerance: Tolerance) -> Bool {
+  (below, above) = (
+    @low.top() * area.bottom() - area.top() * @low.bottom(),
+    area.top() * @high.bottom() - @high.top() * area.bottom(),
+  )
+  below * 10_000 <= tolerance.units * @low.top() * area.bottom()
+    and above * 10_000 <= tolerance.units * @high.top() * area.bottom()
+}
+
 pub fn Span.widened(self, tolerance: Tolerance) -> Span {
+  claim every area: Fraction {
+    (at_most(result.low, area) and at_most(area, result.high)) == @is_near(area, tolerance)
+  }
+
   Span {
     low: @low.times(fraction.ratio(u64(10_000 - tolerance.units), 10_000)),
     high: @high.times(fraction.ratio(u64(10_000 + tolerance.units), 10_000)),
