@@ -25,6 +25,38 @@ pub type Tree {
   regions: List<Region>,
   by_name: Map<Text, List<RegionId>>,
 }
+  // A search from `anywhere` reaches every region.
+  claim @regions.size > 0 and @regions[anywhere].end == @regions.size
+
+pub spec fn Tree.count(self) -> Int { @regions.size }
+
+// `inner` is this region or one of its descendants.
+pub spec fn Tree.contains(self, id: RegionId, inner: Int) -> Bool {
+  id < @regions.size and id <= inner < @regions[id].end
+}
+
+// The region doesn't just inherit its sizes, and it has one for each of these units.
+pub spec fn Tree.defines(self, id: Int, wanted: [Unit]) -> Bool {
+  0 <= id < @regions.size and @regions[id].sized_by == id and @knows(id, wanted)
+}
+
+// The region has a size for each of these units, which it may inherit.
+pub spec fn Tree.knows(self, id: Int, wanted: [Unit]) -> Bool {
+  every unit in wanted {
+    @regions.get(id) is some(region)
+      and @regions.get(region.sized_by) is some(source)
+      and source.sizes.has(unit)
+  }
+}
+
+// A region that has the units speaks for itself. If it hasn't, a plot that's in it may be in any
+// region inside it that has. A place that wasn't found has only the standard units.
+pub spec fn Tree.is_most_local(self, id: Int, place: Place, wanted: [Unit]) -> Bool {
+  :within(named) = place else return id == anywhere and @knows(anywhere, wanted)
+  any outer in named {
+    if @knows(outer, wanted) { id == outer } else { @contains(outer, id) and @defines(id, wanted) }
+  }
+}
 
 // A region as the staff wrote it.
 pub data Outline { names: List<Text>, parent: RegionId?, definitions: List<Definition> = [] }
@@ -46,8 +78,26 @@ pub data RegionConflict { region: Text, conflict: Conflict }
 
 // The outlines are in the order of their ids, so the first is `anywhere`.
 pub fn Tree.new(take vocabulary: Vocabulary, outlines: [Outline]) -> Tree {
-  var tree = Tree { vocabulary, regions: [], by_name: Map() }
+  require not outlines.is_empty()
+  require every id, outline in outlines {
+    if outline.parent is some(parent) { parent < id } else { id == anywhere }
+  }
+
+  // No region is lost, and one that has definitions gets sizes of its own.
+  claim if succeeds {
+    result.count() == outlines.size and every id, outline in outlines {
+      if not outline.definitions.is_empty() { result.defines(id, []) }
+    }
+  }
+
+  var regions = List<Region>(), by_name = Map<Text, List<RegionId>>()
   for id, outline in outlines {
+    invariant regions.size == id and if id > 0 { regions[anywhere].end == id }
+    invariant every done in 0..id {
+      regions[done].parent == outlines[done].parent
+        and if not outlines[done].definitions.is_empty() { regions[done].sized_by == done }
+    }
+
     var region = Region {
       names: outline.names,
       parent: outline.parent,
@@ -57,42 +107,52 @@ pub fn Tree.new(take vocabulary: Vocabulary, outlines: [Outline]) -> Tree {
     }
 
     if outline.definitions.is_empty() and outline.parent is some(parent) {
-      region.sized_by = tree.regions[parent].sized_by
+      region.sized_by = regions[parent].sized_by
     }
 
-    tree.regions.push(region)
-    lineage = tree.lineage(id)
-    for above in lineage { tree.regions[above].end = id + 1 }
-    for name in outline.names {
-      tree.by_name.get_or_insert(name_key(name), []).push_unique(id)
+    regions.push(region)
+    upward = lineage(regions, id)
+    prove upward.has(anywhere)
+    for at, above in upward {
+      invariant if upward[..at].has(anywhere) { regions[anywhere].end == id + 1 }
+
+      regions[above].end = id + 1
     }
 
-    if tree.regions[id].sized_by == id {
-      levels = lineage.map(above => outlines[above].definitions)
-      tree.regions[id].sizes = definitions.sizes(levels) catch conflict {
-        fail RegionConflict { region: tree.path(id), conflict }
+    for name in outline.names { by_name.get_or_insert(name_key(name), []).push_unique(id) }
+
+    if regions[id].sized_by == id {
+      levels = upward.map(above => outlines[above].definitions)
+      regions[id].sizes = definitions.sizes(levels) catch conflict {
+        fail RegionConflict { region: path_in(regions, id), conflict }
       }
     }
   }
 
-  tree
+  Tree { vocabulary, regions, by_name }
 }
 
 // The region, its parent, and so on up to `anywhere`.
-fn Tree.lineage(self, id: RegionId) -> List<RegionId> {
-  var lineage: List<RegionId> = [id], at = id
-  while @regions[at].parent is some(parent) {
-    lineage.push(parent)
+fn lineage(regions: [Region], id: RegionId) -> List<RegionId> {
+  claim any top in result { top < regions.size and regions[top].parent is none }
+
+  var upward: List<RegionId> = [id], at = id
+  while regions[at].parent is some(parent) {
+    invariant upward.has(at)
+
+    upward.push(parent)
     at = parent
   }
 
-  lineage
+  upward
 }
 
 // Such as "Patna, Bihar, India".
-pub fn Tree.path(self, id: RegionId) -> Text {
+pub fn Tree.path(self, id: RegionId) -> Text { path_in(@regions, id) }
+
+fn path_in(regions: [Region], id: RegionId) -> Text {
   if id == anywhere { return "anywhere" }
-  @lineage(id).filter_map(above => @regions[above].names.first()).join(", ")
+  lineage(regions, id).filter_map(above => regions[above].names.first()).join(", ")
 }
 
 // In square meters. The region must be one that was found to have a size for this unit.
@@ -120,15 +180,20 @@ pub fn Tree.locate(self, location: Str) -> Place {
   if matches.is_empty() { :contradictory } else { :within(matches.sorted()) }
 }
 
-// The regions whose sizes for these units are the most local ones for a place. A region that has
-// them speaks for itself. If it hasn't, the plot may be in any region inside it that has.
+// The regions whose sizes for these units are the most local ones for a place.
 pub fn Tree.most_local(self, place: Place, wanted: [Unit]) -> List<RegionId> {
+  claim every id: RegionId { result.has(id) == @is_most_local(id, place, wanted) }
+
   :within(ids) = place else return if @has_sizes(anywhere, wanted) { [anywhere] } else { [] }
   ids.flat_map(id => if @has_sizes(id, wanted) { [id] } else { @defining_within(id, wanted) })
 }
 
 // The regions at or inside one that have definitions of their own, and a size for all these units.
 pub fn Tree.defining_within(self, id: RegionId, wanted: [Unit]) -> List<RegionId> {
+  claim every inner: RegionId {
+    result.has(inner) == (@contains(id, inner) and @defines(inner, wanted))
+  }
+
   var found = List<RegionId>()
   for inner in id..@regions[id].end {
     if @regions[inner].sized_by == inner and @has_sizes(inner, wanted) { found.push(inner) }
@@ -138,6 +203,8 @@ pub fn Tree.defining_within(self, id: RegionId, wanted: [Unit]) -> List<RegionId
 }
 
 pub fn Tree.has_sizes(self, id: RegionId, wanted: [Unit]) -> Bool {
+  claim result == @knows(id, wanted)
+
   wanted.all(unit => @regions[@regions[id].sized_by].sizes.has(unit))
 }
 
