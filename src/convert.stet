@@ -24,6 +24,10 @@ pub fn from_metric(tree: Tree, location: Str, square_meters: Str, unit_names: St
 
 // The amounts with their sizes in a region, which must have them all.
 pub fn parts_in(tree: Tree, id: RegionId, amounts: [Amount]) -> List<Part> {
+  claim result.size == amounts.size and every at, amount in amounts {
+    result[at].count == amount.count and tree.known_size(id, amount.unit) == some(result[at].size)
+  }
+
   amounts.map(amount => Part { count: amount.count, size: tree.size(id, amount.unit) })
 }
 

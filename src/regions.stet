@@ -40,13 +40,16 @@ pub spec fn Tree.defines(self, id: Int, wanted: [Unit]) -> Bool {
   0 <= id < @regions.size and @regions[id].sized_by == id and @knows(id, wanted)
 }
 
-// The region has a size for each of these units, which it may inherit.
+// The region has a size for each of these units.
 pub spec fn Tree.knows(self, id: Int, wanted: [Unit]) -> Bool {
-  every unit in wanted {
-    @regions.get(id) is some(region)
-      and @regions.get(region.sized_by) is some(source)
-      and source.sizes.has(unit)
-  }
+  every unit in wanted { @known_size(id, unit) is not none }
+}
+
+// The region's own size for a unit, or the one that it inherits.
+pub spec fn Tree.known_size(self, id: Int, unit: Unit) -> Fraction? {
+  region = try @regions.get(id)
+  source = try @regions.get(region.sized_by)
+  source.sizes.get(unit)
 }
 
 // A region that has the units speaks for itself. If it hasn't, a plot that's in it may be in any
@@ -157,6 +160,8 @@ fn path_in(regions: [Region], id: RegionId) -> Text {
 
 // In square meters. The region must be one that was found to have a size for this unit.
 pub fn Tree.size(self, id: RegionId, unit: Unit) -> Fraction {
+  claim @known_size(id, unit) == some(result)
+
   @regions[@regions[id].sized_by].sizes.get(unit) else panic("the region has a size for the unit")
 }
 

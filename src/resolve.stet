@@ -1,15 +1,15 @@
 // Tests the meanings of one listing's area against its location and its figures.
 import unicode
-import ./compound
+import ./compound { nests, sum_bottom, sum_top }
 import ./convert
-import ./fraction { Fraction }
+import ./fraction { Fraction, at_most }
 import ./listings { Listing }
 import ./prices
 import ./regions { Place, RegionId, Tree, anywhere }
 import ./sides
 import ./span { Span, Tolerance }
 import ./units { Amount, Unit, Unreadable }
-import ./verdict { Figure, Meaning, Outcome, Source }
+import ./verdict { Figure, Meaning, Outcome, Source, agrees, has_support, is_consistent }
 
 // One possible size, and the regions whose definitions give it.
 pub data Value { square_meters: Fraction, regions: List<Text> }
@@ -108,27 +108,70 @@ fn Facts.meanings_elsewhere(self, tree: Tree, local_ids: [RegionId]) -> List<Mea
     .map(id => @meaning_in(tree, id, is_local: false))
 }
 
+spec fn Facts.sides_agree(self, area: Fraction) -> Bool {
+  @sides is some(enclosed) and enclosed.is_near(area, @tolerance)
+}
+
+spec fn Facts.price_agrees(self, area: Fraction, tree: Tree, id: RegionId, is_local: Bool) -> Bool {
+  bought = @bought else return false
+  any region: RegionId {
+    may_size_price(tree, region, bought.unit, id, is_local)
+      and tree.known_size(region, bought.unit) is some(size)
+      and is_near_product(area, bought.count, size, @tolerance)
+  }
+}
+
+// The location may be too wide to give the price's unit a size, as for "1200 sq ft" in Bihar at so
+// much per katha. Then any size that's used there will do.
+spec fn may_size_price(
+  tree: Tree,
+  region: RegionId,
+  unit: Unit,
+  id: RegionId,
+  is_local: Bool,
+) -> Bool {
+  if tree.knows(id, [unit]) { return region == id }
+  is_local and tree.contains(id, region) and tree.defines(region, [unit])
+}
+
+// The area is within `tolerance` percent of `count` times `size`.
+spec fn is_near_product(
+  area: Fraction,
+  count: Fraction,
+  size: Fraction,
+  tolerance: Tolerance,
+) -> Bool {
+  opaque
+  given = area.top() * (count.bottom() * size.bottom())
+  bought = count.top() * size.top() * area.bottom()
+  max(given - bought, bought - given) * 10_000 <= tolerance.units * bought
+}
+
 fn Facts.meaning_in(self, tree: Tree, id: RegionId, is_local: Bool) -> Meaning {
+  // The area is the sum of its parts, in this region's sizes.
+  claim result.region == id
+  claim if convert.parts_in(tree, id, @amounts) returns parts {
+    result.square_meters.top() == sum_top(parts)
+      and result.square_meters.bottom() == sum_bottom(parts)
+      and result.is_nested == nests(parts)
+  }
+
+  // Every figure that was read is tested, at the listing's tolerance, and nothing else is.
+  claim is_consistent(result)
+    == (result.is_nested
+      and (@sides is none or @sides_agree(result.square_meters))
+      and (@bought is none or @price_agrees(result.square_meters, tree, id, is_local)))
+  claim has_support(result)
+    == (is_consistent(result)
+      or @sides_agree(result.square_meters)
+      or @price_agrees(result.square_meters, tree, id, is_local))
+
   var figures = List<Figure>()
   if @sides is some(enclosed) {
     figures.push(Figure { source: :sides, allowed: [enclosed.widened(@tolerance)] })
   }
 
-  if @bought is some(bought) {
-    // The location may be too wide to give the price's unit a size, as for "1200 sq ft" in Bihar at
-    // so much per katha. Then any size that's used there will do.
-    sized_in: List<RegionId> = if is_local or tree.has_sizes(id, [bought.unit]) {
-      tree.most_local(:within([id]), [bought.unit])
-    } else {
-      []
-    }
-
-    areas = sized_in.map(region => bought.count.times(tree.size(region, bought.unit)))
-    figures.push(Figure {
-      source: :price,
-      allowed: areas.map(area => span.exactly(area).widened(@tolerance)),
-    })
-  }
+  if @price_figure(tree, id, is_local) is some(figure) { figures.push(figure) }
 
   parts = convert.parts_in(tree, id, @amounts)
   Meaning {
@@ -137,6 +180,54 @@ fn Facts.meaning_in(self, tree: Tree, id: RegionId, is_local: Bool) -> Meaning {
     is_nested: compound.is_nested(parts),
     figures,
   }
+}
+
+fn Facts.price_figure(self, tree: Tree, id: RegionId, is_local: Bool) -> Figure? {
+  claim (result is none) == (@bought is none)
+  claim if result is some(figure) {
+    every area: Fraction {
+      agrees(figure, area) == @price_agrees(area, tree, id, is_local)
+    }
+  }
+
+  bought = try @bought
+  sized_in: List<RegionId> = if is_local or tree.has_sizes(id, [bought.unit]) {
+    tree.most_local(:within([id]), [bought.unit])
+  } else {
+    []
+  }
+
+  prove every region: RegionId {
+    sized_in.has(region) == may_size_price(tree, region, bought.unit, id, is_local)
+  }
+
+  allowed =
+    sized_in.map(region => near_product(bought.count, tree.size(region, bought.unit), @tolerance))
+  prove every at in 0..sized_in.size {
+    tree.known_size(sized_in[at], bought.unit) is some(size) and every area: Fraction {
+      (at_most(allowed[at].low, area) and at_most(area, allowed[at].high))
+        == is_near_product(area, bought.count, size, @tolerance)
+    }
+  }
+
+  prove every area: Fraction {
+    if agrees(Figure { source: :price, allowed }, area) { @price_agrees(area, tree, id, is_local) }
+  }
+
+  prove every area: Fraction {
+    if @price_agrees(area, tree, id, is_local) { agrees(Figure { source: :price, allowed }, area) }
+  }
+
+  Figure { source: :price, allowed }
+}
+
+fn near_product(count: Fraction, size: Fraction, tolerance: Tolerance) -> Span {
+  claim every area: Fraction {
+    (at_most(result.low, area) and at_most(area, result.high))
+      == is_near_product(area, count, size, tolerance)
+  }
+
+  span.exactly(count.times(size)).widened(tolerance)
 }
 
 // Merges the meanings that come to the same size.
