@@ -98,8 +98,10 @@ pub fn Fraction.floor(self) -> Fraction {
 
 // Returns the same number in its lowest terms.
 pub fn Fraction.reduced(self) -> Fraction {
+  claim same(result, self)
+
   common = @numerator.gcd(@denominator)
-  of(quotient(@numerator, common), quotient(@denominator, common))
+  of(exact_quotient(@numerator, common), exact_quotient(@denominator, common))
 }
 
 // Writes the number with nothing lost: as a decimal if that ends, and otherwise as in "200/3".
@@ -132,5 +134,14 @@ fn decimal_places(denominator: Nat) -> Size? {
 
 fn quotient(dividend: Nat, divisor: Nat) -> Nat {
   division = dividend.div_rem(divisor) else panic("a divisor isn't zero")
+  division.quotient
+}
+
+// The library's gcd isn't proved, so this checks that it really divides.
+fn exact_quotient(dividend: Nat, divisor: Nat) -> Nat {
+  claim result.value() * divisor.value() == dividend.value() and divisor.value() > 0
+
+  division = dividend.div_rem(divisor) else panic("a divisor isn't zero")
+  if not division.remainder.is_zero() { panic("a common divisor leaves no remainder") }
   division.quotient
 }

@@ -2,7 +2,7 @@
 import unicode
 import ./compound { nests, sum_bottom, sum_top }
 import ./convert
-import ./fraction { Fraction, at_most }
+import ./fraction { Fraction, at_most, same }
 import ./listings { Listing }
 import ./prices
 import ./regions { Place, RegionId, Tree, anywhere }
@@ -13,6 +13,10 @@ import ./verdict { Figure, Meaning, Outcome, Source, agrees, has_support, is_con
 
 // One possible size, and the regions whose definitions give it.
 pub data Value { square_meters: Fraction, regions: List<Text> }
+
+spec fn has_size(values: [Value], area: Fraction) -> Bool {
+  any value in values { same(value.square_meters, area) }
+}
 
 // `problems` are for the staff. `suggestion` is the one value that fits a flagged listing's
 // figures.
@@ -102,6 +106,18 @@ fn is_given(cell: Str) -> Bool { not unicode.trim(cell).is_empty() }
 fn Facts.units(self) -> List<Unit> { @amounts.map(amount => amount.unit) }
 
 fn Facts.meanings_elsewhere(self, tree: Tree, local_ids: [RegionId]) -> List<Meaning> {
+  // Every region in the tree that defines the units is tried.
+  claim every id: RegionId {
+    if tree.defines(id, @units()) and not local_ids.has(id) {
+      result.has(@meaning_in(tree, id, is_local: false))
+    }
+  }
+
+  claim every meaning in result {
+    tree.defines(meaning.region, @units())
+      and meaning == @meaning_in(tree, meaning.region, is_local: false)
+  }
+
   local = Set.of(local_ids)
   tree.defining_within(anywhere, @units())
     .filter(id => not local.has(id))
@@ -232,8 +248,21 @@ fn near_product(count: Fraction, size: Fraction, tolerance: Tolerance) -> Span {
 
 // Merges the meanings that come to the same size.
 fn Facts.values_of(self, tree: Tree, meanings: [Meaning]) -> List<Value> {
+  claim every meaning in meanings { has_size(result, meaning.square_meters) }
+  claim every value in result {
+    any meaning in meanings { same(value.square_meters, meaning.square_meters) }
+  }
+
   var by_size = Map<Fraction, Set<RegionId>>()
-  for meaning in meanings {
+  for at, meaning in meanings {
+    invariant every done in meanings[..at] {
+      any size in by_size.keys() { same(size, done.square_meters) }
+    }
+
+    invariant every size in by_size.keys() {
+      any done in meanings { same(size, done.square_meters) }
+    }
+
     var used = @units()
     if @bought is some(bought) and tree.has_sizes(meaning.region, [bought.unit]) {
       used.push(bought.unit)
