@@ -27,66 +27,163 @@ pub data Resolution {
   suggestion: Value? = none,
 }
 
-// What could be read from a listing. `bought` is the area that its price buys.
-data Facts { amounts: List<Amount>, sides: Span?, bought: Amount?, tolerance: Tolerance }
+// What could be read from a listing. `bought` is the area that its price buys, and `problems` say
+// why a figure is missing.
+data Facts {
+  amounts: List<Amount>,
+  sides: Span? = none,
+  bought: Amount? = none,
+  tolerance: Tolerance,
+  problems: List<Text> = [],
+}
 
 pub fn resolve(tree: Tree, listing: Listing, tolerance: Tolerance) -> Resolution {
   // A flagged listing always has a reason, which is what puts it in the queue.
   claim if result.outcome is :flagged { not result.problems.is_empty() }
+  claim if read_facts(tree, listing, tolerance) returns facts {
+    result == facts.resolve_at(tree, tree.locate(listing.location))
+  } else {
+    result.outcome is :flagged and result.values.is_empty()
+  }
 
-  var problems = List<Text>()
-  facts = read_facts(tree, listing, tolerance, edit problems) catch problem {
-    problems.push("can't read the area: {problem.reason}")
+  facts = read_facts(tree, listing, tolerance) catch problem {
+    problems: List<Text> = ["can't read the area: {problem.reason}"]
     return Resolution { outcome: :flagged, values: [], problems }
   }
 
-  place = tree.locate(listing.location)
-  local_ids = tree.most_local(place, facts.units())
-  local = local_ids.map(id => facts.meaning_in(tree, id, is_local: true))
+  facts.resolve_at(tree, tree.locate(listing.location))
+}
+
+fn Facts.resolve_at(self, tree: Tree, place: Place) -> Resolution {
+  spec local_regions = tree.most_local(place, @units())
+  spec is_flagged = result.outcome is :flagged
+
+  // A listing is flagged exactly when it contradicts every one of its most local definitions, and
+  // then it has a problem, which is what puts it in the queue.
+  claim is_flagged == every id in local_regions { not is_consistent(@meaning_in(tree, id, true)) }
+  claim if is_flagged or not @problems.is_empty() { not result.problems.is_empty() }
+
+  // It gets a size only from one of those that it fits, and only if no other size fits as well.
+  claim if result.outcome is :resolved(area) {
+    (any id in local_regions {
+      meaning = @meaning_in(tree, id, true)
+      is_consistent(meaning) and meaning.square_meters == area
+    })
+      and every id in local_regions {
+        meaning = @meaning_in(tree, id, true)
+        if is_consistent(meaning) { same(meaning.square_meters, area) }
+      }
+  }
+
+  // It's ambiguous only if there's a real choice of sizes.
+  claim if result.outcome is :ambiguous {
+    any first in local_regions {
+      any second in local_regions {
+        (one, other) = (@meaning_in(tree, first, true), @meaning_in(tree, second, true))
+        is_consistent(one)
+          and is_consistent(other)
+          and not same(one.square_meters, other.square_meters)
+      }
+    }
+  }
+
+  // No plot is published with a size that its sides or its price contradict.
+  claim if result.outcome is :resolved(area) {
+    (@sides is none or @sides_agree(area))
+      and (@bought is none or any id in local_regions { @price_agrees(area, tree, id, true) })
+  }
+
+  // No possible value is dropped, whether it's a local one or from anywhere else in the tree.
+  claim every id in local_regions {
+    meaning = @meaning_in(tree, id, true)
+    if is_flagged or is_consistent(meaning) { has_size(result.values, meaning.square_meters) }
+  }
+
+  claim every id: RegionId {
+    if is_flagged and tree.defines(id, @units()) and not local_regions.has(id) {
+      meaning = @meaning_in(tree, id, false)
+      if local_regions.is_empty() or has_support(meaning) {
+        has_size(result.values, meaning.square_meters)
+      }
+    }
+  }
+
+  // No other value is kept.
+  claim every value in result.values {
+    (any id in local_regions {
+      meaning = @meaning_in(tree, id, true)
+      same(value.square_meters, meaning.square_meters) and (is_flagged or is_consistent(meaning))
+    })
+      or any id: RegionId {
+        is_flagged and tree.defines(id, @units()) and {
+          meaning = @meaning_in(tree, id, false)
+          same(value.square_meters, meaning.square_meters)
+            and (local_regions.is_empty() or has_support(meaning))
+        }
+      }
+  }
+
+  local_ids = tree.most_local(place, @units())
+  local = local_ids.map(id => @meaning_in(tree, id, is_local: true))
+  prove every id in local_ids { local.has(@meaning_in(tree, id, true)) }
+  prove every meaning in local {
+    local_ids.has(meaning.region) and meaning == @meaning_in(tree, meaning.region, true)
+  }
 
   // There may be thousands of other meanings, and they only matter if no local one fits.
   others = if local.any(meaning => meaning.fits()) {
     []
   } else {
-    facts.meanings_elsewhere(tree, local_ids)
+    @meanings_elsewhere(tree, local_ids)
   }
 
   decided = verdict.decide(local, others)
-  values = facts.values_of(tree, decided.possible)
+  values = @values_of(tree, decided.possible)
+  var problems = @problems
   if decided.outcome is not :flagged {
     if place is :contradictory { problems.push(place.why_unsized([])) }
     return Resolution { outcome: decided.outcome, values, problems }
   }
 
-  problems.push(
-    if local.is_empty() { place.why_unsized(facts.units()) } else { facts.contradiction(local) }
-  )
-  fitting = facts.values_of(tree, decided.possible.filter(meaning => meaning.fits()))
-  has_figures = facts.sides is not none or facts.bought is not none
+  problems.push(if local.is_empty() { place.why_unsized(@units()) } else { @contradiction(local) })
+  fitting = @values_of(tree, decided.possible.filter(meaning => meaning.fits()))
+  has_figures = @sides is not none or @bought is not none
   suggestion = if has_figures and fitting is [only] { some(only) } else { none }
   Resolution { outcome: :flagged, values, problems, suggestion }
 }
 
 // Fails if the area can't be read. A figure that can't be read is a problem, but contradicts
 // nothing.
-fn read_facts(
-  tree: Tree,
-  listing: Listing,
-  tolerance: Tolerance,
-  edit problems: List<Text>,
-) -> Facts {
-  var facts = Facts {
-    amounts: tree.vocabulary.read_area(listing.area),
-    sides: none,
-    bought: none,
-    tolerance,
+fn read_facts(tree: Tree, listing: Listing, tolerance: Tolerance) -> Facts {
+  claim if tree.vocabulary.read_area(listing.area) returns amounts {
+    succeeds and result.amounts == amounts and result.tolerance == tolerance
+  } else {
+    fails
   }
 
+  // A figure that's given is either used or reported.
+  claim if succeeds and is_given(listing.sides) {
+    if sides.read_area(listing.sides) returns enclosed {
+      result.sides == some(enclosed)
+    } else {
+      result.sides is none and not result.problems.is_empty()
+    }
+  }
+
+  claim if succeeds and is_given(listing.price) and is_given(listing.unit_price) {
+    if prices.read_area(tree.vocabulary, listing.price, listing.unit_price) returns bought {
+      result.bought == some(bought)
+    } else {
+      result.bought is none and not result.problems.is_empty()
+    }
+  }
+
+  var facts = Facts { amounts: tree.vocabulary.read_area(listing.area), tolerance }
   if is_given(listing.sides) {
     {
       facts.sides = sides.read_area(listing.sides)
     } catch problem {
-      problems.push("can't use the sides: {problem.reason}")
+      facts.problems.push("can't use the sides: {problem.reason}")
     }
   }
 
@@ -94,7 +191,7 @@ fn read_facts(
     {
       facts.bought = prices.read_area(tree.vocabulary, listing.price, listing.unit_price)
     } catch problem {
-      problems.push("can't use the prices: {problem.reason}")
+      facts.problems.push("can't use the prices: {problem.reason}")
     }
   }
 
