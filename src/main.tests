@@ -76,6 +76,37 @@ test "each listing gets a line of JSON" with scenarios {
   })
 }
 
+const thirds = """
+  unit bigha
+  unit katha
+  region State
+    bigha = 3 katha
+    region Thirds
+      bigha = 100 m2
+    region Halves
+      katha = 1/4096 m2
+  """
+
+test "an exact size that resolve prints converts back to the seller's area" with scenarios {
+  with_tool(() => {
+    write_file("regions", thirds)
+    area = each("2 katha", "5 bigha 1/7 katha", "1 bigha 0.00000000001 katha")
+    input = header + "1,Thirds,{area},,,\n2,Halves,{area},,,\n3,State,{area},,,\n"
+    printed = run_command("resolve --regions regions", input: input).stdout
+      .lines()
+      .map(line => json.parse(line))
+    [in_thirds, in_halves, in_either] = printed else panic("there's a line for each listing")
+    exact = [in_thirds, in_halves].map(found => found.at("exact").text() + "")
+    expect in_either.at("possible").items().map(value => value.at("exact").text() + "") == exact
+    if area == "2 katha" { expect exact == ["200/3", "0.00048828125"] }
+    for at, district in ["Thirds", "Halves"] {
+      expect run_command(
+        "from-metric --regions regions --location {district} --units bigha,katha {exact[at]}"
+      ) == CommandResult { stdout: "{area}\t{district}, State\n" }
+    }
+  })
+}
+
 test "every listing comes out once, in order, in the seller's words" (rows: List<(Text, Text)>)
     with scenarios {
   var input = csv.Writer.for_programs(',')

@@ -25,9 +25,27 @@ data Possible { square_meters: RawJson, exact: Text, regions: List<Text> }
 Result is Json
 
 pub fn line(listing: Listing, resolution: Resolution) -> Text {
+  json.encode(result_for(listing, resolution)) + "\n"
+}
+
+fn result_for(listing: Listing, resolution: Resolution) -> Result {
+  claim result.id == listing.id and result.wording == listing.area
+
+  // Only a resolved listing is published with one size.
+  claim if resolution.outcome is :resolved(area) {
+    result.exact == some(area.exact()) and result.square_meters is not none
+  } else {
+    result.exact is none and result.square_meters is none
+  }
+
+  // Every possible value is written, with nothing rounded off its exact text.
+  claim result.possible.size == resolution.values.size and every at, value in resolution.values {
+    result.possible[at].exact == value.square_meters.exact()
+  }
+
   settled = if resolution.outcome is :resolved(area) { some(area) } else { none }
   range = span.around(resolution.values.map(value => value.square_meters))
-  written = Result {
+  Result {
     id: listing.id,
     wording: listing.area,
     status: resolution.outcome.status(),
@@ -42,8 +60,6 @@ pub fn line(listing: Listing, resolution: Resolution) -> Text {
     }),
     problems: resolution.problems,
   }
-
-  json.encode(written) + "\n"
 }
 
 fn searchable(area: Fraction) -> RawJson {
