@@ -5,19 +5,35 @@ import ./listings { Listing }
 import ./region_file
 import ./resolve
 import ./results
+import ./span { Tolerance }
+
+// The model's areas are in ticks, which are small enough for every one of them to be whole.
+const ticks_per_square_meter = 576_000
 
 // The regions in the order of their file, each with those above it. Two share the name Twin.
 table Spot   | path: Str {
+  anywhere   | ""
   north      | "North"
-  hill       | "Hill,North"
-  village    | "Village,Hill,North"
-  north_twin | "Twin,North"
+  hill       | "Hill, North"
+  village    | "Village, Hill, North"
+  north_twin | "Twin, North"
   south      | "South"
-  south_twin | "Twin,South"
+  south_twin | "Twin, South"
 }
 
-table Katha | square_meters: Int {
-  small     | 100
+// The first three may be tied together by subdivisions.
+table Measure | usual_square_meters: Int {
+  katha       | 100
+  bigha       | 2000
+  dhur        | 5
+  kanal       | 500
+  m2          | 1
+  ha          | 10_000
+}
+
+// A region's size for a unit, as a percentage of the usual one.
+table Scale | percent: Int {
+  usual     | 100
   close     | 104
   large     | 125
 }
@@ -27,122 +43,345 @@ table Bigha | kathas: Int {
   long      | 20
 }
 
-data Rules { katha: Katha?, bigha: Bigha? }
-
-type World = [Rules; 6]
-
-// A figure is the area as it would be with these sizes, so that it often fits some region.
-data Figure { katha: Katha, bigha: Bigha }
-
-type Bighas = Int where 1 <= it <= 2
-type Kathas = Int where 14 <= it <= 20
-
-data Plot {
-  spot: Spot?,
-  gives_path: Bool,
-  bighas: Bighas,
-  kathas: Kathas,
-  sides: Figure?,
-  price: Figure?,
+table Katha | dhurs: Int {
+  coarse    | 3
+  fine      | 20
 }
+
+type Tied = Measure where it is :katha | :bigha | :dhur
+
+// A region sizes at most one of the tied units, so no two definitions conflict.
+data Rules { size: (Tied, Scale)?, bigha: Bigha?, katha: Katha?, kanal: Scale? }
+
+// Has the rules of each Spot after `anywhere`.
+type World = [Rules; 6]
 
 fn Spot.own_name(self) -> Str { @path.cut(',').0 }
 
 fn Spot.is_in(self, other: Spot) -> Bool { @path.ends_with(other.path) }
 
+// This region and those above it, with the most local first.
+fn Spot.upward(self) -> List<Spot> { Spot.all.filter(above => @is_in(above)).reversed() }
+
+fn Measure.ticks(self, scale: Scale = :usual) -> Int {
+  @usual_square_meters * scale.percent * ticks_per_square_meter / 100
+}
+
 fn regions_text(world: World) -> Text {
-  var text = "unit bigha\nunit katha\n"
-  for spot in Spot.all {
-    (indent, rules) = ("  ".repeat(spot.path.count(",")), world[Int(spot)])
+  var text = "unit bigha\nunit katha\nunit dhur\nunit kanal\n"
+  for at, rules in world {
+    spot = Spot.all[at + 1]
+    indent = "  ".repeat(spot.path.count(","))
     text.add("{indent}region {spot.own_name()}\n")
-    if rules.katha is some(katha) { text.add("{indent}  katha = {katha.square_meters} m2\n") }
+    for (unit, scale) in [rules.size, rules.kanal.map(scale => (Measure.kanal, scale))].filter_map(
+      size => size
+    ) {
+      text.add("{indent}  {unit.name} = {unit.usual_square_meters * scale.percent}/100 m2\n")
+    }
+
     if rules.bigha is some(bigha) { text.add("{indent}  bigha = {bigha.kathas} katha\n") }
+    if rules.katha is some(katha) { text.add("{indent}  katha = {katha.dhurs} dhur\n") }
   }
 
   text
 }
 
-// Deeper regions come later, so each definition that's met replaces a less local one.
-fn sizes_at(world: World, spot: Spot) -> Figure? {
-  var found = Rules { katha: none, bigha: none }
-  for above in Spot.all {
-    if not spot.is_in(above) { continue }
-    found.katha = world[Int(above)].katha else found.katha
-    found.bigha = world[Int(above)].bigha else found.bigha
+// In ticks. Each subdivision is the most local one, and so is the size that it spreads.
+fn size_at(world: World, spot: Spot, unit: Measure) -> Int? {
+  if unit is :m2 | :ha { return unit.ticks() }
+  levels = spot.upward().filter(above => above != :anywhere).map(above => world[Int(above) - 1])
+  if unit is :kanal {
+    return unit.ticks(try levels.filter_map(rules => rules.kanal).first())
   }
 
-  Figure { katha: try found.katha, bigha: try found.bigha }
-}
+  // Each tied unit, in sixtieths of a katha.
+  var shares = Map.of_pairs([(Measure.katha, 60)])
+  if levels.filter_map(rules => rules.bigha).first() is some(bigha) {
+    shares[:bigha] = 60 * bigha.kathas
+  }
 
-fn Plot.area(self, sizes: Figure) -> Int {
-  (@bighas * sizes.bigha.kathas + @kathas) * sizes.katha.square_meters
-}
+  if levels.filter_map(rules => rules.katha).first() is some(katha) {
+    shares[:dhur] = 60 / katha.dhurs
+  }
 
-fn Plot.agreements(self, sizes: Figure) -> List<Bool> {
-  [@sides, @price].filter_map(figure => figure).map(figure => {
-    (@area(sizes) - @area(figure)).abs() * 100 <= 5 * @area(figure)
-  })
-}
-
-fn Plot.fits(self, sizes: Figure) -> Bool {
-  @kathas < sizes.bigha.kathas and not @agreements(sizes).has(false)
-}
-
-fn Plot.local_sizes(self, world: World) -> List<Figure> {
-  spot = @spot else return Spot.all.filter_map(anywhere => sizes_at(world, anywhere))
-  named = Spot.all.filter(
-    other => other == spot or (not @gives_path and other.own_name() == spot.own_name())
-  )
-  var found = List<Figure>()
-  for place in named {
-    if sizes_at(world, place) is some(sizes) {
-      found.push(sizes)
-    } else {
-      found.append(
-        Spot.all.filter(inner => inner.is_in(place)).filter_map(inner => sizes_at(world, inner))
-      )
+  for (sized, scale) in levels.filter_map(rules => rules.size) {
+    if sized == unit { return unit.ticks(scale) }
+    if shares.has(sized) and shares.has(unit) {
+      return sized.ticks(scale) * shares[unit] / shares[sized]
     }
   }
 
-  found
+  none
 }
 
-// The status, and the possible areas in order.
-fn Plot.expected(self, world: World) -> (Text, List<Int>) {
-  local = @local_sizes(world)
-  fitting = Set.of(local.filter(sizes => @fits(sizes)).map(sizes => @area(sizes))).keys()
-  if fitting.size == 1 { return ("resolved", fitting) }
-  if fitting.size > 1 { return ("ambiguous", fitting.sorted()) }
+type Location = name(Spot) | path(Spot) | misspelled_in(Spot) | contradictory
+
+table Wording      | units: Str {
+  bigha_katha      | "bigha katha"
+  katha            | "katha"
+  bigha_katha_dhur | "bigha katha dhur"
+  katha_dhur       | "katha dhur"
+  kanal            | "kanal"
+  kanal_katha      | "kanal katha"
+  katha_m2         | "katha m2"
+  standard         | "ha m2"
+  backward         | "katha bigha"
+}
+
+// These lie on both sides of each subdivision.
+table Count     | sixths: Int | text: Str {
+  two           | 12          | "2"
+  one           | 6           | "1"
+  third         | 2           | "1/3"
+  three         | 18          | "3"
+  under_sixteen | 95          | "15 5/6"
+  sixteen       | 96          | "16"
+  under_twenty  | 117         | "19.5"
+  twenty        | 120         | "20"
+}
+
+// Where an area lies from its figure: on it, at either end of the tolerance, or just past that.
+table Miss | side: Int | past: Int {
+  exact    | 0         | 0
+  highest  | 1         | 0
+  lowest   | -1        | 0
+  too_high | 1         | 1
+  too_low  | -1        | 1
+}
+
+// A figure is made from the area as it would be in some region, so that it often fits one.
+data Figure { like: Spot, miss: Miss }
+
+type Shape = rectangle | in_feet | triangle | four_sides
+type Sides = given(Shape, Figure) | unreadable
+type Price = given(per: Measure, Figure) | unreadable | total_only
+
+data Plot { location: Location, wording: Wording, counts: [Count; 3], sides: Sides?, price: Price? }
+
+// A number of ticks that needn't be whole.
+data Ratio { top: i128, bottom: i128 }
+
+// One plot, with all that decides its result.
+data Case { world: World, plot: Plot, tolerance: Tolerance }
+
+// The plot as it reads in one region. `agreements` has an entry for each figure.
+data Reading { spot: Spot, area: Int, is_nested: Bool, agreements: List<Bool> }
+
+fn Reading.fits(self) -> Bool { @is_nested and not @agreements.has(false) }
+
+fn Case.units(self) -> List<Measure> {
+  @plot.wording.units.words().filter_map(name => Measure.from_name(name))
+}
+
+fn Case.has_sizes(self, spot: Spot, units: [Measure]) -> Bool {
+  units.all(unit => size_at(@world, spot, unit) is not none)
+}
+
+// A figure may be made from a region that has no size for a unit, and then takes the usual one.
+fn Case.size(self, spot: Spot, unit: Measure) -> Int {
+  size_at(@world, spot, unit) else unit.ticks()
+}
+
+// The area of the parts from `first` on.
+fn Case.area(self, spot: Spot, first: Int = 0) -> Int {
+  var sixths = 0
+  for at, unit in @units() {
+    if at >= first { sixths += @plot.counts[at].sixths * @size(spot, unit) }
+  }
+
+  sixths / 6
+}
+
+fn Case.figure(self, figure: Figure) -> Ratio {
+  parts_of_figure = 10_000 + figure.miss.side * (@tolerance.units + figure.miss.past)
+  Ratio { top: @area(figure.like) * 10_000, bottom: max(parts_of_figure, 1) }
+}
+
+// Returns the sides as a seller writes them, and the most that they enclose.
+fn Case.sides(self, shape: Shape, figure: Figure) -> (Text, Ratio) {
+  wanted = @figure(figure)
+  length = "{wanted.top}/{wanted.bottom * ticks_per_square_meter * 4}"
+  if shape is :rectangle { return ("{length} x 4 m", wanted) }
+  if shape is :in_feet { return ("{length} m x 40000/3048 ft", wanted) }
+
+  // A known triangle or trapezoid, scaled by whole centimeters to about the wanted area.
+  lengths: List<Int> = if shape is :triangle { [13, 14, 15] } else { [4, 5, 10, 5] }
+  enclosed = if shape is :triangle { 84 } else { 28 }
+  scale =
+    max(Int(wanted.top * 10_000 / (wanted.bottom * ticks_per_square_meter * enclosed)).isqrt(), 1)
+  (
+    lengths.map(side => "{side * scale}/100").join(" x ") + " m",
+    Ratio { top: i128(scale * scale) * enclosed * ticks_per_square_meter, bottom: 10_000 },
+  )
+}
+
+fn Case.is_not_above(self, area: Int, figure: Ratio) -> Bool {
+  (figure.bottom * area - figure.top) * 10_000 <= figure.top * @tolerance.units
+}
+
+fn Case.is_near(self, area: Int, figure: Ratio) -> Bool {
+  @is_not_above(area, figure)
+    and (figure.top - figure.bottom * area) * 10_000 <= figure.top * @tolerance.units
+}
+
+// The region itself if it has these units, and otherwise those inside it that have.
+fn Case.nearest(self, spot: Spot, units: [Measure]) -> List<Spot> {
+  if @has_sizes(spot, units) { return [spot] }
+  Spot.all.filter(inner => inner.is_in(spot) and @has_sizes(inner, units))
+}
+
+fn Case.reading(self, spot: Spot, is_local: Bool) -> Reading {
+  area = @area(spot)
+  var is_nested = true, agreements = List<Bool>()
+  for at, unit in @units() {
+    if @area(spot, at + 1) >= @size(spot, unit) { is_nested = false }
+  }
+
+  if @plot.sides is some(:given(shape, figure)) {
+    enclosed = @sides(shape, figure).1
+    agreements.push(
+      if shape is :four_sides { @is_not_above(area, enclosed) } else { @is_near(area, enclosed) }
+    )
+  }
+
+  if @plot.price is some(:given(per, figure)) {
+    paid = @figure(figure)
+    agreements.push(@nearest(spot, [per]).any(sized_in => {
+      bought = Ratio {
+        top: paid.top * @size(sized_in, per),
+        bottom: paid.bottom * @size(figure.like, per),
+      }
+
+      (is_local or sized_in == spot) and @is_near(area, bought)
+    }))
+  }
+
+  Reading { spot, area, is_nested, agreements }
+}
+
+fn Case.local_spots(self) -> List<Spot> {
+  named: List<Spot> = match @plot.location {
+    :name(spot) => Spot.all.filter(other => other.own_name() == spot.own_name())
+    :misspelled_in(:anywhere) | :contradictory =>
+      return [Spot.anywhere].filter(spot => @has_sizes(spot, @units()))
+    :path(spot) | :misspelled_in(spot) => [spot]
+  }
+
+  named.flat_map(spot => @nearest(spot, @units()))
+}
+
+// The status, and the readings that are possible.
+fn Case.expected(self) -> (Text, List<Reading>) {
+  local = @local_spots().map(spot => @reading(spot, is_local: true))
+  fitting = local.filter(reading => reading.fits())
+  if areas_of(fitting).size == 1 { return ("resolved", fitting) }
+  if areas_of(fitting).size > 1 { return ("ambiguous", fitting) }
 
   rivals = Spot.all
-    .filter_map(spot => sizes_at(world, spot))
-    .filter(sizes => local.is_empty() or @fits(sizes) or @agreements(sizes).has(true))
-  ("flagged", Set.of((local + rivals).map(sizes => @area(sizes))).keys().sorted())
+    .filter(spot => @has_sizes(spot, @units()))
+    .map(spot => @reading(spot, is_local: false))
+    .filter(reading => local.is_empty() or reading.fits() or reading.agreements.has(true))
+  ("flagged", local + rivals)
 }
 
-fn Plot.listing(self) -> Listing {
-  Listing {
-    location: @spot.map(spot => "{if @gives_path { spot.path } else { spot.own_name() }}") else "",
-    area: "{@bighas} bigha {@kathas} katha",
-    sides: @sides.map(figure => "{@area(figure)}/4 x 4 m") else "",
-    price: @price.map(figure => "{@area(figure) * 30}") else "",
-    unit_price: "30 per sq m",
+fn areas_of(readings: [Reading]) -> List<Int> {
+  Set.of(readings.map(reading => reading.area)).keys().sorted()
+}
+
+fn Case.problem_count(self, status: Str) -> Int {
+  [
+    status == "flagged" or @plot.location is :contradictory,
+    @plot.sides is some(:unreadable),
+    @plot.price is some(:unreadable),
+  ].count(is_problem => is_problem)
+}
+
+fn Case.listing(self) -> Listing {
+  var terms = List<Text>()
+  for at, unit in @units() { terms.push("{@plot.counts[at].text} {unit.name}") }
+
+  var listing = Listing { area: terms.join(" ") }
+  listing.location = match @plot.location {
+    :name(spot) => "{spot.own_name()}"
+    :path(spot) => "{spot.path}"
+    :misspelled_in(spot) => "Hil, {spot.path}"
+    :contradictory => "Hill, South"
+  }
+
+  match @plot.sides {
+    some(:given(shape, figure)) => listing.sides = @sides(shape, figure).0
+    some(:unreadable) => listing.sides = "30 x 40"
+    none => {}
+  }
+
+  match @plot.price {
+    some(:given(per, figure)) => {
+      listing.price = "{@figure(figure).top}"
+      listing.unit_price = "{@figure(figure).bottom * @size(figure.like, per)} per {per.name}"
+    }
+    some(:unreadable) => {
+      listing.price = "on request"
+      listing.unit_price = "30 per sq m"
+    }
+    some(:total_only) => listing.price = "30 lakh"
+    none => listing.unit_price = "30 per sq m"
+  }
+
+  listing
+}
+
+// In square meters, to the nearest of this many places.
+fn decimal_text(ticks: Int, places: Int) -> Text {
+  scale = 10.pow(places)
+  scaled = Int((i128(ticks) * scale * 2 + ticks_per_square_meter) / (2 * ticks_per_square_meter))
+  "{scaled / scale}.{(scaled % scale).zero_pad(places)}".trim_end_chars("0").trim_suffix(".")
+}
+
+fn searchable_text(ticks: Int) -> Text { decimal_text(ticks, 2) }
+
+// A tick is a ninth of a number that has nine decimal places.
+fn exact_text(ticks: Int) -> Text {
+  common = ticks.gcd(ticks_per_square_meter)
+  if ticks % 9 == 0 {
+    decimal_text(ticks, 9)
+  } else {
+    "{ticks / common}/{ticks_per_square_meter / common}"
   }
 }
 
-test "results agree with a plain model" (world: World, plots: List<Plot>) {
+// A number or a text as it's written, without its quotes, or "" if it's left out.
+fn written(found: json.Node, name: Str) -> Text {
+  if found.at(name).has_value() { found.at(name).json().trim_chars("\"") } else { "" }
+}
+
+fn Case.check_result(self, line: Str) {
+  document = json.parse(line)
+  found = document.root()
+  (status, readings) = @expected()
+  areas = areas_of(readings)
+  expect written(found, "status") == status
+  expect found.at("possible")
+      .items()
+      .map(value => (written(value, "exact"), written(value, "square_meters")))
+      .sorted()
+    == areas.map(area => (exact_text(area), searchable_text(area))).sorted()
+  expect written(found, "square_meters")
+    == if status == "resolved" { searchable_text(areas[0]) } else { "" }
+  expect written(found, "exact") == if status == "resolved" { exact_text(areas[0]) } else { "" }
+  expect written(found, "min_square_meters")
+    == (areas.first().map(area => searchable_text(area)) else "")
+  expect written(found, "max_square_meters")
+    == (areas.last().map(area => searchable_text(area)) else "")
+  expect found.at("problems").items().count() == @problem_count(status)
+}
+
+test "results agree with a plain model" (world: World, plots: List<Plot>, tolerance: Tolerance) {
   tree = region_file.read_tree(regions_text(world))
   for plot in plots {
-    listing = plot.listing()
-    found = json.parse(results.line(listing, resolve.resolve(tree, listing, 5)))
-    (status, areas) = plot.expected(world)
-    expect found.at("status").text() == status
-    expect found.at("possible").items().map(value => value.at("square_meters").int()).sorted()
-      == areas
-    expect found.at("square_meters").opt_int()
-      == if status == "resolved" { areas.first() } else { none }
-    expect found.at("min_square_meters").opt_int() == areas.first()
-    expect found.at("max_square_meters").opt_int() == areas.last()
-    expect (found.at("problems").items().count() > 0) == (status == "flagged")
+    for percent in [tolerance, 5] {
+      case = Case { world, plot, tolerance: percent }
+      listing = case.listing()
+      case.check_result(results.line(listing, resolve.resolve(tree, listing, percent)))
+    }
   }
 }
