@@ -4,6 +4,7 @@ import json
 import server/scenarios {
   CommandResult, check_all_or_nothing, read_file, run_command, start_command, write_file,
 }
+import ./model { Plot, World }
 import ./samples
 
 fn with_tool(scene: fn()) {
@@ -170,6 +171,23 @@ test "the listings that have problems are saved in the queue" with scenarios {
     // A later run leaves none of the old rows behind.
     expect run_command("resolve --regions regions --queue queue", input: header).exit_code == 0
     expect queued() == []
+  })
+}
+
+test "a whole run agrees with the model" (world: World, plots: List<Plot>, tolerance: Tolerance)
+    with scenarios {
+  with_tool(() => {
+    write_file("regions", model.regions_text(world))
+    write_file("listings", model.listings_text(world, plots, tolerance))
+    ran = run_command("resolve --regions regions listings --queue queue --tolerance {tolerance}")
+    expect ran.exit_code == 0
+    model.check_run(
+      world,
+      plots,
+      tolerance,
+      ran.stdout,
+      read_file("queue") else panic("the queue was saved"),
+    )
   })
 }
 

@@ -1,10 +1,13 @@
 // Compares the resolver with a plain model in whole numbers, over small generated trees. The model
 // calls none of the program's code.
+import csv
 import json
+import ./convert
 import ./listings { Listing }
 import ./region_file
 import ./resolve
 import ./results
+import ./review_queue { Queue }
 import ./span { Tolerance }
 
 // The model's areas are in ticks, which are small enough for every one of them to be whole.
@@ -54,7 +57,7 @@ type Tied = Measure where it is :katha | :bigha | :dhur
 data Rules { size: (Tied, Scale)?, bigha: Bigha?, katha: Katha?, kanal: Scale? }
 
 // Has the rules of each Spot after `anywhere`.
-type World = [Rules; 6]
+pub type World = [Rules; 6]
 
 fn Spot.own_name(self) -> Str { @path.cut(',').0 }
 
@@ -67,7 +70,7 @@ fn Measure.ticks(self, scale: Scale = :usual) -> Int {
   @usual_square_meters * scale.percent * ticks_per_square_meter / 100
 }
 
-fn regions_text(world: World) -> Text {
+pub fn regions_text(world: World) -> Text {
   var text = "unit bigha\nunit katha\nunit dhur\nunit kanal\n"
   for at, rules in world {
     spot = Spot.all[at + 1]
@@ -156,7 +159,13 @@ type Shape = rectangle | in_feet | triangle | four_sides
 type Sides = given(Shape, Figure) | unreadable
 type Price = given(per: Measure, Figure) | unreadable | total_only
 
-data Plot { location: Location, wording: Wording, counts: [Count; 3], sides: Sides?, price: Price? }
+pub data Plot {
+  location: Location,
+  wording: Wording,
+  counts: [Count; 3],
+  sides: Sides?,
+  price: Price?,
+}
 
 // A number of ticks that needn't be whole.
 data Ratio { top: i128, bottom: i128 }
@@ -288,6 +297,27 @@ fn areas_of(readings: [Reading]) -> List<Int> {
   Set.of(readings.map(reading => reading.area)).keys().sorted()
 }
 
+// The regions that are named for one area. Each is the highest that passes the same sizes down, for
+// the area's units and the price's.
+fn Case.origins(self, readings: [Reading], area: Int) -> List<Text> {
+  var paths = Set<Text>()
+  for reading in readings.filter(reading => reading.area == area) {
+    var used = @units(), origin = reading.spot
+    if @plot.price is some(:given(per, _)) and @has_sizes(reading.spot, [per]) { used.push(per) }
+    for above in reading.spot.upward() {
+      if used.any(unit => size_at(@world, above, unit) != size_at(@world, reading.spot, unit)) {
+        break
+      }
+
+      origin = above
+    }
+
+    paths.add(if origin == :anywhere { "anywhere" } else { origin.path })
+  }
+
+  paths.keys().sorted()
+}
+
 fn Case.problem_count(self, status: Str) -> Int {
   [
     status == "flagged" or @plot.location is :contradictory,
@@ -373,15 +403,105 @@ fn Case.check_result(self, line: Str) {
   expect written(found, "max_square_meters")
     == (areas.last().map(area => searchable_text(area)) else "")
   expect found.at("problems").items().count() == @problem_count(status)
+  for value in found.at("possible").items() {
+    area = areas.first_where(area => exact_text(area) == written(value, "exact"))
+      else panic("it was expected")
+    expect value.at("regions").items().map(region => region.text() + "").sorted()
+      == @origins(readings, area)
+  }
 }
 
-test "results agree with a plain model" (world: World, plots: List<Plot>, tolerance: Tolerance) {
+// Checks the cells of a queue's row that follow the listing's own.
+fn Case.check_review(self, cells: [Text], line: Str) {
+  [status, problems, possible, suggestion] =
+    cells else panic("the queue has four columns of its own")
+  (expected_status, readings) = @expected()
+  expect status == expected_status
+  expect problems
+    == json.parse(line).at("problems").items().map(problem => problem.text() + "").join("; ")
+  expect possible.split_text(" or ").map(area => "{area}").filter(area => area != "").sorted()
+    == areas_of(readings).map(area => searchable_text(area)).sorted()
+
+  fitting = readings.filter(reading => reading.fits() and not reading.agreements.is_empty())
+  if status == "flagged" and areas_of(fitting) is [area] {
+    (size, regions) = suggestion.cut_text(" sq m, as in ")
+    expect size == "the figures fit {searchable_text(area)}"
+    expect (regions else "").split_text(" or ").map(region => "{region}").sorted()
+      == @origins(fitting, area)
+  } else {
+    expect suggestion == ""
+  }
+}
+
+fn cells_of(listing: Listing) -> List<Text> {
+  [listing.id, listing.location, listing.area, listing.sides, listing.price, listing.unit_price]
+}
+
+// The plots as a file has them, below its header.
+fn listings_of(world: World, plots: [Plot], tolerance: Tolerance) -> List<Listing> {
+  List.filled_by(plots.size, at => Listing {
+    ..Case { world, plot: plots[at], tolerance }.listing(),
+    line: at + 2,
+    id: "plot{at}",
+  })
+}
+
+pub fn listings_text(world: World, plots: [Plot], tolerance: Tolerance) -> Text {
+  var rows = csv.Writer.for_programs(',')
+  rows.write_row(["id", "location", "area", "sides", "price", "unit_price"])
+  for listing in listings_of(world, plots, tolerance) { rows.write_row(cells_of(listing)) }
+  rows.take_text()
+}
+
+// Checks all that a run printed, and its whole queue.
+pub fn check_run(world: World, plots: [Plot], tolerance: Tolerance, printed: Str, queue: Str) {
+  lines = printed.lines()
+  expect lines.size == plots.size
+  var rows = csv.rows(queue, ',')[1..].reversed()
+  for at, listing in listings_of(world, plots, tolerance) {
+    case = Case { world, plot: plots[at], tolerance }
+    expect json.parse(lines[at]).at("id").text() == listing.id
+    case.check_result(lines[at])
+    if case.problem_count(case.expected().0) == 0 { continue }
+    row = rows.pop() else panic("{listing.id} is in the queue")
+    expect row[0] == "{listing.line}" and row[1..7] == cells_of(listing)
+    case.check_review(row[7..], lines[at])
+  }
+
+  expect rows == []
+}
+
+test "the results and the queue agree with a plain model" (
+  world: World,
+  plots: List<Plot>,
+  tolerance: Tolerance,
+) {
   tree = region_file.read_tree(regions_text(world))
-  for plot in plots {
-    for percent in [tolerance, 5] {
-      case = Case { world, plot, tolerance: percent }
-      listing = case.listing()
-      case.check_result(results.line(listing, resolve.resolve(tree, listing, percent)))
+  for percent in [tolerance, 5] {
+    var printed = "", queue = Queue.new()
+    for listing in listings_of(world, plots, percent) {
+      resolution = resolve.resolve(tree, listing, percent)
+      printed.add(results.line(listing, resolution))
+      queue.add_if_doubtful(listing, resolution)
+    }
+
+    check_run(world, plots, percent, printed, queue.take_text())
+  }
+}
+
+test "each possible value converts back in each of its regions" (world: World, plots: List<Plot>) {
+  tree = region_file.read_tree(regions_text(world))
+  for at, listing in listings_of(world, plots, 5) {
+    unit_names = plots[at].wording.units.replace(" ", ",")
+    found = json.parse(results.line(listing, resolve.resolve(tree, listing, 5)))
+    for value in found.at("possible").items() {
+      exact = value.at("exact").text()
+      for region in value.at("regions").items() {
+        back = convert.from_metric(tree, region.text(), exact, unit_names)
+        for area in [listing.area[..], back.cut('\t').0] {
+          expect convert.to_metric(tree, region.text(), area).cut('\t').0 == exact
+        }
+      }
     }
   }
 }
