@@ -33,6 +33,24 @@ expect_count out '"status":"ambiguous","min_square_meters":2300,"max_square_mete
 expect_count out '"status":"flagged"' 100
 expect_count queue ',flagged,' 100
 
+# Each listing comes out in order, and a resolved one has its own district's size. The price is per
+# katha, so it supports every size, and the others keep all 100 from all 750 districts.
+awk '{
+  id = NR - 1
+  start = "{\"id\":\"" id "\",\"wording\":\"1 bigha 3 katha\","
+  if (id % 1000 > 1) {
+    area = 23 * (100 + id % 750 % 100)
+    start = start "\"status\":\"resolved\",\"square_meters\":" area ",\"exact\":\"" area "\","
+  } else if (gsub(/"exact"/, "&") != 100 || gsub(/"D[0-9]+, Country"/, "&") != 750) {
+    print "listing " id " lost a value or a region"
+    exit 1
+  }
+  if (index($0, start) != 1) { print "expected " start " but got " substr($0, 1, 200); exit 1 }
+}' out
+
+queued=$(sed 1d queue | cut -d , -f 2)
+[ "$queued" = "$(seq 1 1000 99999)" ] || { echo "the wrong listings are queued: $queued"; exit 1; }
+
 # The longest number that's read, one digit more, and cells of about a megabyte.
 awk 'function repeat(text, times,  all) {
   for (; times > 0; times = int(times / 2)) { if (times % 2) all = all text; text = text text }
@@ -50,3 +68,10 @@ BEGIN {
 "$PROGRAM" resolve --regions regions --queue queue listings > out
 expect_count out '"status":"flagged"' 3
 expect_count out '"id":"figures".*"status":"resolved","square_meters":101,' 1
+
+# The longest area that's read has more digits in square meters, and still converts back.
+long=$(awk 'BEGIN { printf "1."; for (digits = 1; digits < 5000; digits++) printf "3" }')
+printf 'id,location,area,sides,price,unit_price\n1,D1,%s katha,,,\n' "$long" > listings
+exact=$("$PROGRAM" resolve --regions regions listings | sed 's/.*"exact":"\([^"]*\)".*/\1/')
+back=$("$PROGRAM" from-metric --regions regions --location D1 --units katha "$exact" | cut -f 1)
+[ "$back" = "$long katha" ] || { echo "the longest area didn't convert back"; exit 1; }
