@@ -56,8 +56,9 @@ type Tied = Measure where it is :katha | :bigha | :dhur
 // A region sizes at most one of the tied units, so no two definitions conflict.
 data Rules { size: (Tied, Scale)?, bigha: Bigha?, katha: Katha?, kanal: Scale? }
 
-// Has the rules of each Spot after `anywhere`.
-pub type World = [Rules; 6]
+// Has the rules of each Spot after `anywhere`. It's none for one that inherits everything, which
+// would otherwise be rare.
+pub type World = [Rules?; 6]
 
 fn Spot.own_name(self) -> Str { @path.cut(',').0 }
 
@@ -72,10 +73,11 @@ fn Measure.ticks(self, scale: Scale = :usual) -> Int {
 
 pub fn regions_text(world: World) -> Text {
   var text = "unit bigha\nunit katha\nunit dhur\nunit kanal\n"
-  for at, rules in world {
+  for at, own in world {
     spot = Spot.all[at + 1]
     indent = "  ".repeat(spot.path.count(","))
     text.add("{indent}region {spot.own_name()}\n")
+    rules = own else continue
     for (unit, scale) in [rules.size, rules.kanal.map(scale => (Measure.kanal, scale))].filter_map(
       size => size
     ) {
@@ -92,7 +94,8 @@ pub fn regions_text(world: World) -> Text {
 // In ticks. Each subdivision is the most local one, and so is the size that it spreads.
 fn size_at(world: World, spot: Spot, unit: Measure) -> Int? {
   if unit is :m2 | :ha { return unit.ticks() }
-  levels = spot.upward().filter(above => above != :anywhere).map(above => world[Int(above) - 1])
+  levels =
+    spot.upward().filter(above => above != :anywhere).filter_map(above => world[Int(above) - 1])
   if unit is :kanal {
     return unit.ticks(try levels.filter_map(rules => rules.kanal).first())
   }

@@ -93,12 +93,29 @@ pub fn Tree.new(take vocabulary: Vocabulary, outlines: [Outline]) -> Tree {
     }
   }
 
+  // One that has none has just its parent's sizes, however far up those were defined.
+  claim if succeeds {
+    every id, outline in outlines {
+      if outline.definitions.is_empty() and outline.parent is some(parent) {
+        every unit: Unit {
+          result.known_size(id, unit) == result.known_size(parent, unit)
+        }
+      }
+    }
+  }
+
   var regions = List<Region>(), by_name = Map<Text, List<RegionId>>()
   for id, outline in outlines {
     invariant regions.size == id and if id > 0 { regions[anywhere].end == id }
     invariant every done in 0..id {
       regions[done].parent == outlines[done].parent
         and if not outlines[done].definitions.is_empty() { regions[done].sized_by == done }
+    }
+
+    invariant every done in 0..id {
+      if outlines[done].definitions.is_empty() and outlines[done].parent is some(parent) {
+        regions[done].sized_by == regions[parent].sized_by
+      }
     }
 
     var region = Region {

@@ -1,3 +1,4 @@
+import ./region_file
 import ./samples
 
 fn located(location: Str) -> Text {
@@ -45,4 +46,18 @@ test origins {
   "Patna", "acre"       => "anywhere"
   "Atlantis", "acre"    => "anywhere"
   "Atlantis", "katha"   => ""
+}
+
+test "the most local definition wins at any depth, and the rest are inherited from the top" {
+  var text = "unit bigha\nunit katha\nregion Top\n bigha = 20 katha\n"
+  for depth in 1..=40 {
+    text.add("{" ".repeat(depth)}region R{depth}\n")
+    if depth % 4 == 1 { text.add("{" ".repeat(depth)} katha = {depth} m2\n") }
+  }
+
+  tree = region_file.read_tree(text)
+  for depth in 1..=40 {
+    [id] = tree.most_local(tree.locate("R{depth}, Top"), [:local("bigha")]) else panic("one region")
+    expect tree.size(id, :local("bigha")).exact() == "{20 * (depth - (depth - 1) % 4)}"
+  }
 }
