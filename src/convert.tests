@@ -7,6 +7,12 @@ test "an area has a line for each size that its location may have" {
   expect to_metric(tree, "Danapur", "2 bigha 3 katha") == "5437.9633176\tPatna, Bihar, India\n"
   expect to_metric(tree, "", "1 marla")
     == "25.29285264\tPunjab, India\n19.23092928\tJalandhar, Punjab, India\n"
+  expect to_metric(tree, "India", "1 katha").lines().map(line => line.cut(',').0 + "") == [
+    "126.4642632\tPatna",
+    "176.6319048\tMuzaffarpur",
+    "126.4642632\tAurangabad",
+    "66.8901888\tWest Bengal",
+  ]
   expect to_metric(tree, "Patna", "1 kanal 2 marla") fails Unreadable {
     reason: "no region at this location defines kanal and marla",
   }

@@ -139,6 +139,9 @@ test "a damaged file of listings stops the run before any output" with scenarios
     ) == refusal(1, "standard input: line 3: a row has a different number of cells than the header")
     expect run_command("resolve --regions regions", input: "id,area\n")
       == refusal(1, "standard input: there's no column named location")
+    write_file("twice", "id,location,area,sides,Sides\n1,,1 ha,,1 x 1 m\n")
+    expect run_command("resolve --regions regions twice")
+      == refusal(1, "twice: line 1: two columns have the same name")
     expect run_command("resolve --regions regions", input: [0xff])
       == refusal(1, "standard input: it isn't UTF-8")
   })
@@ -171,6 +174,15 @@ test "the listings that have problems are saved in the queue" with scenarios {
     // A later run leaves none of the old rows behind.
     expect run_command("resolve --regions regions --queue queue", input: header).exit_code == 0
     expect queued() == []
+  })
+}
+
+test "the queue gives a listing's line in its file, and keeps one that's repeated" with scenarios {
+  with_tool(() => {
+    input = header + "1,\"Station Road,\nPatna\",big,,,\n\n2,,big,,,\n2,,big,,,\n"
+    expect run_command("resolve --regions regions --queue queue", input: input).stdout.lines().size
+      == 3
+    expect queued().map(row => row[..3].join("|")) == ["2|1|Station Road,\nPatna", "5|2|", "6|2|"]
   })
 }
 

@@ -21,6 +21,13 @@ test money {
   "0"                      => "refused"
 }
 
+test "each word for a large amount has its own factor" {
+  expect money("2 {each("k", "thousand")}") == "2000"
+  expect money("2 {each("L", "lac", "lacs", "lakh", "lakhs")}") == "200000"
+  expect money("2 {each("mn", "million")}") == "2000000"
+  expect money("2 {each("cr", "crore", "crores")}") == "20000000"
+}
+
 test area {
   "6 lakh", "Rs 500/- Per Sq. Ft." => "1200 sq ft"
   "1 crore", "30 lakh/acre"        => "10/3 acre"

@@ -1,3 +1,4 @@
+import ./region_file
 import ./samples
 
 fn resolved(
@@ -80,4 +81,36 @@ test "what can't be read is reported, and contradicts nothing" {
   expect resolved("Patna, Punjab", "1 ha").problems
     == ["the location names regions that aren't inside one another"]
   expect resolved("Patna", "big").summary() == "flagged"
+}
+
+fn resolved_in(regions_text: [Str], location: Str, area: Str) -> Resolution {
+  tree = region_file.read_tree("unit bigha\nunit katha\n" + regions_text.join("\n"))
+  resolve(tree, Listing { location, area }, 5)
+}
+
+test "one area is one value, even if its parts differ between regions" {
+  found = resolved_in(
+    [
+      "region A", " bigha = 200 m2", " katha = 10 m2", "region B", " bigha = 200.5 m2",
+      " katha = 9.5 m2",
+    ],
+    "",
+    "1 bigha 1 katha",
+  )
+  expect found.summary() == "resolved 210" and found.values[0].regions == ["A", "B"]
+}
+
+test "sizes that only differ past the second place are still two values" {
+  found = resolved_in(
+    ["region A", " katha = 10 m2", "region B", " katha = 10.000000000001 m2"],
+    "",
+    "1 katha",
+  )
+  expect found.summary() == "ambiguous 10 10"
+}
+
+test "a town that has its district's name keeps both sizes" {
+  district = ["region Patna", " katha = 100 m2", " region Patna", "  katha = 90 m2"]
+  expect resolved_in(district, each("Patna", "Patna, Patna"), "1 katha").summary()
+    == "ambiguous 100 90"
 }

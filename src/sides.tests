@@ -34,6 +34,23 @@ test "a rectangle's own area agrees with its two sides, and with its four" (
   expect read_area("{a} x {b} x {a} x {b} m").includes(square_meters)
 }
 
+test "each spelling of a length has its legal size" {
+  (spellings, meters) = each(
+    ("m mt mtrs meter metres", "1"),
+    ("yd yards gaj", "0.9144"),
+    ("ft. foot feet ' ’ ′", "0.3048"),
+    ("in inch inches \" ” \u{2033} ''", "0.0254"),
+  )
+  for spelling in spellings.words() { expect meters_in(spelling).exact() == meters }
+}
+
+test "four sides allow all that they could enclose, even if that's irrational" {
+  // The most is the square root of 27/16, which is 1.2990381…
+  allowed = read_area("1 x 1 x 1 x 2 m")
+  expect allowed.includes(fraction.ratio(each(1, 12_990_381), 10_000_000))
+  expect not allowed.includes(fraction.ratio(12_990_392, 10_000_000))
+}
+
 test "a square root's span includes the root" (top: u64, bottom: Positive) {
   square = fraction.ratio(top, bottom)
   root = square_root(square)

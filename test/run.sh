@@ -48,6 +48,14 @@ expect_text queue '3,bad,Patna,2 katha'
 expect_exit 2 "$PROGRAM" resolve --regions regions --queue listings < listings
 expect_text err 'one of the inputs'
 
+# A run whose results were lost says so, and leaves the last queue alone.
+if [ -w /dev/full ]; then
+  echo old > queue
+  expect_exit 3 sh -c '"$PROGRAM" resolve --regions regions --queue queue listings > /dev/full'
+  expect_text err 'the output is incomplete'
+  expect_text queue old
+fi
+
 expect_exit 2 "$PROGRAM" to-metric --regions missing '1 acre'
 expect_text err 'no such file or folder'
 
