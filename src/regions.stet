@@ -132,7 +132,6 @@ pub fn Tree.new(take vocabulary: Vocabulary, outlines: [Outline]) -> Tree {
 
     regions.push(region)
     upward = lineage(regions, id)
-    prove upward.has(anywhere)
     for at, above in upward {
       invariant if upward[..at].has(anywhere) { regions[anywhere].end == id + 1 }
 

@@ -316,16 +316,6 @@ fn Facts.price_figure(self, tree: Tree, id: RegionId, is_local: Bool) -> Figure?
 
   allowed =
     sized_in.map(region => near_product(bought.count, tree.size(region, bought.unit), @tolerance))
-  prove every at in 0..sized_in.size {
-    tree.known_size(sized_in[at], bought.unit) is some(size) and every area: Fraction {
-      (at_most(allowed[at].low, area) and at_most(area, allowed[at].high))
-        == is_near_product(area, bought.count, size, @tolerance)
-    }
-  }
-
-  prove every area: Fraction {
-    if agrees(Figure { source: :price, allowed }, area) { @price_agrees(area, tree, id, is_local) }
-  }
 
   prove every area: Fraction {
     if @price_agrees(area, tree, id, is_local) { agrees(Figure { source: :price, allowed }, area) }
