@@ -178,6 +178,12 @@ fn read_facts(tree: Tree, listing: Listing, tolerance: Tolerance) -> Facts {
     }
   }
 
+  // No figure is made up.
+  claim if succeeds and result.sides is not none { is_given(listing.sides) }
+  claim if succeeds and result.bought is not none {
+    is_given(listing.price) and is_given(listing.unit_price)
+  }
+
   var facts = Facts { amounts: tree.vocabulary.read_area(listing.area), tolerance }
   if is_given(listing.sides) {
     {
@@ -200,7 +206,11 @@ fn read_facts(tree: Tree, listing: Listing, tolerance: Tolerance) -> Facts {
 
 fn is_given(cell: Str) -> Bool { not unicode.trim(cell).is_empty() }
 
-fn Facts.units(self) -> List<Unit> { @amounts.map(amount => amount.unit) }
+fn Facts.units(self) -> List<Unit> {
+  claim result.size == @amounts.size and every at, amount in @amounts { result[at] == amount.unit }
+
+  @amounts.map(amount => amount.unit)
+}
 
 fn Facts.meanings_elsewhere(self, tree: Tree, local_ids: [RegionId]) -> List<Meaning> {
   // Every region in the tree that defines the units is tried.
