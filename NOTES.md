@@ -7,6 +7,9 @@
 - **What if a listing names only a state, and the state's districts differ?** If the state defines the
   units, that's the most local definition we know to apply, and it wins. If it doesn't, all of its
   districts are equally possible.
+- **Does "Patna, Patna" mean the town, if a district has a town of its own name?** We assume that it
+  may mean either, since a form may just repeat the district. If their sizes differ, it's ambiguous
+  until a figure settles it. So the staff should give such a town a second name, such as "Patna City".
 - **How far off may a figure be before it contradicts an area?** The spec doesn't say. We allow 5% of
   the figure either way, and `--tolerance` changes that.
 
@@ -37,6 +40,7 @@
 - An area is unreadable if it's zero, names a unit twice, or has a number that's ambiguous, such as
   "2,5", or has over 5,000 digits. A dot never groups digits. It's a decimal point unless it follows
   a letter of any script, so "2 ac.5 guntha" has 5 guntha.
+- `from-metric` reads square meters of any length, since an exact size may have over 5,000 digits.
 - Case, spaces, dots and a plural s don't matter in a unit's name, which can't have a digit.
 - The standard units can't be redefined. Subdivisions are settled before sizes, each from the most
   local region upward, so a district's "bigha = 16 katha" keeps whichever size its state gave.

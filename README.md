@@ -59,7 +59,7 @@ price over the unit price gives another area. An area agrees with one of these f
 |-|-|-|
 | `resolved` | The most local definitions that fit the figures give one size | that size |
 | `ambiguous` | They give several, as when the location is only a state | each of them |
-| `flagged` | The listing contradicts all of them | their sizes, and any other region's that a figure supports |
+| `flagged` | The listing contradicts all of them | their sizes, and any other region's that fits or that a figure supports |
 | `flagged` | The location is unknown, or doesn't define the units | every size in the tree |
 | `flagged` | The area can't be read | nothing |
 
@@ -74,18 +74,36 @@ listing's figures fit just one size, the queue suggests it.
 
 ## What's proved, and what's tested
 
-Proved, for any set of meanings that a listing may have:
-- It's flagged exactly when it contradicts every one of its most local meanings, and then it has a
-  stated problem.
-- It gets a size only from a most local meaning that it fits, and only if no other of those that it
-  fits has a different size. It's ambiguous only if two of them really differ.
-- It keeps every most local meaning that it fits. If it's flagged, it keeps all the local ones, and
-  each other one that a figure supports, or all the others if there's no local one.
+Proved, for any tree and any tolerance, once a listing's cells are read and its location is found:
+- Its most local regions are the ones that it names, if they have its units, and otherwise all of
+  those inside them that define the units.
+- In each region, its area is the exact sum of its parts. That fits the listing exactly when the
+  parts nest, and it's within the tolerance of both the sides and the price, where it has them.
+- It's flagged exactly when none of its most local areas fits. Then it has a stated problem, as it
+  does if a figure can't be read, and a listing with a problem is counted in the queue.
+- It gets a size only from a most local region where it fits, and only if no other of those fits with
+  a different size. So a published size never contradicts the sides or the price that were read. It's
+  ambiguous only if two sizes that fit really differ.
+- It keeps every most local size that fits. If it's flagged, it keeps all the local ones, and the size
+  from each other defining region in the tree that fits or that a figure supports, or from all of
+  them if there's no local one. It keeps nothing else.
+- The result that's handed to the JSON writer has the listing's id and wording, an entry for each
+  value that was kept, and a size of its own only if it's resolved.
 
-Also proved: adding up an area's parts in square meters, and splitting that into any units again,
-gives exactly the same area.
+Also proved: a region with no definitions has its parent's sizes. Adding up an area's parts in square
+meters, and splitting that into any units again, gives exactly the same area.
 
-Only tested: reading the files and the wording, inheriting definitions, finding a listing's meanings
-and which are most local, the areas that sides and prices allow, and writing the numbers, the results
-and the queue. The tests compare results with a plain model on generated trees, convert printed areas
-back, and run 100,000 listings against 75,000 regions, which takes a few seconds.
+The proofs are about calls that return, so they don't rule out a crash. One step is checked on every
+call instead: reducing a fraction stops the program if the library's common divisor doesn't divide it.
+
+Only tested:
+- Reading the files, the wording, the sides and the prices, and the areas that those two give.
+- Finding a location's regions, which regions lie inside which, and the sizes that a region's own and
+  inherited definitions give it.
+- That equal sizes are listed once, the `regions` that are named for each, and the suggestion.
+- Writing the numbers, the JSON and the queue's rows, and that each listing comes out once, in order.
+  So it's only tested that the text in `exact` loses nothing, and that `from-metric` reads it back.
+
+The tests compare the results and the queue with a plain model, on generated trees, listings and
+tolerances, and convert each printed value back. A script runs 100,000 listings against 75,000
+regions, which takes a few seconds.
