@@ -61,3 +61,40 @@ test "the most local definition wins at any depth, and the rest are inherited fr
     expect tree.size(id, :local("bigha")).exact() == "{20 * (depth - (depth - 1) % 4)}"
   }
 }
+
+type Name = north | east | south | west
+
+// A region of a drawn tree. It goes below the last region, or up to `rise` levels above that.
+data Branch { name: Name, rise: u8 }
+
+test "a location means the regions that it names, if their paths have all of its parts" (
+  branches: List<Branch>,
+  parts: List<Name>,
+) {
+  var outlines: List<Outline> = [Outline { names: [], parent: none }]
+  var paths: List<List<Name>> = [[]]
+  for branch in branches {
+    var parent = outlines.size - 1
+    for _ in 0..branch.rise % 3 { parent = outlines[parent].parent else anywhere }
+
+    outlines.push(Outline { names: [branch.name.name], parent })
+    paths.push(paths[parent] + [branch.name])
+  }
+
+  known = parts.filter(part => branches.any(branch => branch.name == part))
+  var meant = List<RegionId>()
+  for id, path in paths {
+    if path.last() is some(own) and known.has(own) and known.all(part => path.has(part)) {
+      meant.push(id)
+    }
+  }
+
+  found = Tree.new(Vocabulary.new(), outlines).locate(parts.map(part => part.name).join(","))
+  if parts.is_empty() {
+    expect found == :within([anywhere])
+  } else if known.is_empty() {
+    expect found == :unknown
+  } else {
+    expect found == if meant.is_empty() { :contradictory } else { :within(meant) }
+  }
+}
