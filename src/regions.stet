@@ -23,7 +23,7 @@ type Region {
 pub type Tree {
   pub readonly vocabulary: Vocabulary,
   regions: List<Region>,
-  by_name: Map<Text, List<RegionId>>,
+  by_name: Map<Text, List<RegionId>>,  // each list is in order
 }
   // A search from `anywhere` reaches every region.
   claim @regions.size > 0 and @regions[anywhere].end == @regions.size
@@ -186,19 +186,36 @@ pub fn Tree.size(self, id: RegionId, unit: Unit) -> Fraction {
 pub fn Tree.locate(self, location: Str) -> Place {
   parts = location.split(',').map(part => name_key(part)).filter(part => not part.is_empty())
   if parts.is_empty() { return :within([anywhere]) }
-  named = Set.of(parts).keys().filter_map(part => @by_name.get(part))
-  if named.is_empty() { return :unknown }
+  known = Set.of(parts).keys().filter(part => @by_name.has(part))
+  if known.is_empty() { return :unknown }
 
-  var matches = List<RegionId>()
-  for candidates in named {
-    for id in candidates {
-      if named.all(ids => ids.any(above => above <= id < @regions[above].end)) {
-        matches.push_unique(id)
-      }
-    }
+  // Thousands of regions may share a name, so the rarer names narrow the search first.
+  rarest_first = known.sorted_by(key => @named(key).size)
+  var matches = copy @named(rarest_first[0])
+  for key in rarest_first[1..] {
+    ids = @named(key)
+    kept = matches.filter(id => @is_within_any(id, ids))
+    inner = matches.flat_map(id => copy in_range(ids, id, @regions[id].end))
+    matches = Set.of(kept + inner).keys()
   }
 
   if matches.is_empty() { :contradictory } else { :within(matches.sorted()) }
+}
+
+// The regions that have a name with this key, in order.
+fn Tree.named(self, key: Str) -> [RegionId] {
+  ids = @by_name.get(key) else return []
+  ids
+}
+
+// The region is at or inside one of `ids`, which are in order.
+fn Tree.is_within_any(self, id: RegionId, ids: [RegionId]) -> Bool {
+  lineage(@regions, id).any(above => not in_range(ids, above, above + 1).is_empty())
+}
+
+// `ids` are in order.
+fn in_range(ids: [RegionId], first: RegionId, end: RegionId) -> [RegionId] {
+  ids[ids.partition_point(id => id < first)..ids.partition_point(id => id < end)]
 }
 
 // The regions whose sizes for these units are the most local ones for a place.

@@ -1,6 +1,6 @@
 #!/bin/sh
 # Runs the built program on a tree in which a great many regions have the same name. Each run takes
-# about a second, and minutes if it compares those regions with one another.
+# a few seconds, and minutes if it compares those regions with one another.
 set -eu
 
 awk 'BEGIN {
