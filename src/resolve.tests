@@ -114,3 +114,10 @@ test "a town that has its district's name keeps both sizes" {
   expect resolved_in(district, each("Patna", "Patna, Patna"), "1 katha").summary()
     == "ambiguous 100 90"
 }
+
+test "a district isn't given its state's size for want of a bare name" {
+  expect resolved("Punjab, Jalandhar.", "10 marla").summary() == "resolved 192.31"
+  location = each("Jalandhar District, Punjab", "Jalandhar - 144001, Punjab")
+  expect resolved(location, "10 marla").summary() == "ambiguous 252.93 192.31"
+  expect resolved(location, "10 marla", "45 x 46 ft").summary() == "resolved 192.31"
+}
