@@ -121,3 +121,40 @@ test "a district isn't given its state's size for want of a bare name" {
   expect resolved(location, "10 marla").summary() == "ambiguous 252.93 192.31"
   expect resolved(location, "10 marla", "45 x 46 ft").summary() == "resolved 192.31"
 }
+
+test "no sign beside a district's name hides it" (before: List<Char>, after: List<Char>) {
+  [open, close] = [before, after].map(drawn => {
+    drawn
+      .filter(sign => sign.is_space() or unicode.category(sign).label[0] is 'P' | 'S' | 'C')
+      .map(sign => "{sign}")
+      .join("")
+  }) else panic("there are two")
+
+  expect resolved("{open}Jalandhar{close}, Punjab", "10 marla").summary() == "resolved 192.31"
+}
+
+table Word | text: Str {
+  district | "Distt."
+  street   | "12 Mall Road"
+  postcode | "144001"
+  near     | "near"
+  in_hindi | "ज़िला"
+  dash     | "-"
+  comma    | ","
+  line     | "\n"
+}
+
+test "a region's size is kept if its name is anywhere in the location" (
+  before: List<Word>,
+  after: List<Word>,
+) {
+  tree = region_file.read_tree(
+    "unit katha\nregion State\n katha = 100 m2\n region District\n  katha = 90 m2\n"
+      + "  region Old Fort Town, पुराना किला\n   katha = 80 m2\n"
+  )
+  (name, size) = each(("District", 90), ("old fort town", 80), ("पुराना किला", 80))
+  words = before.map(word => word.text) + [name] + after.map(word => word.text)
+  location = each("{words.join(" ")}, State", "State, {words.join(" ")}")
+  expect resolve(tree, Listing { location, area: "1 katha" }, 5).values
+    .any(value => value.square_meters.exact() == "{size}")
+}
