@@ -25,6 +25,9 @@
 ## Other rules
 - Parts of a location that name no region are passed over, so "Gaya, Bihar" is read as Bihar if Gaya
   isn't in the tree. So is a misspelled district. Parts are separated by commas, in any order.
+- Case, punctuation and invisible characters don't matter in a region's name.
+- A name among other words may or may not mean its region. So "Jalandhar District, Punjab", like
+  "Jalandhar Road, Punjab", has both Jalandhar's size and Punjab's, until a figure settles it.
 - A name that several regions share means any of them that define the units, until another part of
   the location or a figure tells them apart. A blank location means the whole tree.
 - An area in standard units alone is resolved even if its location is unknown.

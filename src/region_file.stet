@@ -69,13 +69,17 @@ fn Reader.enclosing_region(edit self, indent: Int) -> RegionId {
 }
 
 fn Reader.open_region(edit self, parent: RegionId, indent: Int, names: [Str]) {
+  edit taken = @open[@open.size - 1].child_names
   for name in names {
     key = regions.name_key(name)
     if key.is_empty() { fail Unreadable { reason: "a region's name is missing" } }
-    if not @open[@open.size - 1].child_names.add(key) {
+    if taken.has(key) {
       fail Unreadable { reason: "there's already a region named \"{name}\" here" }
     }
   }
+
+  // A region's own names may have one key, as "St. Thomas" and "St Thomas" do.
+  taken.extend(names.map(name => regions.name_key(name)))
 
   @open.push(Open { id: @outlines.size, indent })
   @outlines.push(Outline { names: names.map(name => "{name}"), parent })

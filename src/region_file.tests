@@ -26,6 +26,7 @@ test "comments, blank lines, CR LF and a byte-order mark are allowed" {
 test mistake {
   ["region A", "  region B", "region C", "  region B"] => "none"
   ["region A", "region C, a"]                          => "4: there's already a region named \"a\" here"
+  ["region St. Thomas, St Thomas"]                     => "none"
   ["region A,"]                                        => "3: a region's name is missing"
   ["district A"]                                       => "3: expected unit NAME, region NAME or UNIT = NUMBER UNIT"
   ["region A", "\tkatha = 1 ha"]                       => "4: indent with spaces, and not with tabs"

@@ -24,6 +24,7 @@ pub type Tree {
   pub readonly vocabulary: Vocabulary,
   regions: List<Region>,
   by_name: Map<Text, List<RegionId>>,  // each list is in order
+  longest_name: Size,                  // in words
 }
   // A search from `anywhere` reaches every region.
   claim @regions.size > 0 and @regions[anywhere].end == @regions.size
@@ -148,7 +149,8 @@ pub fn Tree.new(take vocabulary: Vocabulary, outlines: [Outline]) -> Tree {
     }
   }
 
-  Tree { vocabulary, regions, by_name }
+  longest_name = by_name.map((key, _) => key.words().count()).max() else 0
+  Tree { vocabulary, regions, by_name, longest_name }
 }
 
 // The region, its parent, and so on up to `anywhere`.
@@ -181,31 +183,69 @@ pub fn Tree.size(self, id: RegionId, unit: Unit) -> Fraction {
   @regions[@regions[id].sized_by].sizes.get(unit) else panic("the region has a size for the unit")
 }
 
-// Finds the regions that a location such as "Boring Road, Patna, Bihar" may mean. Parts that name
-// no region are passed over, and the rest must all be on one path up the tree.
+// Finds the regions that a location such as "Boring Road, Patna, Bihar" may mean. The parts that
+// are names must all be on one path up the tree. Another part may be "Patna District" or only
+// "Patna Road", so a region that it mentions is possible too, if that's inside one of the others.
 pub fn Tree.locate(self, location: Str) -> Place {
-  parts = location.split(',').map(part => name_key(part)).filter(part => not part.is_empty())
-  if parts.is_empty() { return :within([anywhere]) }
-  known = Set.of(parts).keys().filter(part => @by_name.has(part))
+  if location.chars.all(character => character == ',' or character.is_space()) {
+    return :within([anywhere])
+  }
+
+  parts = Set.of(location.split(',').map(part => name_key(part))).keys()
+  known = parts.filter(part => @by_name.has(part))
   if known.is_empty() { return :unknown }
+  matches = @named_on_one_path(known)
+  if matches.is_empty() { return :contradictory }
+
+  var found = Set.of(matches)
+  for key in @names_among(parts.filter(part => not @by_name.has(part))) {
+    found.extend(@those_inside(matches, @named(key)))
+  }
+
+  :within(found.keys().sorted())
+}
+
+// The regions that have one of these names, and are at or inside a region with each of the others.
+fn Tree.named_on_one_path(self, keys: [Text]) -> List<RegionId> {
+  require not keys.is_empty()
 
   // Thousands of regions may share a name, so the rarer names narrow the search first.
-  rarest_first = known.sorted_by(key => @named(key).size)
+  rarest_first = keys.sorted_by(key => @named(key).size)
   var matches = copy @named(rarest_first[0])
   for key in rarest_first[1..] {
     ids = @named(key)
     kept = matches.filter(id => @is_within_any(id, ids))
-    inner = matches.flat_map(id => copy in_range(ids, id, @regions[id].end))
-    matches = Set.of(kept + inner).keys()
+    matches = Set.of(kept + @those_inside(matches, ids)).keys()
   }
 
-  if matches.is_empty() { :contradictory } else { :within(matches.sorted()) }
+  matches
+}
+
+// The keys of the names that appear as whole words in any of these keys.
+fn Tree.names_among(self, parts: [Text]) -> Set<Text> {
+  var found = Set<Text>()
+  for part in parts {
+    words = part.words().list()
+    for first in 0..words.size {
+      for count in 1..=min(@longest_name, words.size - first) {
+        key = words[first..first + count].join(" ")
+        if @by_name.has(key) { found.add(key) }
+      }
+    }
+  }
+
+  found
 }
 
 // The regions that have a name with this key, in order.
 fn Tree.named(self, key: Str) -> [RegionId] {
   ids = @by_name.get(key) else return []
   ids
+}
+
+// Those of `ids`, which are in order, that are at or inside one of the outer regions.
+fn Tree.those_inside(self, outer: [RegionId], ids: [RegionId]) -> List<RegionId> {
+  outer.flat_map(id => copy in_range(ids, id, @regions[id].end))
 }
 
 // The region is at or inside one of `ids`, which are in order.
@@ -265,5 +305,16 @@ fn Tree.have_same_sizes(self, first: RegionId, second: RegionId, wanted: [Unit])
   })
 }
 
-// Regions are told apart by this form of their names.
-pub fn name_key(name: Str) -> Text { unicode.words(unicode.name_key(name)).join(" ") }
+// Regions are told apart by the words of their names, whatever signs are around or between them.
+// An invisible character, such as a joiner, may be in the middle of a word.
+pub fn name_key(name: Str) -> Text {
+  var plain = ""
+  for character in name.chars {
+    category = unicode.category(character)
+    if category is :format { continue }
+    is_in_word = category.label[0] is 'L' | 'M' | 'N'  // a letter, a mark or a number
+    plain.push_char(if is_in_word { character } else { ' ' })
+  }
+
+  unicode.name_key(plain).words().list().join(" ")
+}

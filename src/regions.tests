@@ -30,6 +30,12 @@ test located {
   "Aurangabad, Maharashtra"         => "Aurangabad, Maharashtra, India"
   " , "                             => "anywhere"
   "Atlantis"                        => "unknown"
+  "?"                               => "unknown"
+  "(West-Bengal)"                   => "West Bengal, India"
+  "पट\u{200d}ना।"                   => "Patna, Bihar, India"
+  "Patna District, Bihar"           => "Bihar, India; Patna, Bihar, India"
+  "Jalandhar Road, Ludhiana"        => "Ludhiana, Punjab, India"
+  "Patnaik Lane, Bihar"             => "Bihar, India"
   "Patna, Punjab"                   => "contradictory"
 }
 
