@@ -158,3 +158,12 @@ test "a region's size is kept if its name is anywhere in the location" (
   expect resolve(tree, Listing { location, area: "1 katha" }, 5).values
     .any(value => value.square_meters.exact() == "{size}")
 }
+
+test "a state's kanal isn't checked against the marla of a district with another kanal" {
+  tree = region_file.read_tree(
+    "unit kanal\nunit marla\nregion State\n kanal = 500 m2\n"
+      + " region District\n  kanal = 400 m2\n  kanal = 20 marla\n"
+  )
+  listing = Listing { location: "State", area: "1 kanal", price: "25", unit_price: "1/marla" }
+  expect resolve(tree, listing, 5).summary() == "flagged 500"
+}
