@@ -242,6 +242,10 @@ fn Case.nearest(self, spot: Spot, units: [Measure]) -> List<Spot> {
   Spot.all.filter(inner => inner.is_in(spot) and @has_sizes(inner, units))
 }
 
+fn Case.area_units_agree(self, one: Spot, other: Spot) -> Bool {
+  @units().all(unit => size_at(@world, one, unit) == size_at(@world, other, unit))
+}
+
 fn Case.reading(self, spot: Spot, is_local: Bool) -> Reading {
   area = @area(spot)
   var is_nested = true, agreements = List<Bool>()
@@ -264,7 +268,9 @@ fn Case.reading(self, spot: Spot, is_local: Bool) -> Reading {
         bottom: paid.bottom * @size(figure.like, per),
       }
 
-      (is_local or sized_in == spot) and @is_near(area, bought)
+      (is_local or sized_in == spot)
+        and @area_units_agree(spot, sized_in)
+        and @is_near(area, bought)
     }))
   }
 

@@ -1,7 +1,7 @@
 // The tree of regions, and the size of each unit in each of them.
 import unicode
 import ./definitions { Conflict, Definition, Sizes }
-import ./fraction { Fraction }
+import ./fraction { Fraction, same }
 import ./units { Unit, Vocabulary }
 
 // A region's position in its tree. A parent comes before its children, and a region's descendants
@@ -44,6 +44,15 @@ pub spec fn Tree.defines(self, id: Int, wanted: [Unit]) -> Bool {
 // The region has a size for each of these units.
 pub spec fn Tree.knows(self, id: Int, wanted: [Unit]) -> Bool {
   every unit in wanted { @known_size(id, unit) is not none }
+}
+
+// Both regions have a size for each of these units, and it's the same one.
+pub spec fn Tree.sizes_agree(self, first: Int, second: Int, wanted: [Unit]) -> Bool {
+  every unit in wanted {
+    @known_size(first, unit) is some(one)
+      and @known_size(second, unit) is some(other)
+      and same(one, other)
+  }
 }
 
 // The region's own size for a unit, or the one that it inherits.

@@ -238,15 +238,17 @@ spec fn Facts.sides_agree(self, area: Fraction) -> Bool {
 spec fn Facts.price_agrees(self, area: Fraction, tree: Tree, id: RegionId, is_local: Bool) -> Bool {
   bought = @bought else return false
   any region: RegionId {
-    may_size_price(tree, region, bought.unit, id, is_local)
+    @may_size_price(tree, region, bought.unit, id, is_local)
       and tree.known_size(region, bought.unit) is some(size)
       and is_near_product(area, bought.count, size, @tolerance)
   }
 }
 
 // The location may be too wide to give the price's unit a size, as for "1200 sq ft" in Bihar at so
-// much per katha. Then any size that's used there will do.
-spec fn may_size_price(
+// much per katha. Then any size that's used there will do, if it's used with the same sizes for the
+// area's units.
+spec fn Facts.may_size_price(
+  self,
   tree: Tree,
   region: RegionId,
   unit: Unit,
@@ -254,7 +256,10 @@ spec fn may_size_price(
   is_local: Bool,
 ) -> Bool {
   if tree.knows(id, [unit]) { return region == id }
-  is_local and tree.contains(id, region) and tree.defines(region, [unit])
+  is_local
+    and tree.contains(id, region)
+    and tree.defines(region, [unit])
+    and tree.sizes_agree(region, id, @units())
 }
 
 // The area is within `tolerance` percent of `count` times `size`.
@@ -321,7 +326,7 @@ fn Facts.price_figure(self, tree: Tree, id: RegionId, is_local: Bool) -> Figure?
   }
 
   prove every region: RegionId {
-    sized_in.has(region) == may_size_price(tree, region, bought.unit, id, is_local)
+    sized_in.has(region) == @may_size_price(tree, region, bought.unit, id, is_local)
   }
 
   allowed =
