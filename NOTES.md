@@ -38,8 +38,8 @@
   listing is resolved without them, and is queued.
 - A price or a unit price alone says nothing about the area, and is ignored. Both are taken to be in
   the same currency.
-- If the location is too wide to give a unit price's unit one size, any size used inside it will do.
-  If it has none there, the listing is flagged.
+- If the location is too wide to give a unit price's unit one size, any size used inside it will do,
+  from a region where the area's own units have the same sizes. If there's none, it's flagged.
 - An area is unreadable if it's zero, names a unit twice, or has a number that's ambiguous, such as
   "2,5", or has over 5,000 digits. A dot never groups digits. It's a decimal point unless it follows
   a letter of any script, so "2 ac.5 guntha" has 5 guntha.

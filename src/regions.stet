@@ -306,7 +306,9 @@ pub fn Tree.origin(self, id: RegionId, wanted: [Unit]) -> RegionId {
   at
 }
 
-fn Tree.have_same_sizes(self, first: RegionId, second: RegionId, wanted: [Unit]) -> Bool {
+pub fn Tree.have_same_sizes(self, first: RegionId, second: RegionId, wanted: [Unit]) -> Bool {
+  claim result == @sizes_agree(first, second, wanted)
+
   wanted.all(unit => {
     @regions[@regions[first].sized_by].sizes.get(unit) is some(one)
       and @regions[@regions[second].sized_by].sizes.get(unit) is some(other)

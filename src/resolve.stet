@@ -319,8 +319,12 @@ fn Facts.price_figure(self, tree: Tree, id: RegionId, is_local: Bool) -> Figure?
   }
 
   bought = try @bought
-  sized_in: List<RegionId> = if is_local or tree.has_sizes(id, [bought.unit]) {
-    tree.most_local(:within([id]), [bought.unit])
+  sized_in: List<RegionId> = if tree.has_sizes(id, [bought.unit]) {
+    [id]
+  } else if is_local {
+    area_units = @units()
+    tree.defining_within(id, [bought.unit])
+      .filter(inner => tree.have_same_sizes(inner, id, area_units))
   } else {
     []
   }
