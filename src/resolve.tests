@@ -167,3 +167,11 @@ test "a state's kanal isn't checked against the marla of a district with another
   listing = Listing { location: "State", area: "1 kanal", price: "25", unit_price: "1/marla" }
   expect resolve(tree, listing, 5).summary() == "flagged 500"
 }
+
+test "an area that's given twice is flagged, and keeps the size that it has once" {
+  expect resolved("Patna", "1 katha 1361 sq ft").summary() == "flagged 252.91 303.07 126.46"
+  expect resolved("Bihar", "1 katha 1361.25 sq ft").summary() == "flagged 252.93 303.1 126.46"
+  expect resolved("", "0.5 acre, 21780 sq ft").summary() == "flagged 4046.86 2023.43"
+  expect resolved("", "0.12 acre, 5000 sq ft").summary() == "flagged 950.14 485.62"
+  expect resolved("Ludhiana", "2 kanal 1210 sq yd").summary() == "flagged 2023.43 1011.71"
+}
