@@ -175,3 +175,31 @@ test "an area that's given twice is flagged, and keeps the size that it has once
   expect resolved("", "0.12 acre, 5000 sq ft").summary() == "flagged 950.14 485.62"
   expect resolved("Ludhiana", "2 kanal 1210 sq yd").summary() == "flagged 2023.43 1011.71"
 }
+
+table Market | location: Str | unit: Str | square_feet: F64 {
+  patna      | "Patna"       | "katha"   | 1361.25
+  bihar      | "Bihar"       | "katha"   | 1901.25
+  kolkata    | "Kolkata"     | "bigha"   | 14_400.0
+  jalandhar  | "Jalandhar"   | "marla"   | 207.0
+  nowhere    | ""            | "acre"    | 43_560.0
+}
+
+type Quarters = Int where 1 <= it <= 12
+type Thousandths = Int where -9 <= it <= 9
+
+test "no plot is published at twice its size because its seller converted it" (
+  market: Market,
+  quarters: Quarters,
+  rounding: Thousandths,
+  is_converted_first: Bool,
+) {
+  square_feet = market.square_feet * F64(quarters) / 4.0 * (1.0 + F64(rounding) / 1000.0)
+  (own, converted) = ("{quarters}/4 {market.unit}", "{square_feet.to_fixed(3)} sq ft")
+  (first, last) = if is_converted_first { (converted, own) } else { (own, converted) }
+  found = resolved(market.location, "{first}, {last}")
+  expect found.outcome is :flagged
+  alone = resolved(market.location, first).values
+  expect alone.any(
+    value => found.values.any(kept => kept.square_meters.equals(value.square_meters))
+  )
+}
