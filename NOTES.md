@@ -32,8 +32,10 @@
   the location or a figure tells them apart. A blank location means the whole tree.
 - An area in standard units alone is resolved even if its location is unknown.
 - What follows a part of an area must come to less than one of that part's units. So "1 bigha 18
-  katha" contradicts a bigha of 16 katha, and "5 katha 3600 sq ft", which is one area given twice, is
-  flagged and not doubled.
+  katha" contradicts a bigha of 16 katha.
+- An area may be given twice if its last part is within 10% of the rest, as in "5 katha 3600 sq ft",
+  or under 1% from it after a count of 1, as in "1 marla 272 sq ft". It's flagged, with both the sum
+  and the single size, unless a figure rules the single size out.
 - Sides or prices that can't be read or used, such as "30 x 40" with no unit, contradict nothing. The
   listing is resolved without them, and is queued.
 - A price or a unit price alone says nothing about the area, and is ignored. Both are taken to be in

@@ -1,5 +1,6 @@
 // Converts an area in nested units to square meters and back, once the units' sizes are known.
 import ./fraction { Fraction, same }
+import ./span { Tolerance }
 
 // So many of a unit, and that unit's size in square meters.
 pub data Part { count: Fraction, size: Fraction }
@@ -50,8 +51,7 @@ pub proof fn converts_back_exactly(parts: [Part], sizes: [Fraction]) {
 }
 
 // What follows each part comes to less than one of that part's units. So "1 bigha 18 katha" doesn't
-// nest where a bigha has 16 katha, and nor does one area that's given twice, as in "5 katha 3600 sq
-// ft".
+// nest where a bigha has 16 katha.
 pub spec fn nests(parts: [Part]) -> Bool {
   every at in 1..parts.size {
     sum_top(parts[at..]) * parts[at - 1].size.bottom()
@@ -67,4 +67,16 @@ pub fn is_nested(parts: [Part]) -> Bool {
   }
 
   true
+}
+
+// Returns true if the last part comes to about as much as the rest, as in "0.12 acre 5000 sq ft".
+// It may then be the same area again, in another unit.
+pub fn may_repeat(parts: [Part]) -> Bool {
+  if parts.size < 2 { return false }
+  (rest, last) = (parts[..parts.size - 1], parts[parts.size - 1..])
+
+  // Sellers round a lot, but a real remainder can come close to one unit: "1 acre 99 decimal".
+  follows_one_unit = rest[rest.size - 1].count.equals(fraction.whole(1))
+  rounding: Tolerance = if follows_one_unit { 0.99 } else { 10 }
+  span.exactly(total(rest)).widened(rounding).includes(total(last))
 }

@@ -39,3 +39,12 @@ test "a nested area comes back with the counts that it was written in" (
   expect is_nested(written)
   expect counts(split(total(written), [large, small])) == counts(written)
 }
+
+test "a last part may repeat the rest if it's about as large, unless it's a likely remainder" {
+  expect may_repeat([part(1, 10_000), part(each(9901, 10_000, 10_099), 1)])
+  expect not may_repeat([part(1, 10_000), part(each(9900, 10_100), 1)])
+  expect may_repeat([part(2, 400), part(2, 100), part(each(900, 1100), 1)])
+  expect not may_repeat([part(2, 400), part(2, 100), part(each(899, 1101), 1)])
+  expect not may_repeat([part(1, 400), part(19, 20), part(19, 1)])
+  expect not may_repeat([part(1, 400)])
+}

@@ -194,11 +194,11 @@ fn Case.size(self, spot: Spot, unit: Measure) -> Int {
   size_at(@world, spot, unit) else unit.ticks()
 }
 
-// The area of the parts from `first` on.
-fn Case.area(self, spot: Spot, first: Int = 0) -> Int {
+// The area of the parts from `first` on, and before `end`.
+fn Case.area(self, spot: Spot, first: Int = 0, end: Int = 3) -> Int {
   var sixths = 0
   for at, unit in @units() {
-    if at >= first { sixths += @plot.counts[at].sixths * @size(spot, unit) }
+    if first <= at < end { sixths += @plot.counts[at].sixths * @size(spot, unit) }
   }
 
   sixths / 6
@@ -242,15 +242,24 @@ fn Case.nearest(self, spot: Spot, units: [Measure]) -> List<Spot> {
   Spot.all.filter(inner => inner.is_in(spot) and @has_sizes(inner, units))
 }
 
-fn Case.area_units_agree(self, one: Spot, other: Spot) -> Bool {
-  @units().all(unit => size_at(@world, one, unit) == size_at(@world, other, unit))
+fn Case.sizes_agree(self, one: Spot, other: Spot, units: [Measure]) -> Bool {
+  units.all(unit => size_at(@world, one, unit) == size_at(@world, other, unit))
 }
 
-fn Case.reading(self, spot: Spot, is_local: Bool) -> Reading {
-  area = @area(spot)
+fn Case.may_repeat(self, spot: Spot) -> Bool {
+  last = @units().size - 1
+  if last == 0 { return false }
+  rest = @area(spot, end: last)
+  (@area(spot, first: last) - rest).abs() * 10_000
+    <= rest * if @plot.counts[last - 1] is :one { 99 } else { 1000 }
+}
+
+// Reads the parts before `end`.
+fn Case.reading(self, spot: Spot, is_local: Bool, end: Int = 3) -> Reading {
+  (area, units) = (@area(spot, end: end), @units().first_items(end).list())
   var is_nested = true, agreements = List<Bool>()
-  for at, unit in @units() {
-    if @area(spot, at + 1) >= @size(spot, unit) { is_nested = false }
+  for at, unit in units {
+    if @area(spot, at + 1, end) >= @size(spot, unit) { is_nested = false }
   }
 
   if @plot.sides is some(:given(shape, figure)) {
@@ -269,7 +278,7 @@ fn Case.reading(self, spot: Spot, is_local: Bool) -> Reading {
       }
 
       (is_local or sized_in == spot)
-        and @area_units_agree(spot, sized_in)
+        and @sizes_agree(spot, sized_in, units)
         and @is_near(area, bought)
     }))
   }
@@ -292,14 +301,19 @@ fn Case.local_spots(self) -> List<Spot> {
 fn Case.expected(self) -> (Text, List<Reading>) {
   local = @local_spots().map(spot => @reading(spot, is_local: true))
   fitting = local.filter(reading => reading.fits())
-  if areas_of(fitting).size == 1 { return ("resolved", fitting) }
-  if areas_of(fitting).size > 1 { return ("ambiguous", fitting) }
+  once = @local_spots()
+    .filter(spot => @may_repeat(spot))
+    .map(spot => @reading(spot, is_local: true, end: @units().size - 1))
+  if not once.any(reading => reading.fits()) {
+    if areas_of(fitting).size == 1 { return ("resolved", fitting) }
+    if areas_of(fitting).size > 1 { return ("ambiguous", fitting) }
+  }
 
   rivals = Spot.all
     .filter(spot => @has_sizes(spot, @units()))
     .map(spot => @reading(spot, is_local: false))
     .filter(reading => local.is_empty() or reading.fits() or reading.agreements.has(true))
-  ("flagged", local + rivals)
+  ("flagged", local + rivals + once)
 }
 
 fn areas_of(readings: [Reading]) -> List<Int> {
@@ -335,11 +349,20 @@ fn Case.problem_count(self, status: Str) -> Int {
   ].count(is_problem => is_problem)
 }
 
-fn Case.listing(self) -> Listing {
-  var terms = List<Text>()
-  for at, unit in @units() { terms.push("{@plot.counts[at].text} {unit.name}") }
+fn Case.terms(self) -> List<Text> {
+  List.filled_by(@units().size, at => "{@plot.counts[at].text} {@units()[at].name}")
+}
 
-  var listing = Listing { area: terms.join(" ") }
+// The seller's words that give a value in a region: all of them, unless the last part is a repeat.
+fn Case.wording_for(self, exact: Str, region: Str) -> Text {
+  spot = Spot.all.first_where(spot => spot.path == region) else Spot.anywhere
+  last = @units().size - 1
+  is_once = @may_repeat(spot) and exact == exact_text(@area(spot, end: last))
+  if is_once { @terms()[..last].join(" ") } else { @terms().join(" ") }
+}
+
+fn Case.listing(self) -> Listing {
+  var listing = Listing { area: @terms().join(" ") }
   listing.location = match @plot.location {
     :name(spot) => "{spot.own_name()}"
     :path(spot) => "{spot.path}"
@@ -507,7 +530,8 @@ test "each possible value converts back in each of its regions" (world: World, p
       exact = value.at("exact").text()
       for region in value.at("regions").items() {
         back = convert.from_metric(tree, region.text(), exact, unit_names)
-        for area in [listing.area[..], back.cut('\t').0] {
+        written_as = Case { world, plot: plots[at], tolerance: 5 }.wording_for(exact, region.text())
+        for area in [written_as[..], back.cut('\t').0] {
           expect convert.to_metric(tree, region.text(), area).cut('\t').0 == exact
         }
       }

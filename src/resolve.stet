@@ -56,11 +56,15 @@ pub fn resolve(tree: Tree, listing: Listing, tolerance: Tolerance) -> Resolution
 
 fn Facts.resolve_at(self, tree: Tree, place: Place) -> Resolution {
   spec local_regions = tree.most_local(place, @units())
+  spec given_once = @meanings_without_repeat(tree, local_regions)
   spec is_flagged = result.outcome is :flagged
 
-  // A listing is flagged exactly when it contradicts every one of its most local definitions, and
-  // then it has a problem, which is what puts it in the queue.
-  claim is_flagged == every id in local_regions { not is_consistent(@meaning_in(tree, id, true)) }
+  // A listing is flagged exactly when it contradicts every one of its most local definitions, or
+  // fits one with its area taken as given twice. Then it has a problem, which puts it in the queue.
+  claim is_flagged
+    == ((every id in local_regions { not is_consistent(@meaning_in(tree, id, true)) })
+      or any meaning in given_once { is_consistent(meaning) })
+
   claim if is_flagged or not @problems.is_empty() { not result.problems.is_empty() }
 
   // It gets a size only from one of those that it fits, and only if no other size fits as well.
@@ -99,6 +103,10 @@ fn Facts.resolve_at(self, tree: Tree, place: Place) -> Resolution {
     if is_flagged or is_consistent(meaning) { has_size(result.values, meaning.square_meters) }
   }
 
+  claim every meaning in given_once {
+    if is_flagged { has_size(result.values, meaning.square_meters) }
+  }
+
   claim every id: RegionId {
     if is_flagged and tree.defines(id, @units()) and not local_regions.has(id) {
       meaning = @meaning_in(tree, id, false)
@@ -114,6 +122,9 @@ fn Facts.resolve_at(self, tree: Tree, place: Place) -> Resolution {
       meaning = @meaning_in(tree, id, true)
       same(value.square_meters, meaning.square_meters) and (is_flagged or is_consistent(meaning))
     })
+      or (any meaning in given_once {
+        is_flagged and same(value.square_meters, meaning.square_meters)
+      })
       or any id: RegionId {
         is_flagged and tree.defines(id, @units()) and {
           meaning = @meaning_in(tree, id, false)
@@ -124,20 +135,12 @@ fn Facts.resolve_at(self, tree: Tree, place: Place) -> Resolution {
   }
 
   local_ids = tree.most_local(place, @units())
-  local = local_ids.map(id => @meaning_in(tree, id, is_local: true))
-  prove every id in local_ids { local.has(@meaning_in(tree, id, true)) }
-  prove every meaning in local {
-    local_ids.has(meaning.region) and meaning == @meaning_in(tree, meaning.region, true)
-  }
+  local = @local_meanings(tree, local_ids)
+  once = @meanings_without_repeat(tree, local_ids)
 
-  // There may be thousands of other meanings, and they only matter if no local one fits.
-  others = if local.any(meaning => meaning.fits()) {
-    []
-  } else {
-    @meanings_elsewhere(tree, local_ids)
-  }
-
-  decided = verdict.decide(local, others)
+  // There may be thousands of other meanings, and they only matter to a flagged listing.
+  others = if verdict.must_flag(local, once) { @meanings_elsewhere(tree, local_ids) } else { [] }
+  decided = verdict.decide(local, others, once)
   values = @values_of(tree, decided.possible)
   var problems = @problems
   if decided.outcome is not :flagged {
@@ -145,11 +148,28 @@ fn Facts.resolve_at(self, tree: Tree, place: Place) -> Resolution {
     return Resolution { outcome: decided.outcome, values, problems }
   }
 
-  problems.push(if local.is_empty() { place.why_unsized(@units()) } else { @contradiction(local) })
-  fitting = @values_of(tree, decided.possible.filter(meaning => meaning.fits()))
-  has_figures = @sides is not none or @bought is not none
-  suggestion = if has_figures and fitting is [only] { some(only) } else { none }
-  Resolution { outcome: :flagged, values, problems, suggestion }
+  problems.push(@why_flagged(place, local, once))
+  Resolution {
+    outcome: :flagged,
+    values,
+    problems,
+    suggestion: @suggestion(tree, decided.possible),
+  }
+}
+
+fn Facts.why_flagged(self, place: Place, local: [Meaning], once: [Meaning]) -> Text {
+  if local.is_empty() { return place.why_unsized(@units()) }
+  if once.any(meaning => meaning.fits()) {
+    return "the last part of the area may be the same area again"
+  }
+
+  @contradiction(local)
+}
+
+fn Facts.suggestion(self, tree: Tree, possible: [Meaning]) -> Value? {
+  if @sides is none and @bought is none { return none }
+  [only] = @values_of(tree, possible.filter(meaning => meaning.fits())) else return none
+  only
 }
 
 // Fails if the area can't be read. A figure that can't be read is a problem, but contradicts
@@ -212,6 +232,15 @@ fn Facts.units(self) -> List<Unit> {
   @amounts.map(amount => amount.unit)
 }
 
+fn Facts.local_meanings(self, tree: Tree, local_ids: [RegionId]) -> List<Meaning> {
+  claim every id in local_ids { result.has(@meaning_in(tree, id, is_local: true)) }
+  claim every meaning in result {
+    local_ids.has(meaning.region) and meaning == @meaning_in(tree, meaning.region, is_local: true)
+  }
+
+  local_ids.map(id => @meaning_in(tree, id, is_local: true))
+}
+
 fn Facts.meanings_elsewhere(self, tree: Tree, local_ids: [RegionId]) -> List<Meaning> {
   // Every region in the tree that defines the units is tried.
   claim every id: RegionId {
@@ -229,6 +258,18 @@ fn Facts.meanings_elsewhere(self, tree: Tree, local_ids: [RegionId]) -> List<Mea
   tree.defining_within(anywhere, @units())
     .filter(id => not local.has(id))
     .map(id => @meaning_in(tree, id, is_local: false))
+}
+
+fn Facts.meanings_without_repeat(self, tree: Tree, ids: [RegionId]) -> List<Meaning> {
+  claim every id in ids {
+    if @without_repeat(tree, id) is some(meaning) { result.has(meaning) }
+  }
+
+  claim every meaning in result {
+    ids.has(meaning.region) and @without_repeat(tree, meaning.region) == some(meaning)
+  }
+
+  ids.filter_map(id => @without_repeat(tree, id))
 }
 
 spec fn Facts.sides_agree(self, area: Fraction) -> Bool {
@@ -308,6 +349,14 @@ fn Facts.meaning_in(self, tree: Tree, id: RegionId, is_local: Bool) -> Meaning {
     is_nested: compound.is_nested(parts),
     figures,
   }
+}
+
+// The area's local meaning without its last part, if that may only repeat the rest in this region.
+fn Facts.without_repeat(self, tree: Tree, id: RegionId) -> Meaning? {
+  claim if result is some(meaning) { @amounts.size > 1 and meaning.region == id }
+
+  if not compound.may_repeat(convert.parts_in(tree, id, @amounts)) { return none }
+  Facts { ..self, amounts: @amounts[..@amounts.size - 1] }.meaning_in(tree, id, is_local: true)
 }
 
 fn Facts.price_figure(self, tree: Tree, id: RegionId, is_local: Bool) -> Figure? {

@@ -68,6 +68,14 @@ test "an area that's given twice isn't doubled" {
   expect resolved("Kolkata", "5 katha 3600 sq ft").outcome is :flagged
 }
 
+test "a figure tells an area that's given twice from one that only looks so" {
+  expect resolved("Kolkata", "1 katha 718 sq ft", "30 x 48 ft").summary() == "resolved 133.59"
+  twice = resolved("Kolkata", "1 katha 718 sq ft", "30 x 24 ft")
+  expect twice.problems == ["the last part of the area may be the same area again"]
+  expect twice.suggestion?.square_meters.rounded(2) == some("66.89")
+  expect resolved("Patna", each("1 bigha 19 katha", "1 bigha 19 katha 19 dhur")).problems == []
+}
+
 test "with no local definition, every value is kept" {
   location = each("Patna", "Atlantis", "Patna, Punjab")
   expect resolved(location, "10 marla").summary() == "flagged 252.93 192.31"

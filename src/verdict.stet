@@ -60,10 +60,18 @@ fn Meaning.is_supported(self) -> Bool {
   @fits() or @figures.any(figure => figure.allows(@square_meters))
 }
 
+pub fn must_flag(local: [Meaning], once: [Meaning]) -> Bool {
+  not local.any(meaning => meaning.fits()) or once.any(meaning => meaning.fits())
+}
+
 // `local` has the meanings by the most local definitions, and `others` those by any other region's.
-pub fn decide(local: [Meaning], others: [Meaning]) -> Verdict {
-  // A listing is flagged exactly when it contradicts every one of its most local meanings.
-  claim (result.outcome is :flagged) == every meaning in local { not is_consistent(meaning) }
+// If the area may be given twice, `once` has its local meanings without the repeat.
+pub fn decide(local: [Meaning], others: [Meaning], once: [Meaning]) -> Verdict {
+  // A listing is flagged exactly when it contradicts every one of its most local meanings, or when
+  // nothing rules out that its area is given twice.
+  claim (result.outcome is :flagged)
+    == ((every meaning in local { not is_consistent(meaning) })
+      or any meaning in once { is_consistent(meaning) })
 
   // It's given a size only by a local meaning that it fits, and only if no other size fits as well.
   claim if result.outcome is :resolved(area) {
@@ -95,6 +103,10 @@ pub fn decide(local: [Meaning], others: [Meaning]) -> Verdict {
     }
   }
 
+  claim if result.outcome is :flagged {
+    every meaning in once { result.possible.has(meaning) }
+  }
+
   // Unless it's flagged, it keeps no value that's from elsewhere or that it contradicts.
   claim if result.outcome is not :flagged {
     every meaning in result.possible { local.has(meaning) and is_consistent(meaning) }
@@ -103,16 +115,18 @@ pub fn decide(local: [Meaning], others: [Meaning]) -> Verdict {
   // If it's flagged, a value from elsewhere needs support, unless there's no local one at all.
   claim if result.outcome is :flagged {
     every meaning in result.possible {
-      local.has(meaning) or (others.has(meaning) and (local.is_empty() or has_support(meaning)))
+      local.has(meaning)
+        or once.has(meaning)
+        or (others.has(meaning) and (local.is_empty() or has_support(meaning)))
     }
   }
 
-  fitting = local.filter(meaning => meaning.fits())
-  if fitting.is_empty() {
+  if must_flag(local, once) {
     rivals = others.filter(meaning => local.is_empty() or meaning.is_supported())
-    return Verdict { outcome: :flagged, possible: local + rivals }
+    return Verdict { outcome: :flagged, possible: local + rivals + once }
   }
 
+  fitting = local.filter(meaning => meaning.fits())
   area = fitting[0].square_meters
   is_settled = fitting.all(meaning => meaning.square_meters.equals(area))
   Verdict { outcome: if is_settled { :resolved(area) } else { :ambiguous }, possible: fitting }

@@ -12,8 +12,11 @@ fn meaning(square_meters: u64, figures: [u64]) -> Meaning {
 }
 
 fn decided(local: [u64], others: [u64], figures: [u64]) -> Text {
-  verdict =
-    decide(local.map(area => meaning(area, figures)), others.map(area => meaning(area, figures)))
+  verdict = decide(
+    local.map(area => meaning(area, figures)),
+    others.map(area => meaning(area, figures)),
+    [],
+  )
   outcome = match verdict.outcome {
     :resolved(area) => "resolved as {area.exact()}"
     :ambiguous => "ambiguous"
