@@ -48,3 +48,11 @@ test "a name that couldn't be read in an area is refused" {
     ..,
   }
 }
+
+test "a unit that's declared by its plural is the same unit" {
+  var vocabulary = sample()
+  vocabulary.declare(["sq yds", "var"])
+  vocabulary.declare(["kathas", "kattha"])
+  expect vocabulary.unit(each("sq yds", "var")) == :standard(:square_yard)
+  expect vocabulary.unit(each("kathas", "kattha")) == :local("katha")
+}
