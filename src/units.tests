@@ -56,3 +56,23 @@ test "a unit that's declared by its plural is the same unit" {
   expect vocabulary.unit(each("sq yds", "var")) == :standard(:square_yard)
   expect vocabulary.unit(each("kathas", "kattha")) == :local("katha")
 }
+
+type Stem = acre | bigha | katha | kos
+data Spelling { stem: Stem, is_plural: Bool, is_upper: Bool }
+
+fn Spelling.text(self) -> Text {
+  word = if @is_plural { "{@stem.name}s" } else { "{@stem.name}" }
+  if @is_upper { word.upper_ascii() } else { word }
+}
+
+test "whatever is declared, a name and its plural are one unit" (
+  lines: List<(Spelling, Spelling?)>,
+) {
+  var vocabulary = Vocabulary.new()
+  for (first, second) in lines {
+    names = [first.text()] + (second.map(spelling => [spelling.text()].list()) else [])
+    vocabulary.declare(names.map(name => name[..])) catch _ { return }
+    expect vocabulary.unit(first.stem.name) == vocabulary.unit("{first.stem.name}s")
+    expect vocabulary.unit(each("acre", "acres")) == :standard(:acre)
+  }
+}
