@@ -34,7 +34,9 @@ pub type Vocabulary { by_key: Map<Text, Unit> }
 pub fn Vocabulary.new() -> Vocabulary {
   var by_key = Map<Text, Unit>()
   for standard in Standard.all {
-    for spelling in standard.spellings.split(',') { by_key[key(spelling)] = :standard(standard) }
+    for spelling in standard.spellings.split(',') {
+      by_key[unit_key(spelling)] = :standard(standard)
+    }
   }
 
   Vocabulary { by_key }
@@ -44,26 +46,23 @@ pub fn Vocabulary.new() -> Vocabulary {
 pub fn Vocabulary.declare(edit self, spellings: [Str]) {
   require not spellings.is_empty()
 
-  unit: Unit = @by_key.get(key(spellings[0])) else :local(spellings[0])
+  unit: Unit = @by_key.get(unit_key(spellings[0])) else :local(spellings[0])
   for spelling in spellings {
-    if not @by_key.has(key(spelling)) and not is_name(spelling) {
+    if not @by_key.has(unit_key(spelling)) and not is_name(spelling) {
       fail Unreadable { reason: "\"{spelling}\" can't be the name of a unit" }
     }
 
-    named = @by_key.get_or_insert(key(spelling), unit)
+    named = @by_key.get_or_insert(unit_key(spelling), unit)
     if named != unit {
       fail Unreadable { reason: "\"{spelling}\" is already a name for {named.label()}" }
     }
   }
 }
 
-// Finds the unit with this spelling, or with this as its plural.
 pub fn Vocabulary.unit(self, spelling: Str) -> Unit {
-  wanted = key(spelling)
+  wanted = unit_key(spelling)
   if wanted.is_empty() { fail Unreadable { reason: "a unit is missing" } }
-  @by_key.get(wanted)
-    else @by_key.get(wanted.trim_suffix("s"))
-    else fail Unreadable { reason: "\"{spelling.trim()}\" isn't a known unit" }
+  @by_key.get(wanted) else fail Unreadable { reason: "\"{spelling.trim()}\" isn't a known unit" }
 }
 
 // Reads an area that's more than zero, and that names no unit twice.
@@ -90,9 +89,12 @@ pub fn key(spelling: Str) -> Text {
   unicode.name_key(spelling).replace(" ", "").replace(".", "").replace("²", "2")
 }
 
+// A name and its plural have the same key, even if the name itself ends in s.
+fn unit_key(spelling: Str) -> Text { key(spelling).trim_end_chars("s") }
+
 // A name has to read back whole from the middle of an area, so it can't have a digit.
 fn is_name(spelling: Str) -> Bool {
   wording.read_terms("1 {spelling} 1") is some([term, _])
-    and not key(spelling).is_empty()
+    and not unit_key(spelling).is_empty()
     and key(term.words) == key(spelling)
 }

@@ -73,6 +73,6 @@ test "whatever is declared, a name and its plural are one unit" (
     names = [first.text()] + (second.map(spelling => [spelling.text()].list()) else [])
     vocabulary.declare(names.map(name => name[..])) catch _ { return }
     expect vocabulary.unit(first.stem.name) == vocabulary.unit("{first.stem.name}s")
-    expect vocabulary.unit(each("acre", "acres")) == :standard(:acre)
+    for name in ["acre", "acres"] { expect vocabulary.unit(name) == :standard(:acre) }
   }
 }
