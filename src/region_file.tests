@@ -48,3 +48,8 @@ test "a conflict names its line and its region" {
     "    katha = 90 m2",
   ]) == "7: in B, A, the other definitions give katha = 100 sq m"
 }
+
+test "a district's line that's indented with no-break spaces doesn't become its state's" {
+  expect mistake(["region State", "  region A", "  \u{a0}\u{a0}katha = 1 ha", "  region B"])
+    .starts_with("5: indent with")
+}
