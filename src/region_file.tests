@@ -53,3 +53,14 @@ test "a district's line that's indented with no-break spaces doesn't become its 
   expect mistake(["region State", "  region A", "  \u{a0}\u{a0}katha = 1 ha", "  region B"])
     .starts_with("5: indent with")
 }
+
+test "a line that looks indented under a region is that region's, or is refused" {
+  for code in 0..=0x3000 {
+    blank = Char.of(u32(code)) else continue
+    if not blank.is_space() or blank == '\n' { continue }
+    text = "unit katha\nregion State\n region District\n {blank}katha = 1 ha\n"
+    tree = read_tree(text) catch _ { continue }
+    expect (code, tree.has_sizes(1, [:local("katha")])) == (code, false)
+    expect tree.has_sizes(2, [:local("katha")])
+  }
+}
