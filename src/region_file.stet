@@ -36,8 +36,8 @@ fn conflict_mistake(problem: RegionConflict) -> Mistake {
 fn Reader.add_line(edit self, number: Int, line: Str) {
   if line.is_blank() { return }
   indent = line.skip(0, " ")
-  if line[indent] == '\t' {
-    fail Unreadable { reason: "indent with spaces, and not with tabs" }
+  if line[indent..].first_chars(1).chars.any(first => first.is_space()) {
+    fail Unreadable { reason: "indent with plain spaces, and not with tabs or no-break spaces" }
   }
 
   region = @enclosing_region(indent)

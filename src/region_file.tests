@@ -29,7 +29,7 @@ test mistake {
   ["region St. Thomas, St Thomas"]                     => "none"
   ["region A,"]                                        => "3: a region's name is missing"
   ["district A"]                                       => "3: expected unit NAME, region NAME or UNIT = NUMBER UNIT"
-  ["region A", "\tkatha = 1 ha"]                       => "4: indent with spaces, and not with tabs"
+  ["region A", "\tkatha = 1 ha"]                       => "4: indent with plain spaces, and not with tabs or no-break spaces"
   ["region A", "    region B", "  katha = 1 ha"]       => "5: this line's indent doesn't match the lines above it"
   ["region A", "katha = 1 ha"]                         => "4: a definition goes inside a region"
   ["region A", "  unit dhur"]                          => "4: a unit's names go outside any region"
