@@ -72,3 +72,7 @@ test "a seller's number may have 5,000 digits, and no more" {
   expect read_terms("{before}{"7".repeat(5000)}{after} katha") is not none
   expect read_terms("{before}{"7".repeat(5001)}{after} katha") is none
 }
+
+test "a digit after a fraction's sign doesn't join its denominator" {
+  expect terms(each("½5 katha", "1½2 katha")) == "refused"
+}
