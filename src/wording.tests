@@ -76,3 +76,9 @@ test "a seller's number may have 5,000 digits, and no more" {
 test "a digit after a fraction's sign doesn't join its denominator" {
   expect terms(each("½5 katha", "1½2 katha")) == "refused"
 }
+
+test "a fraction's sign keeps its value, or is refused, whatever follows it" (digits: u16) {
+  (sign, value) = each(("¼", "0.25"), ("2½", "2.5"), ("⅒", "0.1"), ("⅞", "0.875"))
+  after = each("{digits}", "५", ".{digits}", ",{digits}", "/{digits}", "½", "")
+  if read_terms("{sign}{after} katha") is some(found) { expect found[0].count.exact() == value }
+}
