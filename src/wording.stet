@@ -36,14 +36,14 @@ pub fn read_terms(text: Str) -> List<Term>? {
   if terms.is_empty() { none } else { terms }
 }
 
-// Writes every digit and space in ASCII, and "2½" as "2 1/2".
+// Writes every digit and space in ASCII, and "2½" as "2 1/2 ", which no digit can join.
 fn in_plain_digits(text: Str) -> Text {
   var plain = ""
   for character in text.chars {
     if unicode.digit_value(character) is some(digit) {
       plain.add_int(digit)
     } else if character is '¼'..='¾' | '⅐'..='⅞' {
-      plain.add(" " + unicode.nfkc("{character}").replace("\u{2044}", "/"))
+      plain.add(" " + unicode.nfkc("{character}").replace("\u{2044}", "/") + " ")
     } else if character.is_space() or character == '\u{a0}' {
       plain.push(' ')
     } else {
