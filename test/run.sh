@@ -48,6 +48,10 @@ expect_text queue '3,bad,Patna,2 katha'
 expect_exit 2 "$PROGRAM" resolve --regions regions --queue listings < listings
 expect_text err 'one of the inputs'
 
+# The results go to the file named out, so the queue would replace them.
+expect_exit 2 "$PROGRAM" resolve --regions regions --queue out listings
+expect_text err 'where the results go'
+
 # A run whose results were lost says so, and leaves the last queue alone.
 if [ -w /dev/full ]; then
   echo old > queue
