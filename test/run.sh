@@ -52,6 +52,18 @@ expect_text err 'one of the inputs'
 expect_exit 2 "$PROGRAM" resolve --regions regions --queue out listings
 expect_text err 'where the results go'
 
+# By whatever name, the queue replaces no other file that the run uses.
+for used in regions listings results; do
+  echo old > results
+  ln -sf "$used" soft
+  ln -f "$used" hard
+  cp "$used" before
+  for name in "$used" "./$used" soft hard; do
+    expect_exit 2 sh -c '"$PROGRAM" resolve --regions regions --queue "$0" listings >> results' "$name"
+    cmp "$used" before
+  done
+done
+
 # A run whose results were lost says so, and leaves the last queue alone.
 if [ -w /dev/full ]; then
   echo old > queue
