@@ -50,5 +50,5 @@
 - The standard units can't be redefined. Subdivisions are settled before sizes, each from the most
   local region upward, so a district's "bigha = 16 katha" keeps whichever size its state gave.
 - A file of listings that isn't valid CSV stops the run before anything is written.
-- Each run replaces the queue whole, and refuses a queue that's one of its inputs. A cell that a
-  spreadsheet would run as a formula gets a ' before it there.
+- Each run replaces the queue whole, and refuses a queue that's one of its inputs or the file that
+  its results go to. A cell that a spreadsheet would run as a formula gets a ' before it there.

@@ -53,16 +53,24 @@ fn read_regions(file: cli.File) -> Tree {
   }
 }
 
-fn refuse_queue_over(input: io.Stat?, queue: cli.File?) {
-  if input is some(read_from) and queue is some(file) and io.stat(file.path()) is some(saved_to) {
-    if saved_to.kind is :file and saved_to.is_same_file(read_from) {
-      fail Failure.bad_option("--queue is one of the inputs")
-    }
-  }
+fn would_replace(queue: cli.File?, other: io.Stat?) -> Bool {
+  other is some(used)
+    and queue is some(file)
+    and io.stat(file.path()) is some(saved_to)
+    and saved_to.kind is :file
+    and saved_to.is_same_file(used)
 }
 
-// Refuses to go on if saving the queue would replace an input.
+fn refuse_queue_over(input: io.Stat?, queue: cli.File?) {
+  if would_replace(queue, input) { fail Failure.bad_option("--queue is one of the inputs") }
+}
+
+// Refuses to go on if saving the queue would replace the results or an input.
 fn read_listing_bytes(options: Resolve) -> List<u8> {
+  if options.queue is not none and would_replace(options.queue, io.stat("/dev/stdout")) {
+    fail Failure.bad_option("--queue is where the results go")
+  }
+
   refuse_queue_over(io.stat(options.regions.path()), options.queue)
   if options.listings is some(named) {
     refuse_queue_over(io.stat(named.path()), options.queue)
