@@ -31,9 +31,14 @@ pub fn line(listing: Listing, resolution: Resolution) -> Text {
 fn result_for(listing: Listing, resolution: Resolution) -> Result {
   claim result.id == listing.id and result.wording == listing.area
 
+  claim result.problems == resolution.problems
+  claim (result.status == "resolved") == (resolution.outcome is :resolved(_))
+  claim (result.status == "ambiguous") == (resolution.outcome is :ambiguous)
+  claim (result.status == "flagged") == (resolution.outcome is :flagged)
+
   // Only a resolved listing is published with one size.
   claim if resolution.outcome is :resolved(area) {
-    result.exact == some(area.exact()) and result.square_meters is not none
+    result.exact == some(area.exact()) and result.square_meters == some(searchable(area))
   } else {
     result.exact is none and result.square_meters is none
   }
@@ -41,6 +46,7 @@ fn result_for(listing: Listing, resolution: Resolution) -> Result {
   // Every possible value is written, with nothing rounded off its exact text.
   claim result.possible.size == resolution.values.size and every at, value in resolution.values {
     result.possible[at].exact == value.square_meters.exact()
+      and result.possible[at].square_meters == searchable(value.square_meters)
   }
 
   settled = if resolution.outcome is :resolved(area) { some(area) } else { none }
