@@ -10,6 +10,22 @@
 - **Does "Patna, Patna" mean the town, if a district has a town of its own name?** We assume that it
   may mean either, since a form may just repeat the district. If their sizes differ, it's ambiguous
   until a figure settles it. So the staff should give such a town a second name, such as "Patna City".
+- **Should a place that isn't in the tree stop a listing from being resolved?** We assume not, since
+  it looks like a street. So the misspelled "Jalandar, Punjab" is published at Punjab's size, and
+  "Gaya, Bihar" at the size of any one district that its figures fit. "Patna District, Bihar" is as
+  wide as Bihar, until the staff give Patna that name too. Flagging them all would queue every street
+  address.
+- **Is a district's size enough to change a unit that its state sized?** We assume so, if a
+  subdivision ties the two, even a national one. The alternative is to let the state's size stand, and
+  drop the subdivision, as the least local of the three.
+- **Which other regions' sizes should a flagged listing keep?** We keep any that one figure supports or
+  that nothing rules out. A price per katha supports every katha, and so does "1 bigha 18 katha" every
+  bigha of 20, so its span for searching can be wide. The alternative is to keep only those that a
+  figure tells from the local size.
+- **How near must two parts be to count as one area given twice?** The spec doesn't say, and our limits
+  are under "Other rules". Beyond them, as in "1 marla 25 sq m", the parts are added with no flag.
+- **May a seller's numbers be limited to far fewer than 5,000 digits?** We've kept that limit. But one
+  listing with sixteen such numbers and no location holds up a run of 750 districts for 20 seconds.
 - **How far off may a figure be before it contradicts an area?** The spec doesn't say. We allow 5% of
   the figure either way, and `--tolerance` changes that.
 

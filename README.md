@@ -16,7 +16,7 @@ Build it with `stet release -o out/landmeasure`, and then:
 
 The two conversions are exact, and print a line for each size that the location may have. The exit
 code is 0 even if listings are flagged, 1 for a mistake in an input, 2 for a wrong option or a file
-that can't be read, and 3 if output was lost.
+that can't be read, 3 if output was lost, and 141 if its reader closed the pipe.
 
 ## The regions
 
@@ -32,11 +32,12 @@ that can't be read, and 3 if output was lost.
 A size is in a standard unit: sq m, sq ft, sq yd, acre or hectare. A subdivision ties two local units
 together, so a size for either gives both. A region inherits what it doesn't define, so one that
 resizes the katha also resizes the bigha. Definitions that disagree, where neither is more local, are
-refused with a line number.
+refused with a line number. So are a region's two sizes that break a subdivision which it inherits.
 
 ## The listings
 
 A UTF-8 CSV file, or standard input. It needs the first three of these columns, and others are ignored.
+No two may have the same name.
 
 | Column | Examples |
 |-|-|
@@ -60,6 +61,7 @@ price over the unit price gives another area. An area agrees with one of these f
 | `resolved` | The most local definitions that fit the figures give one size | that size |
 | `ambiguous` | They give several, as when the location is only a state | each of them |
 | `flagged` | The listing contradicts all of them | their sizes, and any other region's that fits or that a figure supports |
+| `flagged` | The area may be given twice, as in `1 katha 1361 sq ft` | the same, and its size without the last part |
 | `flagged` | The location is unknown, or doesn't define the units | every size in the tree |
 | `flagged` | The area can't be read | nothing |
 
@@ -79,16 +81,19 @@ Proved, for any tree and any tolerance, once a listing's cells are read and its 
   those inside them that define the units.
 - In each region, its area is the exact sum of its parts. That fits the listing exactly when the
   parts nest, and it's within the tolerance of both the sides and the price, where it has them.
-- It's flagged exactly when none of its most local areas fits. Then it has a stated problem, as it
-  does if a figure can't be read, and a listing with a problem is counted in the queue.
+- A price is sized in the same region, or else in one inside it that agrees on the area's units.
+- It's flagged exactly when none of its most local areas fits, or when its area looks like one that's
+  given twice, and the single size fits. Then it has a stated problem, as it does if a figure can't be
+  read, and a listing with a problem is counted in the queue.
 - It gets a size only from a most local region where it fits, and only if no other of those fits with
   a different size. So a published size never contradicts the sides or the price that were read. It's
   ambiguous only if two sizes that fit really differ.
 - It keeps every most local size that fits. If it's flagged, it keeps all the local ones, and the size
   from each other defining region in the tree that fits or that a figure supports, or from all of
-  them if there's no local one. It keeps nothing else.
-- The result that's handed to the JSON writer has the listing's id and wording, an entry for each
-  value that was kept, and a size of its own only if it's resolved.
+  them if there's no local one, and the single size of an area that looks given twice. It keeps
+  nothing else.
+- The result that's handed to the JSON writer has the listing's id, wording, status and problems, an
+  entry for each value that was kept, and a size of its own only if it's resolved, which is that size.
 
 Also proved: a region with no definitions has its parent's sizes. Adding up an area's parts in square
 meters, and splitting that into any units again, gives exactly the same area.
@@ -100,10 +105,12 @@ Only tested:
 - Reading the files, the wording, the sides and the prices, and the areas that those two give.
 - Finding a location's regions, which regions lie inside which, and the sizes that a region's own and
   inherited definitions give it.
-- That equal sizes are listed once, the `regions` that are named for each, and the suggestion.
+- Which areas look like one that's given twice, and what their single size is.
+- That equal sizes are listed once, the `regions` that are named for each, the least and greatest
+  sizes for searching, and the suggestion.
 - Writing the numbers, the JSON and the queue's rows, and that each listing comes out once, in order.
   So it's only tested that the text in `exact` loses nothing, and that `from-metric` reads it back.
 
 The tests compare the results and the queue with a plain model, on generated trees, listings and
 tolerances, and convert each printed value back. A script runs 100,000 listings against 75,000
-regions, which takes a few seconds.
+regions, which takes a few seconds, and another has 40,000 regions that share a name.
