@@ -53,3 +53,11 @@ test "the longest numbers that an area may have convert back" {
   expect from_metric(tree, "Patna", square_meters, "katha")
     == "{count} katha\tPatna, Bihar, India\n"
 }
+
+test "a place that isn't in the tree has a line for each size in its region" {
+  tree = samples.tree()
+  expect to_metric(tree, "Jullundur, Punjab", "10 marla")
+    == "252.9285264\tPunjab, India\n192.3092928\tJalandhar, Punjab, India\n"
+  expect from_metric(tree, "Jullundur, Punjab", "192.3092928", "marla")
+    == "920/121 marla\tPunjab, India\n10 marla\tJalandhar, Punjab, India\n"
+}

@@ -211,3 +211,32 @@ test "no plot is published at twice its size because its seller converted it" (
     value => found.values.any(kept => kept.square_meters.equals(value.square_meters))
   )
 }
+
+const not_in_tree = "part of the location names no known region"
+
+test "a place that isn't in the tree may be anywhere in its state, and is queued" {
+  found = resolved(each("Jullundur, Punjab", "Jalandhar Road, Punjab"), "10 marla")
+  expect found.summary() == "ambiguous 252.93 192.31"
+  expect found.values.map(value => value.regions)
+    == [["Punjab, India"], ["Jalandhar, Punjab, India"]]
+  expect found.problems == [not_in_tree]
+  expect resolved("Gaya, Bihar", "2 katha").summary() == "ambiguous 252.93 353.26"
+  expect resolved("Gaya, Bihar", "2 katha").problems == [not_in_tree]
+  expect resolved("Bihar", "2 katha").problems == []
+}
+
+test "a place that isn't in the tree is resolved by its figures, or if its region has one size" {
+  (found, size) = each(
+    (resolved("Jullundur, Punjab", "10 marla", "45 x 46 ft"), "192.31"),
+    (resolved("Gaya, Bihar", "2 katha", "50 x 76 ft"), "353.26"),
+    (resolved("Model Town, Ludhiana, Punjab", "10 marla"), "252.93"),
+    (resolved("Jullundur, Punjab", "1200 sq ft"), "111.48"),
+    (resolved("Jullundur, Punjab", "2070 sq ft", "", "10 lakh", "1 lakh/marla"), "192.31"),
+  )
+  expect found.summary() == "resolved {size}" and found.problems == []
+}
+
+test "a part of a location with no letter or digit doesn't count" {
+  location = each("Punjab, -", "Punjab,", ",, Punjab", "Punjab, \u{2764}\u{fe0f}")
+  expect resolved(location, "10 marla").summary() == "resolved 252.93"
+}
