@@ -291,7 +291,9 @@ fn Case.local_spots(self) -> List<Spot> {
     :name(spot) => Spot.all.filter(other => other.own_name() == spot.own_name())
     :misspelled_in(:anywhere) | :contradictory =>
       return [Spot.anywhere].filter(spot => @has_sizes(spot, @units()))
-    :path(spot) | :misspelled_in(spot) => [spot]
+    :misspelled_in(spot) =>
+      return Spot.all.filter(inner => inner.is_in(spot) and @has_sizes(inner, @units()))
+    :path(spot) => [spot]
   }
 
   named.flat_map(spot => @nearest(spot, @units()))
@@ -344,6 +346,7 @@ fn Case.origins(self, readings: [Reading], area: Int) -> List<Text> {
 fn Case.problem_count(self, status: Str) -> Int {
   [
     status == "flagged" or @plot.location is :contradictory,
+    status == "ambiguous" and @plot.location is :misspelled_in(_),
     @plot.sides is some(:unreadable),
     @plot.price is some(:unreadable),
   ].count(is_problem => is_problem)
@@ -537,4 +540,44 @@ test "each possible value converts back in each of its regions" (world: World, p
       }
     }
   }
+}
+
+test "a plot in an unlisted place is never published while its region has another size that fits" (
+  world: World,
+  plots: List<Plot>,
+  tolerance: Tolerance,
+) {
+  tree = region_file.read_tree(regions_text(world))
+  for listing in listings_of(world, plots, tolerance) {
+    for region in Spot.all[1..] {
+      unlisted = Listing { ..listing, location: "Hil, {region.path}" }
+      :resolved(published) = resolve.resolve(tree, unlisted, tolerance).outcome else continue
+      for truth in Spot.all.filter(spot => spot.is_in(region)) {
+        found = resolve.resolve(tree, Listing { ..listing, location: truth.path }, tolerance)
+        if found.outcome is :flagged { continue }
+        expect found.values.all(value => value.square_meters.equals(published))
+      }
+    }
+  }
+}
+
+test "the sizes that an unlisted place may have are in the order of the file" (
+  world: World,
+  plot: Plot,
+) {
+  region = each(Spot.north, Spot.hill, Spot.south)
+  case = Case {
+    world,
+    plot: Plot { ..plot, location: :misspelled_in(region), sides: none, price: none },
+    tolerance: 5,
+  }
+
+  readings = case.local_spots().map(spot => case.reading(spot, is_local: true))
+  if readings.is_empty() { return }
+  lines = readings.map(reading => {
+    "{exact_text(reading.area)}\t{case.origins([reading], reading.area)[0]}\n"
+  })
+
+  (tree, listing) = (region_file.read_tree(regions_text(world)), case.listing())
+  expect convert.to_metric(tree, listing.location, listing.area) == Set.of(lines).keys().join("")
 }
