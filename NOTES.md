@@ -10,11 +10,6 @@
 - **Does "Patna, Patna" mean the town, if a district has a town of its own name?** We assume that it
   may mean either, since a form may just repeat the district. If their sizes differ, it's ambiguous
   until a figure settles it. So the staff should give such a town a second name, such as "Patna City".
-- **Should a place that isn't in the tree stop a listing from being resolved?** We assume not, since
-  it looks like a street. So the misspelled "Jalandar, Punjab" is published at Punjab's size, and
-  "Gaya, Bihar" at the size of any one district that its figures fit. "Patna District, Bihar" is as
-  wide as Bihar, until the staff give Patna that name too. Flagging them all would queue every street
-  address.
 - **Is a district's size enough to change a unit that its state sized?** We assume so, if a
   subdivision ties the two, even a national one. The alternative is to let the state's size stand, and
   drop the subdivision, as the least local of the three.
@@ -37,13 +32,13 @@
 4. An unresolved area keeps all its possible values.
 5. Converting to square meters and back gives exactly the same area.
 6. Every listing comes out once, in order, with the seller's wording unchanged.
+7. A plot in a place that isn't in the tree is never published at one size while another size in its
+   region fits just as well.
 
 ## Other rules
-- Parts of a location that name no region are passed over, so "Gaya, Bihar" is read as Bihar if Gaya
-  isn't in the tree. So is a misspelled district. Parts are separated by commas, in any order.
+- A part of a location with no letter or digit is passed over, as in "Punjab, -". But a location with
+  nothing else, such as "?", is unknown and not blank.
 - Case, punctuation and invisible characters don't matter in a region's name.
-- A name among other words may or may not mean its region. So "Jalandhar District, Punjab", like
-  "Jalandhar Road, Punjab", has both Jalandhar's size and Punjab's, until a figure settles it.
 - A name that several regions share means any of them that define the units, until another part of
   the location or a figure tells them apart. A blank location means the whole tree.
 - An area in standard units alone is resolved even if its location is unknown.

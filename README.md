@@ -52,6 +52,14 @@ Two sides are a rectangle and three a triangle. Four only give the most that the
 price over the unit price gives another area. An area agrees with one of these figures if it's within
 5% of it, or `--tolerance PERCENT`.
 
+## Locations
+
+A location's parts are separated by commas, in any order, and all three commands read them alike.
+
+A part that names no region may be anywhere inside the region that the other parts give. So
+"Jullundur, Punjab" may have Punjab's marla or Jalandhar's, listed in the regions file's order. If the
+figures don't settle it, it's queued, so that the staff learn which spellings to add.
+
 ## The results
 
 `resolve` prints a line of JSON for each listing, with its `id`, its area's `wording`, and a `status`:
@@ -71,20 +79,23 @@ such as `"252.9285264"` or `"200/3"`, which `from-metric` converts back. `min_sq
 and `exact`.
 
 A listing with `problems` goes in the `--queue` file, a CSV for a spreadsheet. That's every flagged
-listing, and any with a figure that can't be read or a location that contradicts itself. If a flagged
-listing's figures fit just one size, the queue suggests it.
+listing, any with a figure that can't be read or a location that contradicts itself, and any that's
+ambiguous and has a part of its location that names no region. If a flagged listing's figures fit just
+one size, the queue suggests it.
 
 ## What's proved, and what's tested
 
 Proved, for any tree and any tolerance, once a listing's cells are read and its location is found:
 - Its most local regions are the ones that it names, if they have its units, and otherwise all of
-  those inside them that define the units.
+  those inside them that define the units. If a part of the location names no region, they include
+  every region inside whose own size for a unit of the area or the price isn't its parent's.
 - In each region, its area is the exact sum of its parts. That fits the listing exactly when the
   parts nest, and it's within the tolerance of both the sides and the price, where it has them.
 - A price is sized in the same region, or else in one inside it that agrees on the area's units.
 - It's flagged exactly when none of its most local areas fits, or when its area looks like one that's
   given twice, and the single size fits. Then it has a stated problem, as it does if a figure can't be
-  read, and a listing with a problem is counted in the queue.
+  read, or if it's ambiguous and a part of its location names no region. A listing with a problem is
+  counted in the queue.
 - It gets a size only from a most local region where it fits, and only if no other of those fits with
   a different size. So a published size never contradicts the sides or the price that were read. It's
   ambiguous only if two sizes that fit really differ.
@@ -105,6 +116,8 @@ Only tested:
 - Reading the files, the wording, the sides and the prices, and the areas that those two give.
 - Finding a location's regions, which regions lie inside which, and the sizes that a region's own and
   inherited definitions give it.
+- That a plot in a place that isn't in the tree loses nothing when a region is left to a parent with
+  the same sizes.
 - Which areas look like one that's given twice, and what their single size is.
 - That equal sizes are listed once, the `regions` that are named for each, the least and greatest
   sizes for searching, and the suggestion.
@@ -113,4 +126,5 @@ Only tested:
 
 The tests compare the results and the queue with a plain model, on generated trees, listings and
 tolerances, and convert each printed value back. A script runs 100,000 listings against 75,000
-regions, which takes a few seconds, and another has 40,000 regions that share a name.
+regions, which takes a few seconds. Others have 40,000 regions that share a name, and street addresses
+in a state of 5,000 districts.

@@ -20,14 +20,18 @@ type Region {
   sizes: Sizes,
 }
 
+// For each unit, the regions that give it another size than their parent does.
+type Resizers { by_unit: Map<Unit, List<RegionId>> }
+
 pub type Tree {
   pub readonly vocabulary: Vocabulary,
   regions: List<Region>,
   by_name: Map<Text, List<RegionId>>,  // each list is in order
-  longest_name: Size,                  // in words
+  resizers: Resizers,
 }
   // A search from `anywhere` reaches every region.
   claim @regions.size > 0 and @regions[anywhere].end == @regions.size
+  claim @resizers.covers(@regions, @regions.size)
 
 pub spec fn Tree.count(self) -> Int { @regions.size }
 
@@ -62,26 +66,83 @@ pub spec fn Tree.known_size(self, id: Int, unit: Unit) -> Fraction? {
   source.sizes.get(unit)
 }
 
-// A region that has the units speaks for itself. If it hasn't, a plot that's in it may be in any
-// region inside it that has. A place that wasn't found has only the standard units.
-pub spec fn Tree.is_most_local(self, id: Int, place: Place, wanted: [Unit]) -> Bool {
-  :within(named) = place else return id == anywhere and @knows(anywhere, wanted)
-  any outer in named {
-    if @knows(outer, wanted) { id == outer } else { @contains(outer, id) and @defines(id, wanted) }
+// The region has a size of its own for the unit, which isn't its parent's.
+spec fn resizes(regions: [Region], id: Int, unit: Unit) -> Bool {
+  opaque
+  region = regions.get(id) else return false
+  parent_id = region.parent else return false
+  parent = regions.get(parent_id) else return false
+  size = region.sizes.get(unit) else return false
+  not (regions.get(parent.sized_by)?.sizes.get(unit) is some(inherited) and same(size, inherited))
+}
+
+// For each unit, it has just those regions before `end` that resize it, in order.
+spec fn Resizers.covers(self, regions: [Region], end: Int) -> Bool {
+  @are_in_order() and every unit: Unit {
+    every id: RegionId { @has(unit, id) == (id < end and resizes(regions, id, unit)) }
   }
+}
+
+spec fn Resizers.are_in_order(self) -> Bool {
+  every _, ids in @by_unit { ids.is_sorted() }
+}
+
+spec fn Resizers.has(self, unit: Unit, id: RegionId) -> Bool {
+  @by_unit.get(unit) is some(ids) and ids.has(id)
+}
+
+// A region that has the units speaks for itself. If it hasn't, a plot that's in it may be in any
+// region inside it that has. So may a plot in an unlisted place, but there a region is left to its
+// parent if the two have the same sizes for the area and the price. A place that wasn't found has
+// only the standard units.
+pub spec fn Tree.is_most_local(
+  self,
+  id: Int,
+  place: Place,
+  wanted: [Unit],
+  price_unit: Unit?,
+) -> Bool {
+  (:within(named) | :unlisted_in(named)) =
+    place else return id == anywhere and @knows(anywhere, wanted)
+  any outer in named {
+    if @knows(outer, wanted) {
+      id == outer or (place is :unlisted_in(_) and @resizes_inside(outer, id, wanted, price_unit))
+    } else {
+      @contains(outer, id) and @defines(id, wanted)
+    }
+  }
+}
+
+// `inner` is inside the region, and resizes one of the area's units or the price's.
+pub spec fn Tree.resizes_inside(
+  self,
+  id: RegionId,
+  inner: Int,
+  wanted: [Unit],
+  price_unit: Unit?,
+) -> Bool {
+  opaque
+  inner != id
+    and @contains(id, inner)
+    and ((any unit in wanted { resizes(@regions, inner, unit) })
+      or (price_unit is some(unit) and resizes(@regions, inner, unit)))
 }
 
 // A region as the staff wrote it.
 pub data Outline { names: List<Text>, parent: RegionId?, definitions: List<Definition> = [] }
 
 // Where a location says that a plot is. With no location at all, it's within `anywhere`.
-pub type Place = within(List<RegionId>) | unknown | contradictory
+pub type Place =
+  | within(List<RegionId>)
+  | unlisted_in(List<RegionId>)  // a part names no region, so it may be anywhere inside these
+  | unknown
+  | contradictory
 
 // Says why a place has no most local sizes for these units.
 pub fn Place.why_unsized(self, wanted: [Unit]) -> Text {
   names = wanted.filter(unit => unit is :local(_)).map(unit => unit.label()).join(" and ")
   match self {
-    :within(_) => "no region at this location defines {names}"
+    :within(_) | :unlisted_in(_) => "no region at this location defines {names}"
     :unknown => "the location names no known region"
     :contradictory => "the location names regions that aren't inside one another"
   }
@@ -158,8 +219,43 @@ pub fn Tree.new(take vocabulary: Vocabulary, outlines: [Outline]) -> Tree {
     }
   }
 
-  longest_name = by_name.map((key, _) => key.words().count()).max() else 0
-  Tree { vocabulary, regions, by_name, longest_name }
+  resizers = Resizers.new(regions)
+  Tree { vocabulary, regions, by_name, resizers }
+}
+
+fn Resizers.new(regions: [Region]) -> Resizers {
+  claim result.covers(regions, regions.size)
+
+  var found = Resizers { by_unit: Map() }
+  for id in 0..regions.size {
+    invariant found.covers(regions, id)
+
+    resized = resized_units(regions, id)
+    for at, unit in resized {
+      invariant found.are_in_order() and every any_unit: Unit {
+        every other: RegionId {
+          found.has(any_unit, other)
+            == if other == id {
+              resized[..at].has(any_unit)
+            } else {
+              other < id and resizes(regions, other, any_unit)
+            }
+        }
+      }
+
+      found.by_unit.get_or_insert(unit, []).push(id)
+    }
+  }
+
+  found
+}
+
+fn resized_units(regions: [Region], id: RegionId) -> List<Unit> {
+  claim every unit: Unit { result.has(unit) == resizes(regions, id, unit) }
+
+  parent = regions[id].parent else return []
+  (own, inherited) = (regions[id].sizes, regions[regions[parent].sized_by].sizes)
+  own.keys().filter(unit => not (inherited.get(unit) is some(size) and own[unit].equals(size)))
 }
 
 // The region, its parent, and so on up to `anywhere`.
@@ -193,8 +289,7 @@ pub fn Tree.size(self, id: RegionId, unit: Unit) -> Fraction {
 }
 
 // Finds the regions that a location such as "Boring Road, Patna, Bihar" may mean. The parts that
-// are names must all be on one path up the tree. Another part may be "Patna District" or only
-// "Patna Road", so a region that it mentions is possible too, if that's inside one of the others.
+// are names must all be on one path up the tree.
 pub fn Tree.locate(self, location: Str) -> Place {
   if location.chars.all(character => character == ',' or character.is_space()) {
     return :within([anywhere])
@@ -203,15 +298,16 @@ pub fn Tree.locate(self, location: Str) -> Place {
   parts = Set.of(location.split(',').map(part => name_key(part))).keys()
   known = parts.filter(part => @by_name.has(part))
   if known.is_empty() { return :unknown }
-  matches = @named_on_one_path(known)
+  matches = @named_on_one_path(known).sorted()
   if matches.is_empty() { return :contradictory }
 
-  var found = Set.of(matches)
-  for key in @names_among(parts.filter(part => not @by_name.has(part))) {
-    found.extend(@those_inside(matches, @named(key)))
-  }
+  is_unlisted = parts.any(part => not @by_name.has(part) and has_letter_or_digit(part))
+  if is_unlisted { :unlisted_in(matches) } else { :within(matches) }
+}
 
-  :within(found.keys().sorted())
+// A key may have only marks, such as the invisible one that follows an emoji.
+fn has_letter_or_digit(key: Str) -> Bool {
+  key.chars.any(character => unicode.category(character).label[0] is 'L' | 'N')
 }
 
 // The regions that have one of these names, and are at or inside a region with each of the others.
@@ -228,22 +324,6 @@ fn Tree.named_on_one_path(self, keys: [Text]) -> List<RegionId> {
   }
 
   matches
-}
-
-// The keys of the names that appear as whole words in any of these keys.
-fn Tree.names_among(self, parts: [Text]) -> Set<Text> {
-  var found = Set<Text>()
-  for part in parts {
-    words = part.words().list()
-    for first in 0..words.size {
-      for count in 1..=min(@longest_name, words.size - first) {
-        key = words[first..first + count].join(" ")
-        if @by_name.has(key) { found.add(key) }
-      }
-    }
-  }
-
-  found
 }
 
 // The regions that have a name with this key, in order.
@@ -264,15 +344,55 @@ fn Tree.is_within_any(self, id: RegionId, ids: [RegionId]) -> Bool {
 
 // `ids` are in order.
 fn in_range(ids: [RegionId], first: RegionId, end: RegionId) -> [RegionId] {
+  claim if ids.is_sorted() {
+    every id: RegionId { result.has(id) == (ids.has(id) and first <= id < end) }
+  }
+
   ids[ids.partition_point(id => id < first)..ids.partition_point(id => id < end)]
 }
 
 // The regions whose sizes for these units are the most local ones for a place.
-pub fn Tree.most_local(self, place: Place, wanted: [Unit]) -> List<RegionId> {
-  claim every id: RegionId { result.has(id) == @is_most_local(id, place, wanted) }
+pub fn Tree.most_local(
+  self,
+  place: Place,
+  wanted: [Unit],
+  price_unit: Unit? = none,
+) -> List<RegionId> {
+  claim every id: RegionId {
+    result.has(id) == @is_most_local(id, place, wanted, price_unit)
+  }
 
-  :within(ids) = place else return if @has_sizes(anywhere, wanted) { [anywhere] } else { [] }
-  ids.flat_map(id => if @has_sizes(id, wanted) { [id] } else { @defining_within(id, wanted) })
+  (:within(ids) | :unlisted_in(ids)) = place
+    else return if @has_sizes(anywhere, wanted) { [anywhere] } else { [] }
+  ids.flat_map(id => {
+    if not @has_sizes(id, wanted) { return @defining_within(id, wanted) }
+    if place is :unlisted_in(_) { [id] + @resizing_inside(id, wanted, price_unit) } else { [id] }
+  })
+}
+
+// The regions inside one that resize any of these units, in order. Every street address asks for
+// them, so the other regions there must cost nothing.
+fn Tree.resizing_inside(self, id: RegionId, wanted: [Unit], price_unit: Unit?) -> List<RegionId> {
+  claim every inner: RegionId {
+    result.has(inner) == @resizes_inside(id, inner, wanted, price_unit)
+  }
+
+  var found = wanted.flat_map(unit => copy @resizers_of(unit, id))
+  if price_unit is some(unit) { found.extend(@resizers_of(unit, id)) }
+  prove every inner: RegionId {
+    found.has(inner) == @resizes_inside(id, inner, wanted, price_unit)
+  }
+
+  Set.of(found).keys().sorted()
+}
+
+fn Tree.resizers_of(self, unit: Unit, id: RegionId) -> [RegionId] {
+  claim every inner: RegionId {
+    result.has(inner) == (inner != id and @contains(id, inner) and resizes(@regions, inner, unit))
+  }
+
+  ids = @resizers.by_unit.get(unit) else return []
+  in_range(ids, id + 1, @regions[id].end)
 }
 
 // The regions at or inside one that have definitions of their own, and a size for all these units.

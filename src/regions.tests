@@ -5,6 +5,7 @@ fn located(location: Str) -> Text {
   tree = samples.tree()
   match tree.locate(location) {
     :within(ids) => ids.map(id => tree.path(id)).join("; ")
+    :unlisted_in(ids) => "somewhere in " + ids.map(id => tree.path(id)).join("; ")
     :unknown => "unknown"
     :contradictory => "contradictory"
   }
@@ -23,9 +24,9 @@ test located {
   " PATNA "                         => "Patna, Bihar, India"
   "पटना"                            => "Patna, Bihar, India"
   "west  bengal"                    => "West Bengal, India"
-  "12 Station Road, Danapur, Bihar" => "Danapur, Patna, Bihar, India"
+  "12 Station Road, Danapur, Bihar" => "somewhere in Danapur, Patna, Bihar, India"
   "India, Bihar, Patna, Patna"      => "Patna, Bihar, India"
-  "Gaya, Bihar"                     => "Bihar, India"
+  "Gaya, Bihar"                     => "somewhere in Bihar, India"
   "Aurangabad"                      => "Aurangabad, Bihar, India; Aurangabad, Maharashtra, India"
   "Aurangabad, Maharashtra"         => "Aurangabad, Maharashtra, India"
   " , "                             => "anywhere"
@@ -33,25 +34,27 @@ test located {
   "?"                               => "unknown"
   "(West-Bengal)"                   => "West Bengal, India"
   "पट\u{200d}ना।"                   => "Patna, Bihar, India"
-  "Patna District, Bihar"           => "Bihar, India; Patna, Bihar, India"
-  "Jalandhar Road, Ludhiana"        => "Ludhiana, Punjab, India"
-  "Patnaik Lane, Bihar"             => "Bihar, India"
+  "Patna District, Bihar"           => "somewhere in Bihar, India"
+  "Jalandhar Road, Ludhiana"        => "somewhere in Ludhiana, Punjab, India"
+  "Patnaik Lane, Bihar"             => "somewhere in Bihar, India"
   "Patna, Punjab"                   => "contradictory"
 }
 
 test origins {
-  "Danapur", "katha"    => "Patna"
-  "Jalandhar", "marla"  => "Jalandhar"
-  "Ludhiana", "marla"   => "Punjab"
-  "Punjab", "marla"     => "Punjab"
-  "Bihar", "katha"      => "Patna Muzaffarpur Aurangabad"
-  "", "marla"           => "Punjab Jalandhar"
-  "Aurangabad", "bigha" => "Aurangabad Aurangabad"
-  "Aurangabad", "dhur"  => "Aurangabad"
-  "Patna", "marla"      => ""
-  "Patna", "acre"       => "anywhere"
-  "Atlantis", "acre"    => "anywhere"
-  "Atlantis", "katha"   => ""
+  "Danapur", "katha"           => "Patna"
+  "Jalandhar", "marla"         => "Jalandhar"
+  "Ludhiana", "marla"          => "Punjab"
+  "Punjab", "marla"            => "Punjab"
+  "Jullundur, Punjab", "marla" => "Punjab Jalandhar"
+  "Jullundur, Punjab", "acre"  => "anywhere"
+  "Bihar", "katha"             => "Patna Muzaffarpur Aurangabad"
+  "", "marla"                  => "Punjab Jalandhar"
+  "Aurangabad", "bigha"        => "Aurangabad Aurangabad"
+  "Aurangabad", "dhur"         => "Aurangabad"
+  "Patna", "marla"             => ""
+  "Patna", "acre"              => "anywhere"
+  "Atlantis", "acre"           => "anywhere"
+  "Atlantis", "katha"          => ""
 }
 
 test "the most local definition wins at any depth, and the rest are inherited from the top" {
@@ -100,7 +103,9 @@ test "a location means the regions that it names, if their paths have all of its
     expect found == :within([anywhere])
   } else if known.is_empty() {
     expect found == :unknown
+  } else if meant.is_empty() {
+    expect found == :contradictory
   } else {
-    expect found == if meant.is_empty() { :contradictory } else { :within(meant) }
+    expect found == if known == parts { :within(meant) } else { :unlisted_in(meant) }
   }
 }

@@ -55,7 +55,7 @@ pub fn resolve(tree: Tree, listing: Listing, tolerance: Tolerance) -> Resolution
 }
 
 fn Facts.resolve_at(self, tree: Tree, place: Place) -> Resolution {
-  spec local_regions = tree.most_local(place, @units())
+  spec local_regions = tree.most_local(place, @units(), @bought?.unit)
   spec given_once = @meanings_without_repeat(tree, local_regions)
   spec is_flagged = result.outcome is :flagged
 
@@ -66,6 +66,11 @@ fn Facts.resolve_at(self, tree: Tree, place: Place) -> Resolution {
       or any meaning in given_once { is_consistent(meaning) })
 
   claim if is_flagged or not @problems.is_empty() { not result.problems.is_empty() }
+
+  // So has one that's left ambiguous in an unlisted place, which may only need another spelling.
+  claim if result.outcome is :ambiguous and place is :unlisted_in(_) {
+    not result.problems.is_empty()
+  }
 
   // It gets a size only from one of those that it fits, and only if no other size fits as well.
   claim if result.outcome is :resolved(area) {
@@ -134,7 +139,7 @@ fn Facts.resolve_at(self, tree: Tree, place: Place) -> Resolution {
       }
   }
 
-  local_ids = tree.most_local(place, @units())
+  local_ids = tree.most_local(place, @units(), @bought?.unit)
   local = @local_meanings(tree, local_ids)
   once = @meanings_without_repeat(tree, local_ids)
 
@@ -145,6 +150,10 @@ fn Facts.resolve_at(self, tree: Tree, place: Place) -> Resolution {
   var problems = @problems
   if decided.outcome is not :flagged {
     if place is :contradictory { problems.push(place.why_unsized([])) }
+    if place is :unlisted_in(_) and decided.outcome is :ambiguous {
+      problems.push("part of the location names no known region")
+    }
+
     return Resolution { outcome: decided.outcome, values, problems }
   }
 
