@@ -61,3 +61,9 @@ test "a place that isn't in the tree has a line for each size in its region" {
   expect from_metric(tree, "Jullundur, Punjab", "192.3092928", "marla")
     == "920/121 marla\tPunjab, India\n10 marla\tJalandhar, Punjab, India\n"
 }
+
+test "a conversion's location needs no commas" {
+  location = "Dist. Jalandhar Punjab - 144001"
+  expect from_metric(samples.tree(), location, "442.31137344", "kanal,marla")
+    == "1 kanal 3 marla\tJalandhar, Punjab, India\n"
+}

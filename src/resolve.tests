@@ -125,8 +125,8 @@ test "a town that has its district's name keeps both sizes" {
 
 test "a district isn't given its state's size for want of a bare name" {
   expect resolved("Punjab, Jalandhar.", "10 marla").summary() == "resolved 192.31"
-  location = each("Jalandhar District, Punjab", "Jalandhar - 144001, Punjab")
-  expect resolved(location, "10 marla").summary() == "ambiguous 252.93 192.31"
+  location = each("jalandhar district, Punjab", "Jalandhar - 144001, Punjab")
+  expect resolved(location, "10 marla").summary() == "resolved 192.31"
   expect resolved(location, "10 marla", "45 x 46 ft").summary() == "resolved 192.31"
 }
 
@@ -239,4 +239,23 @@ test "a place that isn't in the tree is resolved by its figures, or if its regio
 test "a part of a location with no letter or digit doesn't count" {
   location = each("Punjab, -", "Punjab,", ",, Punjab", "Punjab, \u{2764}\u{fe0f}")
   expect resolved(location, "10 marla").summary() == "resolved 252.93"
+}
+
+test "a district isn't given its neighbor's size for being called a district" {
+  found = resolved("Patna District, Bihar", "2 katha", "50 x 76 ft")
+  expect found.summary() == "flagged 252.93 353.26"
+  expect found.problems
+    == ["the area is 252.93 sq m at this location, but the sides give 353.03 sq m"]
+}
+
+test "a part may be made of names, the word District and a postal code, but of nothing else" {
+  found = resolved(each("Dist. Patna", "Patna Bihar", "Patna - 800001"), "2 katha")
+  expect found.summary() == "resolved 252.93" and found.problems == []
+  expect resolved("Kolkata West Bengal", "2 katha").summary() == "resolved 133.78"
+  expect resolved("Punjab 144001", "10 marla").summary() == "ambiguous 252.93 192.31"
+  expect resolved("Punjab 144001", "10 marla").problems == [not_in_tree]
+  expect resolved("Patna Road, Bihar", "2 katha").summary() == "ambiguous 252.93 353.26"
+  expect resolved("Patna Road, Bihar", "2 katha").problems == [not_in_tree]
+  expect resolved("Jalandhar Road", "10 marla").summary() == "flagged 252.93 192.31"
+  expect resolved("Jalandhar Road", "10 marla").problems == ["the location names no known region"]
 }
