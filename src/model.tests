@@ -120,7 +120,13 @@ fn size_at(world: World, spot: Spot, unit: Measure) -> Int? {
   none
 }
 
-type Location = name(Spot) | path(Spot) | misspelled_in(Spot) | contradictory
+type Location =
+  | name(Spot)
+  | path(Spot)
+  | district_without_commas(Spot)
+  | misspelled_in(Spot)
+  | postal_code_in(Spot)
+  | contradictory
 
 table Wording      | units: Str {
   bigha_katha      | "bigha katha"
@@ -289,11 +295,13 @@ fn Case.reading(self, spot: Spot, is_local: Bool, end: Int = 3) -> Reading {
 fn Case.local_spots(self) -> List<Spot> {
   named: List<Spot> = match @plot.location {
     :name(spot) => Spot.all.filter(other => other.own_name() == spot.own_name())
-    :misspelled_in(:anywhere) | :contradictory =>
-      return [Spot.anywhere].filter(spot => @has_sizes(spot, @units()))
-    :misspelled_in(spot) =>
+    :district_without_commas(:anywhere)
+      | :misspelled_in(:anywhere)
+      | :postal_code_in(:anywhere)
+      | :contradictory => return [Spot.anywhere].filter(spot => @has_sizes(spot, @units()))
+    :misspelled_in(spot) | :postal_code_in(spot) =>
       return Spot.all.filter(inner => inner.is_in(spot) and @has_sizes(inner, @units()))
-    :path(spot) => [spot]
+    :path(spot) | :district_without_commas(spot) => [spot]
   }
 
   named.flat_map(spot => @nearest(spot, @units()))
@@ -346,7 +354,7 @@ fn Case.origins(self, readings: [Reading], area: Int) -> List<Text> {
 fn Case.problem_count(self, status: Str) -> Int {
   [
     status == "flagged" or @plot.location is :contradictory,
-    status == "ambiguous" and @plot.location is :misspelled_in(_),
+    status == "ambiguous" and @plot.location is :misspelled_in(_) | :postal_code_in(_),
     @plot.sides is some(:unreadable),
     @plot.price is some(:unreadable),
   ].count(is_problem => is_problem)
@@ -369,7 +377,9 @@ fn Case.listing(self) -> Listing {
   listing.location = match @plot.location {
     :name(spot) => "{spot.own_name()}"
     :path(spot) => "{spot.path}"
+    :district_without_commas(spot) => "Dist. {spot.path.replace(",", "")}"
     :misspelled_in(spot) => "Hil, {spot.path}"
+    :postal_code_in(spot) => "{spot.path} - 800001"
     :contradictory => "Hill, South"
   }
 

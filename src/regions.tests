@@ -109,3 +109,54 @@ test "a location means the regions that it names, if their paths have all of its
     expect found == if known == parts { :within(meant) } else { :unlisted_in(meant) }
   }
 }
+
+// Names that are made of these often overlap, or have a word that's otherwise dropped.
+type Word = old | fort | district | dist
+type Phrase = List<Word> where 1 <= it.size <= 3
+
+test "calling any region a district changes nothing, unless that wording is another's name" (
+  phrases: List<Phrase>,
+) {
+  names = phrases.map(phrase => phrase.map(word => word.name).join(" "))
+  top: List<Outline> = [Outline { names: [], parent: none }]
+  tree = Tree.new(Vocabulary.new(), top + names.map(name => Outline { names: [name], parent: 0 }))
+  for name in names {
+    for wording in ["{name} District", "Dist. {name}"] {
+      // "Dist. Fort District" is such a wording both for "Dist Fort" and for "Fort District".
+      key = name_key(wording)
+      if names.any(
+        other => other != name and [other, "{other} district", "dist {other}"].has(key)
+      ) {
+        continue
+      }
+
+      expect (wording, tree.locate(wording)) == (wording, tree.locate(name))
+    }
+  }
+}
+
+table Piece   | text: Str     | alone: Str {
+  patna       | "Patna"       | "Patna"
+  bihar       | "Bihar"       | "Bihar"
+  bengal      | "West Bengal" | "West Bengal"
+  kolkata     | "Calcutta"    | "Calcutta"
+  shared      | "Aurangabad"  | "Aurangabad"
+  district    | "District"    | ""
+  dist        | "dist."       | ""
+  postal_code | "- 800001"    | "Atlantis"
+}
+
+test "a part of names reads as it would with commas, and with any other word as no name at all" (
+  before: List<Piece>,
+  after: List<Piece>,
+) {
+  tree = samples.tree()
+  for pieces in [before + [Piece.patna], [Piece.bengal] + after, before + [Piece.shared] + after] {
+    expect tree.locate(pieces.map(piece => piece.text).join(" "))
+      == tree.locate(pieces.map(piece => piece.alone).join(", "))
+  }
+
+  other = each("Road", "Distt", "West", "80001", "8000011", "80000x")
+  words = before.map(piece => piece.text) + [other] + after.map(piece => piece.text)
+  expect tree.locate("{words.join(" ")}, India") == tree.locate("Atlantis, India")
+}
