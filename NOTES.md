@@ -34,10 +34,15 @@
 6. Every listing comes out once, in order, with the seller's wording unchanged.
 7. A plot in a place that isn't in the tree is never published at one size while another size in its
    region fits just as well.
+8. "Patna District" and "Dist. Patna" give just the answer that "Patna" gives, and so for any region,
+   unless the staff gave that wording to another one.
 
 ## Other rules
 - A part of a location with no letter or digit is passed over, as in "Punjab, -". But a location with
   nothing else, such as "?", is unknown and not blank.
+- A part's names are taken from the left, and a shorter one only if the longest would leave a word
+  over. "District" with no name in its part names no region.
+- A postal code may be in the digits of any script. If the staff make it a region's name, it's a name.
 - Case, punctuation and invisible characters don't matter in a region's name.
 - A name that several regions share means any of them that define the units, until another part of
   the location or a figure tells them apart. A blank location means the whole tree.

@@ -56,6 +56,11 @@ price over the unit price gives another area. An area agrees with one of these f
 
 A location's parts are separated by commas, in any order, and all three commands read them alike.
 
+A part may also be made of several names, with nothing else but "District", "Dist" or a six-digit
+postal code, as in "Dist. Patna Bihar - 800001". It's read as if commas separated those, with the
+longest name first, and the two words are dropped. A postal code names no region, and nor does a part
+with any other word, such as "Patna Road".
+
 A part that names no region may be anywhere inside the region that the other parts give. So
 "Jullundur, Punjab" may have Punjab's marla or Jalandhar's, listed in the regions file's order. If the
 figures don't settle it, it's queued, so that the staff learn which spellings to add.

@@ -27,6 +27,7 @@ pub type Tree {
   pub readonly vocabulary: Vocabulary,
   regions: List<Region>,
   by_name: Map<Text, List<RegionId>>,  // each list is in order
+  longest_name: Size,                  // in words
   resizers: Resizers,
 }
   // A search from `anywhere` reaches every region.
@@ -219,8 +220,9 @@ pub fn Tree.new(take vocabulary: Vocabulary, outlines: [Outline]) -> Tree {
     }
   }
 
+  longest_name = by_name.map((key, _) => key.words().count()).max() else 0
   resizers = Resizers.new(regions)
-  Tree { vocabulary, regions, by_name, resizers }
+  Tree { vocabulary, regions, by_name, longest_name, resizers }
 }
 
 fn Resizers.new(regions: [Region]) -> Resizers {
@@ -295,7 +297,7 @@ pub fn Tree.locate(self, location: Str) -> Place {
     return :within([anywhere])
   }
 
-  parts = Set.of(location.split(',').map(part => name_key(part))).keys()
+  parts = Set.of(location.split(',').list().flat_map(part => @split_part(name_key(part)))).keys()
   known = parts.filter(part => @by_name.has(part))
   if known.is_empty() { return :unknown }
   matches = @named_on_one_path(known).sorted()
@@ -303,6 +305,51 @@ pub fn Tree.locate(self, location: Str) -> Place {
 
   is_unlisted = parts.any(part => not @by_name.has(part) and has_letter_or_digit(part))
   if is_unlisted { :unlisted_in(matches) } else { :within(matches) }
+}
+
+// Splits the key of a part such as "Dist. Patna Bihar - 800001" into its names and postal codes. A
+// part that has any other word, or no name, stays whole.
+fn Tree.split_part(self, key: Str) -> List<Text> {
+  // These come first, since in "Dist. Old Fort" a region named "Dist Old" could take a word away.
+  for whole in [key, key.trim_suffix(" district"), key.trim_prefix("dist ")] {
+    if @by_name.has(whole) { return [whole] }
+  }
+
+  words = key.words().list()
+  ends = @piece_ends(words)
+  var pieces = List<Text>(), first = 0
+  while first < words.size {
+    end = ends[first] else return [key]
+    piece = words[first..end].join(" ")
+    if not is_district_word(piece) { pieces.push(piece) }
+    first = end
+  }
+
+  if pieces.any(piece => @by_name.has(piece)) { pieces } else { [key] }
+}
+
+// For each word, the end of the longest name, postal code or district word that begins there and
+// leaves only more of those.
+fn Tree.piece_ends(self, words: [Str]) -> List<Int?> {
+  var ends = List<Int?>.filled(words.size, none)
+  for first in reverse 0..words.size {
+    for end in reverse first + 1..=min(first + @longest_name, words.size) {
+      if end < words.size and ends[end] is none { continue }
+      piece = words[first..end].join(" ")
+      if @by_name.has(piece) or is_district_word(piece) or is_postal_code(piece) {
+        ends[first] = end
+        break
+      }
+    }
+  }
+
+  ends
+}
+
+fn is_district_word(key: Str) -> Bool { key is "district" | "dist" }
+
+fn is_postal_code(key: Str) -> Bool {
+  key.char_count() == 6 and key.chars.all(character => unicode.is_digit(character))
 }
 
 // A key may have only marks, such as the invisible one that follows an emoji.

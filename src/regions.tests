@@ -34,7 +34,11 @@ test located {
   "?"                               => "unknown"
   "(West-Bengal)"                   => "West Bengal, India"
   "पट\u{200d}ना।"                   => "Patna, Bihar, India"
-  "Patna District, Bihar"           => "somewhere in Bihar, India"
+  "Patna District, Bihar"           => "Patna, Bihar, India"
+  "पटना ८००००१"                     => "somewhere in Patna, Bihar, India"
+  "Bihar, District"                 => "somewhere in Bihar, India"
+  "District 800001"                 => "unknown"
+  "Patna Punjab"                    => "contradictory"
   "Jalandhar Road, Ludhiana"        => "somewhere in Ludhiana, Punjab, India"
   "Patnaik Lane, Bihar"             => "somewhere in Bihar, India"
   "Patna, Punjab"                   => "contradictory"
@@ -159,4 +163,19 @@ test "a part of names reads as it would with commas, and with any other word as 
   other = each("Road", "Distt", "West", "80001", "8000011", "80000x")
   words = before.map(piece => piece.text) + [other] + after.map(piece => piece.text)
   expect tree.locate("{words.join(" ")}, India") == tree.locate("Atlantis, India")
+}
+
+test "a part is read by its longest names, unless that leaves a word over" {
+  tree = region_file.read_tree(
+    "region Delhi\n region New\n region New Delhi\n region Delhi Gate\n  region New\n"
+      + " region North District\n region Fort, 110006\n"
+  )
+  (part, commas) = each(
+    ("New Delhi Delhi", "New Delhi, Delhi"),
+    ("New Delhi Gate", "New, Delhi Gate"),
+    ("Dist. North District Delhi", "North District, Delhi"),
+    ("Delhi 110006", "Fort"),
+  )
+  expect tree.locate(commas) is :within([_])
+  expect tree.locate(part) == tree.locate(commas)
 }

@@ -62,12 +62,14 @@ BEGIN {
   print "longest,D1," long " bigha " long " katha," long " x " long " x " long " m," long "," long "/katha"
   print "too-long,D1," long "3 bigha,,,"
   print "cells,\"" repeat("D1,x,", 200000) "\"," repeat("1 katha ", 120000) ",,,"
+  print "words," repeat("Dist D1 800001 ", 70000) ",1 katha,,,"
   print "figures,\"" repeat("D1,x,", 200000) "\",1 katha," repeat("1 x ", 250000) "1 m,1," repeat("/", 1000000)
 }' > listings
 
 "$PROGRAM" resolve --regions regions --queue queue listings > out
 expect_count out '"status":"flagged"' 3
 expect_count out '"id":"figures".*"status":"resolved","square_meters":101,' 1
+expect_count out '"id":"words".*"status":"resolved","square_meters":101,' 1
 
 # The longest area that's read has more digits in square meters, and still converts back.
 long=$(awk 'BEGIN { printf "1."; for (digits = 1; digits < 5000; digits++) printf "3" }')

@@ -31,3 +31,4 @@ expect_quick 100000 'Country, @, Ward 1' '"status":"resolved","square_meters":10
 expect_quick 40 'Ward 1' '"min_square_meters":100,"max_square_meters":199,'
 expect_quick 40 'Ward 1, Country' '"min_square_meters":100,"max_square_meters":199,'
 expect_quick 100000 'Near Ward 1, @' '"status":"resolved","square_meters":100,'
+expect_quick 100000 'Ward 1 Dist. @ - 800001' '"status":"resolved","square_meters":100,'
