@@ -259,3 +259,12 @@ test "a part may be made of names, the word District and a postal code, but of n
   expect resolved("Jalandhar Road", "10 marla").summary() == "flagged 252.93 192.31"
   expect resolved("Jalandhar Road", "10 marla").problems == ["the location names no known region"]
 }
+
+test "one unit that's given again, rounded, in a standard one isn't doubled" {
+  twice = resolved("Ludhiana", "1 marla 25 sq m")
+  expect twice.summary() == "flagged 50.29 25.29"
+  expect twice.problems == ["the last part of the area may be the same area again"]
+  expect resolved("Ludhiana", "1 marla 25 sq m", "5 x 10 m").summary() == "resolved 50.29"
+  expect resolved("Ludhiana", "1 marla 22 sq m").summary() == "resolved 47.29"
+  expect resolved("Patna", "1 bigha 19 katha").summary() == "resolved 4932.11"
+}
