@@ -136,16 +136,18 @@ table Wording      | units: Str {
   kanal            | "kanal"
   kanal_katha      | "kanal katha"
   katha_m2         | "katha m2"
+  dhur_m2          | "dhur m2"
   standard         | "ha m2"
   backward         | "katha bigha"
 }
 
-// These lie on both sides of each subdivision.
+// These lie on both sides of each subdivision, and one is roughly a dhur's square meters.
 table Count     | sixths: Int | text: Str {
   two           | 12          | "2"
   one           | 6           | "1"
   third         | 2           | "1/3"
   three         | 18          | "3"
+  under_five    | 28          | "4 2/3"
   under_sixteen | 95          | "15 5/6"
   sixteen       | 96          | "16"
   under_twenty  | 117         | "19.5"
@@ -256,8 +258,9 @@ fn Case.may_repeat(self, spot: Spot) -> Bool {
   last = @units().size - 1
   if last == 0 { return false }
   rest = @area(spot, end: last)
+  is_local_after_one = @units()[last] is not (:m2 | :ha) and @plot.counts[last - 1] is :one
   (@area(spot, first: last) - rest).abs() * 10_000
-    <= rest * if @plot.counts[last - 1] is :one { 99 } else { 1000 }
+    <= rest * if is_local_after_one { 99 } else { 1000 }
 }
 
 // Reads the parts before `end`.

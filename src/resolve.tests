@@ -268,3 +268,19 @@ test "one unit that's given again, rounded, in a standard one isn't doubled" {
   expect resolved("Ludhiana", "1 marla 22 sq m").summary() == "resolved 47.29"
   expect resolved("Patna", "1 bigha 19 katha").summary() == "resolved 4932.11"
 }
+
+type Rounding = Int where -99 <= it <= 99  // in thousandths
+
+test "no plot is published at twice its size because its seller gave it roughly in a standard unit" (
+  market: Market,
+  rounding: Rounding,
+) {
+  count = each(0.5, 1.0, 2.0)
+  (unit, unit_square_feet) =
+    each(("sq ft", 1.0), ("gaj", 9.0), ("sq m", 10.7639), ("ha", 107_639.0))
+  converted = market.square_feet * count * (1.0 + F64(rounding) / 1000.0) / unit_square_feet
+  found = resolved(market.location, "{count} {market.unit} {converted.to_fixed(9)} {unit}")
+  expect found.outcome is :flagged
+  expect resolved(market.location, "{count} {market.unit}").values
+    .any(alone => found.values.any(kept => kept.square_meters.equals(alone.square_meters)))
+}
