@@ -17,8 +17,6 @@
   that nothing rules out. A price per katha supports every katha, and so does "1 bigha 18 katha" every
   bigha of 20, so its span for searching can be wide. The alternative is to keep only those that a
   figure tells from the local size.
-- **How near must two parts be to count as one area given twice?** The spec doesn't say, and our limits
-  are under "Other rules". Beyond them, as in "1 marla 25 sq m", the parts are added with no flag.
 - **May a seller's numbers be limited to far fewer than 5,000 digits?** We've kept that limit. But one
   listing with sixteen such numbers and no location holds up a run of 750 districts for 20 seconds.
 - **How far off may a figure be before it contradicts an area?** The spec doesn't say. We allow 5% of
@@ -49,9 +47,6 @@
 - An area in standard units alone is resolved even if its location is unknown.
 - What follows a part of an area must come to less than one of that part's units. So "1 bigha 18
   katha" contradicts a bigha of 16 katha.
-- An area may be given twice if its last part is within 10% of the rest, as in "5 katha 3600 sq ft",
-  or under 1% from it after a count of 1, as in "1 marla 272 sq ft". It's flagged, with both the sum
-  and the single size, unless a figure rules the single size out.
 - Sides or prices that can't be read or used, such as "30 x 40" with no unit, contradict nothing. The
   listing is resolved without them, and is queued.
 - A price or a unit price alone says nothing about the area, and is ignored. Both are taken to be in

@@ -78,6 +78,10 @@ figures don't settle it, it's queued, so that the staff learn which spellings to
 | `flagged` | The location is unknown, or doesn't define the units | every size in the tree |
 | `flagged` | The area can't be read | nothing |
 
+An area may be given twice if its last part is within 10% of the rest, as in `1 marla 25 sq m`. For a
+local unit after a count of 1, it has to be under 1% from it, so `1 bigha 19 katha` is added up. It
+isn't flagged for this if a figure rules the single size out.
+
 Each possible value has `square_meters`, rounded to two places, its `regions`, and an `exact` text
 such as `"252.9285264"` or `"200/3"`, which `from-metric` converts back. `min_square_meters` and
 `max_square_meters` span them all, for searching. Only a resolved listing has its own `square_meters`

@@ -71,12 +71,13 @@ pub fn is_nested(parts: [Part]) -> Bool {
 
 // Returns true if the last part comes to about as much as the rest, as in "0.12 acre 5000 sq ft".
 // It may then be the same area again, in another unit.
-pub fn may_repeat(parts: [Part]) -> Bool {
+pub fn may_repeat(parts: [Part], ends_in_local_unit: Bool) -> Bool {
   if parts.size < 2 { return false }
   (rest, last) = (parts[..parts.size - 1], parts[parts.size - 1..])
 
-  // Sellers round a lot, but a real remainder can come close to one unit: "1 acre 99 decimal".
+  // Sellers round a lot, but a real remainder in a local unit can come close to one of the unit
+  // before it, as in "1 bigha 19 katha".
   follows_one_unit = rest[rest.size - 1].count.equals(fraction.whole(1))
-  rounding: Tolerance = if follows_one_unit { 0.99 } else { 10 }
+  rounding: Tolerance = if ends_in_local_unit and follows_one_unit { 0.99 } else { 10 }
   span.exactly(total(rest)).widened(rounding).includes(total(last))
 }

@@ -41,10 +41,16 @@ test "a nested area comes back with the counts that it was written in" (
 }
 
 test "a last part may repeat the rest if it's about as large, unless it's a likely remainder" {
-  expect may_repeat([part(1, 10_000), part(each(9901, 10_000, 10_099), 1)])
-  expect not may_repeat([part(1, 10_000), part(each(9900, 10_100), 1)])
-  expect may_repeat([part(2, 400), part(2, 100), part(each(900, 1100), 1)])
-  expect not may_repeat([part(2, 400), part(2, 100), part(each(899, 1101), 1)])
-  expect not may_repeat([part(1, 400), part(19, 20), part(19, 1)])
-  expect not may_repeat([part(1, 400)])
+  expect may_repeat([part(1, 10_000), part(each(9901, 10_000, 10_099), 1)], true)
+  expect not may_repeat([part(1, 10_000), part(each(9900, 10_100), 1)], true)
+  expect not may_repeat([part(1, 400), part(19, 20), part(19, 1)], true)
+}
+
+test "a last part in a standard unit, or after any count but 1, may be 10% from the rest" {
+  expect may_repeat([part(1, 10_000), part(each(9000, 11_000), 1)], false)
+  expect not may_repeat([part(1, 10_000), part(each(8999, 11_001), 1)], false)
+  is_local = each(true, false)
+  expect may_repeat([part(2, 400), part(2, 100), part(each(900, 1100), 1)], is_local)
+  expect not may_repeat([part(2, 400), part(2, 100), part(each(899, 1101), 1)], is_local)
+  expect not may_repeat([part(1, 400)], is_local)
 }

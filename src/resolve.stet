@@ -364,7 +364,11 @@ fn Facts.meaning_in(self, tree: Tree, id: RegionId, is_local: Bool) -> Meaning {
 fn Facts.without_repeat(self, tree: Tree, id: RegionId) -> Meaning? {
   claim if result is some(meaning) { @amounts.size > 1 and meaning.region == id }
 
-  if not compound.may_repeat(convert.parts_in(tree, id, @amounts)) { return none }
+  ends_in_local_unit = @amounts.last()?.unit is some(:local(_))
+  if not compound.may_repeat(convert.parts_in(tree, id, @amounts), ends_in_local_unit) {
+    return none
+  }
+
   Facts { ..self, amounts: @amounts[..@amounts.size - 1] }.meaning_in(tree, id, is_local: true)
 }
 
