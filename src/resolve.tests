@@ -284,3 +284,13 @@ test "no plot is published at twice its size because its seller gave it roughly 
   expect resolved(market.location, "{count} {market.unit}").values
     .any(alone => found.values.any(kept => kept.square_meters.equals(alone.square_meters)))
 }
+
+test "a dot after a rupee's or a taka's sign doesn't change a price" {
+  (found, size) = each(
+    (resolved("Patna", "2 katha", "", "1361250", "₹.500/sq ft"), "252.93"),
+    (resolved("Bihar", "2 katha", "", "₹.19,01,250", "₹.500 per sq ft"), "353.26"),
+    (resolved("Patna", "2 katha", "", "৳.1361250", "₨.500/sq ft"), "252.93"),
+    (resolved("Bihar", "2 katha", "", "$1361.25", "$.50/sq ft"), "252.93"),
+  )
+  expect found.summary() == "resolved {size}" and found.problems == []
+}
