@@ -37,3 +37,20 @@ test area {
   "6 lakh", "500"                  => "expected a unit price, as in 500 per sq ft"
   "6 lakh", "500 per plot"         => "\"plot\" isn't a known unit"
 }
+
+test "however a rupee or a taka is written, a dot after it leaves the amount alone" (amount: u32) {
+  currency = each("₹", "₨", "৳", "Rs", "NRs", "Tk", "INR", "रु")
+  for written in [
+    "{amount}",
+    "{amount}.5",
+    Int(amount).with_commas(),
+    "{amount} lakh",
+    " {amount}/-",
+  ] {
+    expect money("{currency}.{written}") == money(written)
+  }
+}
+
+test "a dot after any other sign, or after a space, is a decimal point" {
+  expect money("{each("$", "€", "£", "₹ ")}.50") == "0.5"
+}
