@@ -56,6 +56,7 @@
 - An area is unreadable if it's zero, names a unit twice, or has a number that's ambiguous, such as
   "2,5", or has over 5,000 digits. A dot never groups digits. It's a decimal point unless it follows
   a letter of any script, so "2 ac.5 guntha" has 5 guntha.
+- A dot straight after ₹, ₨ or ৳ belongs to the sign, so "₹.500" is 500. "$.50" is a half.
 - `from-metric` reads square meters of any length, since an exact size may have over 5,000 digits.
 - Case, spaces, dots and a plural s don't matter in a unit's name, which can't have a digit.
 - The standard units can't be redefined. Subdivisions are settled before sizes, each from the most

@@ -9,7 +9,9 @@ const currency_words: List<Text> = [
   "rupees", "taka", "inr", "npr", "pkr", "bdt", "nrs", "rs", "tk", "रु", "रू",
 ]
 
-const currency_signs: List<Text> = ["₹", "₨", "৳", "$", "€", "£"]
+// These stand for "Rs" and "Tk", so sellers put a dot after them too.
+const dotted_signs: List<Text> = ["₹", "₨", "৳"]
+const currency_signs: List<Text> = dotted_signs + ["$", "€", "£"]
 
 table Scale | factor: u64 | spellings: Str {
   thousand  | 1000        | "k thousand"
@@ -55,9 +57,11 @@ fn scale_factor(words: Str) -> u64? {
   Scale.all.first_where(scale => scale.spellings.words().has(key))?.factor
 }
 
-// The dot of "Rs.500" goes with the word, but that of "$.50" is a decimal point.
+// The dot of "Rs.500" or "₹.500" goes with the currency, but that of "$.50" is a decimal point.
 fn without_currency(text: Str) -> Text {
-  lower = unicode.lower(text)
+  var lower = unicode.lower(text)
+  for sign in dotted_signs { lower = lower.replace("{sign}.", sign) }
+
   var rest = unicode.trim(lower).trim_suffix("/-")
   for word in currency_words {
     rest = rest.trim_prefix("{word}.").trim_prefix(word).trim_suffix(word)

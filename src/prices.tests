@@ -10,6 +10,7 @@ test money {
   "Rs. 25,00,000/-"        => "2500000"
   "Rs.500"                 => "500"
   "रु.५००"                  => "500"
+  "500 ₹."                 => "500"
   "$.50"                   => "0.5"
   "₹1.2 Cr"                => "12000000"
   "1 crore 20 lakh rupees" => "12000000"
