@@ -294,3 +294,11 @@ test "a dot after a rupee's or a taka's sign doesn't change a price" {
   )
   expect found.summary() == "resolved {size}" and found.problems == []
 }
+
+test "a listing's area may have a number of 100 digits, and no more" {
+  expect resolved("Patna", "2.{"0".repeat(99)} katha").summary() == "resolved 252.93"
+  too_long = resolved("Patna", "2.{"0".repeat(100)} katha")
+  expect too_long.summary() == "flagged"
+  expect too_long.problems
+    == ["can't read the area: expected numbers and units, as in 2 acre 300 sq ft"]
+}
