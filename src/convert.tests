@@ -52,6 +52,7 @@ test "the longest numbers that an area may have convert back" {
   expect square_meters.size > 5001
   expect from_metric(tree, "Patna", square_meters, "katha")
     == "{count} katha\tPatna, Bihar, India\n"
+  expect to_metric(tree, "Patna", "{count}7 katha") fails Unreadable { .. }
 }
 
 test "a place that isn't in the tree has a line for each size in its region" {

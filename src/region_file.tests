@@ -64,3 +64,8 @@ test "a line that looks indented under a region is that region's, or is refused"
     expect tree.has_sizes(2, [:local("katha")])
   }
 }
+
+test "a definition's number may have 5,000 digits, and no more" {
+  expect mistake(["region A", "  katha = {"7".repeat(5000)} m2"]) == "none"
+  expect mistake(["region A", "  katha = {"7".repeat(5001)} m2"]).starts_with("4: expected numbers")
+}

@@ -302,3 +302,22 @@ test "a listing's area may have a number of 100 digits, and no more" {
   expect too_long.problems
     == ["can't read the area: expected numbers and units, as in 2 acre 300 sq ft"]
 }
+
+type Digits = Int where 2 <= it <= 200
+
+test "no cell of a listing is read with a number of over 100 digits, however it's written" (
+  drawn: Digits,
+) {
+  digits = each(drawn, 100, 101)
+  one = "0".repeat(digits - 1) + "1"
+  number = each(one, "1.{"0".repeat(digits - 1)}", "{one}/1", "1/{one}", "{one} 0/1", "1 0/{one}")
+  found = each(
+    resolved("", "{number} m2"),
+    resolved("", "1 ha {number} m2"),
+    resolved("", "1 m2", "{number} x 1 m"),
+    resolved("", "1 m2", "1 x {number} m"),
+    resolved("", "1 m2", "", number, "1/m2"),
+    resolved("", "1 m2", "", "1", "{number} per m2"),
+  )
+  expect found.problems.size == if digits > 100 { 1 } else { 0 }
+}
