@@ -17,8 +17,6 @@
   that nothing rules out. A price per katha supports every katha, and so does "1 bigha 18 katha" every
   bigha of 20, so its span for searching can be wide. The alternative is to keep only those that a
   figure tells from the local size.
-- **May a seller's numbers be limited to far fewer than 5,000 digits?** We've kept that limit. But one
-  listing with sixteen such numbers and no location holds up a run of 750 districts for 20 seconds.
 - **How far off may a figure be before it contradicts an area?** The spec doesn't say. We allow 5% of
   the figure either way, and `--tolerance` changes that.
 
@@ -54,10 +52,12 @@
 - If the location is too wide to give a unit price's unit one size, any size used inside it will do,
   from a region where the area's own units have the same sizes. If there's none, it's flagged.
 - An area is unreadable if it's zero, names a unit twice, or has a number that's ambiguous, such as
-  "2,5", or has over 5,000 digits. A dot never groups digits. It's a decimal point unless it follows
-  a letter of any script, so "2 ac.5 guntha" has 5 guntha.
+  "2,5". A dot never groups digits. It's a decimal point unless it follows a letter of any script, so
+  "2 ac.5 guntha" has 5 guntha.
 - A dot straight after ₹, ₨ or ৳ belongs to the sign, so "₹.500" is 500. "$.50" is a half.
-- `from-metric` reads square meters of any length, since an exact size may have over 5,000 digits.
+- A number is unreadable if it has over 100 digits in a listing's cells, or over 5,000 in the regions
+  file or for `to-metric`. A fraction's parts are counted separately. `from-metric` reads square meters
+  of any length, since an exact size may have more digits than that.
 - Case, spaces, dots and a plural s don't matter in a unit's name, which can't have a digit.
 - The standard units can't be redefined. Subdivisions are settled before sizes, each from the most
   local region upward, so a district's "bigha = 16 katha" keeps whichever size its state gave.

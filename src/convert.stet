@@ -7,7 +7,7 @@ import ./units { Amount, Unit, Unreadable }
 import ./wording
 
 pub fn to_metric(tree: Tree, location: Str, area: Str) -> Text {
-  amounts = tree.vocabulary.read_area(area)
+  amounts = tree.vocabulary.read_area(area, wording.max_staff_digits)
   answers(tree, location, amounts.map(amount => amount.unit), id => {
     compound.total(parts_in(tree, id, amounts)).exact()
   })

@@ -2,6 +2,7 @@
 import ./definitions { Definition }
 import ./regions { Outline, RegionConflict, RegionId, Tree, anywhere }
 import ./units { Unreadable, Vocabulary }
+import ./wording
 
 pub data Mistake { line: Int, reason: Text }
 
@@ -95,7 +96,7 @@ fn Reader.define(edit self, region: RegionId, line: Int, name: Str, amount_text:
     fail Unreadable { reason: "{unit.label()} is the same everywhere, so put it after the =" }
   }
 
-  [amount] = @vocabulary.read_area(amount_text)
+  [amount] = @vocabulary.read_area(amount_text, wording.max_staff_digits)
     else fail Unreadable { reason: "expected one number and one unit after the =" }
   @outlines[region].definitions.push(Definition { line, unit, amount })
 }

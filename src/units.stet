@@ -66,8 +66,12 @@ pub fn Vocabulary.unit(self, spelling: Str) -> Unit {
 }
 
 // Reads an area that's more than zero, and that names no unit twice.
-pub fn Vocabulary.read_area(self, text: Str) -> List<Amount> {
-  terms = wording.read_terms(text)
+pub fn Vocabulary.read_area(
+  self,
+  text: Str,
+  max_digits: Size = wording.max_seller_digits,
+) -> List<Amount> {
+  terms = wording.read_terms(text, max_digits)
     else fail Unreadable { reason: "expected numbers and units, as in 2 acre 300 sq ft" }
   var amounts = List<Amount>()
   for term in terms {

@@ -8,9 +8,10 @@ import ./fraction { Fraction }
 // A number, and the words after it. There may be none.
 pub data Term { count: Fraction, words: Text }
 
-// A longer number from a seller is refused, since arithmetic on it would hold up the other
-// listings.
-const max_seller_digits = 5000
+// A longer number from a seller is refused, since arithmetic on it in every district would hold up
+// the other listings. The staff's own limit is for the regions file and for to-metric.
+pub const max_seller_digits = 100
+pub const max_staff_digits = 5000
 
 const number_characters = ascii_set("0123456789.,/ ")
 
@@ -22,13 +23,13 @@ pub fn read_number(text: Str) -> Fraction? {
 }
 
 // Reads a text that begins with a number, as a term for each number in it.
-pub fn read_terms(text: Str) -> List<Term>? {
+pub fn read_terms(text: Str, max_digits: Size = max_seller_digits) -> List<Term>? {
   plain = in_plain_digits(text)
   var rest = plain.trim(), terms = List<Term>()
   while not rest.is_empty() {
     number_end = end_of_number(rest)
     words_end = next_number(rest, number_end)
-    count = try read_plain_number(rest[..number_end], max_seller_digits)
+    count = try read_plain_number(rest[..number_end], max_digits)
     terms.push(Term { count, words: without_connector(rest[number_end..words_end]) })
     rest = rest[words_end..]
   }

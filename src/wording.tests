@@ -67,10 +67,12 @@ test "an exact text reads back as the same number" (top: u64, bottom: Positive, 
   expect read_number(written.exact()) is some(back) and back.equals(written)
 }
 
-test "a seller's number may have 5,000 digits, and no more" {
+test "a seller's number may have 100 digits and the staff's 5,000, and no more" {
   (before, after) = each(("", ""), ("1/", ""), ("", "/3"), ("", " 1/2"), (".", ""))
-  expect read_terms("{before}{"7".repeat(5000)}{after} katha") is not none
-  expect read_terms("{before}{"7".repeat(5001)}{after} katha") is none
+  expect read_terms("{before}{"7".repeat(5000)}{after} katha", max_staff_digits) is not none
+  expect read_terms("{before}{"7".repeat(5001)}{after} katha", max_staff_digits) is none
+  expect read_terms("{before}{"7".repeat(100)}{after} katha") is not none
+  expect read_terms("{before}{"7".repeat(101)}{after} katha") is none
 }
 
 test "a digit after a fraction's sign doesn't join its denominator" {

@@ -80,7 +80,7 @@ awk 'function repeat(text, times,  all) {
 }
 BEGIN {
   print "id,location,area,sides,price,unit_price"
-  long = "1." repeat("3", 4999)
+  long = "1." repeat("3", 99)
   print "longest,D1," long " bigha " long " katha," long " x " long " x " long " m," long "," long "/katha"
   print "too-long,D1," long "3 bigha,,,"
   print "cells,\"" repeat("D1,x,", 200000) "\"," repeat("1 katha ", 120000) ",,,"
@@ -93,9 +93,17 @@ expect_count out '"status":"flagged"' 3
 expect_count out '"id":"figures".*"status":"resolved","square_meters":101,' 1
 expect_count out '"id":"words".*"status":"resolved","square_meters":101,' 1
 
-# The longest area that's read has more digits in square meters, and still converts back.
-long=$(awk 'BEGIN { printf "1."; for (digits = 1; digits < 5000; digits++) printf "3" }')
-printf 'id,location,area,sides,price,unit_price\n1,D1,%s katha,,,\n' "$long" > listings
+# The longest areas that are read have more digits in square meters, and still convert back.
+number() { awk -v digits="$1" 'BEGIN { printf "1."; while (--digits) printf "3" }'; }
+expect_back() {
+  back=$("$PROGRAM" from-metric --regions regions --location D1 --units katha "$2" | cut -f 1)
+  [ "$back" = "$1" ] || { echo "the longest area didn't convert back"; exit 1; }
+}
+
+area="$(number 100) katha"
+printf 'id,location,area,sides,price,unit_price\n1,D1,%s,,,\n' "$area" > listings
 exact=$("$PROGRAM" resolve --regions regions listings | sed 's/.*"exact":"\([^"]*\)".*/\1/')
-back=$("$PROGRAM" from-metric --regions regions --location D1 --units katha "$exact" | cut -f 1)
-[ "$back" = "$long katha" ] || { echo "the longest area didn't convert back"; exit 1; }
+expect_back "$area" "$exact"
+
+area="$(number 5000) katha"
+expect_back "$area" "$("$PROGRAM" to-metric --regions regions --location D1 "$area" | cut -f 1)"
