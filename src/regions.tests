@@ -179,3 +179,14 @@ test "a part is read by its longest names, unless that leaves a word over" {
   expect tree.locate(commas) is :within([_])
   expect tree.locate(part) == tree.locate(commas)
 }
+
+// Siwan and Seoni aren't enough, since they'd still differ if each mark became a space.
+test "names that differ only in a vowel mark are different names" {
+  // The vowel marks from ā to ū, in Devanagari, Bengali and Gurmukhi.
+  (first, last, first_mark) = each(("प", "ल", 0x93e), ("ব", "ল", 0x9be), ("ਮ", "ਗ", 0xa3e))
+  marks = List.filled_by(5, at => Char.of(u32(first_mark + at)) else panic("it's a character"))
+  names = marks.flat_map(mark => ["{first}{mark}{last}", "{first}{last}{mark}"])
+    + ["{first}{last}", "{first} {last}"]
+  tree = region_file.read_tree(names.map(name => "region {name}\n").join(""))
+  for at, name in names { expect tree.locate(name) == :within([at + 1]) }
+}

@@ -321,3 +321,16 @@ test "no cell of a listing is read with a number of over 100 digits, however it'
   )
   expect found.problems.size == if digits > 100 { 1 } else { 0 }
 }
+
+test "Siwan and Seoni keep their own sizes" {
+  districts = [
+    "region Bihar",
+    " region Siwan, सीवान",
+    "  bigha = 2500 sq m",
+    "region Madhya Pradesh",
+    " region Seoni, सिवनी",
+    "  bigha = 1100 sq m",
+  ]
+  expect resolved_in(districts, "सीवान", "1 bigha").summary() == "resolved 2500"
+  expect resolved_in(districts, "सिवनी", "1 bigha").summary() == "resolved 1100"
+}
