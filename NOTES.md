@@ -1,24 +1,7 @@
 # Notes
 
 ## Open questions
-- **Does a flagged listing get a size, if its figures fit just one other district?** We assume not,
-  since a mistyped side can fit some district by chance. It keeps both values, and the queue suggests
-  the one that fits.
-- **What if a listing names only a state, and the state's districts differ?** If the state defines the
-  units, that's the most local definition we know to apply, and it wins. If it doesn't, all of its
-  districts are equally possible.
-- **Does "Patna, Patna" mean the town, if a district has a town of its own name?** We assume that it
-  may mean either, since a form may just repeat the district. If their sizes differ, it's ambiguous
-  until a figure settles it. So the staff should give such a town a second name, such as "Patna City".
-- **Is a district's size enough to change a unit that its state sized?** We assume so, if a
-  subdivision ties the two, even a national one. The alternative is to let the state's size stand, and
-  drop the subdivision, as the least local of the three.
-- **Which other regions' sizes should a flagged listing keep?** We keep any that one figure supports or
-  that nothing rules out. A price per katha supports every katha, and so does "1 bigha 18 katha" every
-  bigha of 20, so its span for searching can be wide. The alternative is to keep only those that a
-  figure tells from the local size.
-- **How far off may a figure be before it contradicts an area?** The spec doesn't say. We allow 5% of
-  the figure either way, and `--tolerance` changes that.
+None.
 
 ## Rules that must always hold
 1. The most local definition wins, unless the listing's own figures contradict it.
@@ -39,12 +22,18 @@
 - A part's names are taken from the left, and a shorter one only if the longest would leave a word
   over. "District" with no name in its part names no region.
 - A postal code may be in the digits of any script. If the staff make it a region's name, it's a name.
-- Case, punctuation and invisible characters don't matter in a region's name.
+- Case, punctuation and invisible characters don't matter in a region's name, but vowel marks do.
+- "Patna, Patna" may mean a district or its town of the same name, and is ambiguous if their sizes
+  differ and no figure settles it. The staff can give the town a second name, such as "Patna City".
 - A name that several regions share means any of them that define the units, until another part of
   the location or a figure tells them apart. A blank location means the whole tree.
 - An area in standard units alone is resolved even if its location is unknown.
 - What follows a part of an area must come to less than one of that part's units. So "1 bigha 18
   katha" contradicts a bigha of 16 katha.
+- A flagged listing gets no size, even if its figures fit just one other district, since a mistyped
+  side can do that by chance.
+- A flagged listing keeps any other region's size that one figure supports or that nothing rules out.
+  A price per katha supports every katha, and "1 bigha 18 katha" fits every bigha of 20.
 - Sides or prices that can't be read or used, such as "30 x 40" with no unit, contradict nothing. The
   listing is resolved without them, and is queued.
 - A price or a unit price alone says nothing about the area, and is ignored. Both are taken to be in
@@ -61,6 +50,8 @@
 - Case, spaces, dots and a plural s don't matter in a unit's name, which can't have a digit.
 - The standard units can't be redefined. Subdivisions are settled before sizes, each from the most
   local region upward, so a district's "bigha = 16 katha" keeps whichever size its state gave.
+- A district's size for one unit also changes a unit that its state sized, if a subdivision ties the
+  two, even a national one.
 - A file of listings that isn't valid CSV stops the run before anything is written.
 - Each run replaces the queue whole, and refuses a queue that's one of its inputs or the file that
   its results go to. A cell that a spreadsheet would run as a formula gets a ' before it there.

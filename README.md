@@ -50,7 +50,7 @@ No two may have the same name.
 
 Two sides are a rectangle and three a triangle. Four only give the most that they could enclose. The
 price over the unit price gives another area. An area agrees with one of these figures if it's within
-5% of it, or `--tolerance PERCENT`.
+5% of it, or `--tolerance PERCENT`. A number in a listing may have up to 100 digits.
 
 ## Locations
 
@@ -65,6 +65,13 @@ A part that names no region may be anywhere inside the region that the other par
 "Jullundur, Punjab" may have Punjab's marla or Jalandhar's, listed in the regions file's order. If the
 figures don't settle it, it's queued, so that the staff learn which spellings to add.
 
+There are two limits to this, and in neither case is the listing queued:
+- A location that names only a state gets that state's own size, if it has one. So "Punjab" has
+  Punjab's marla, even for a plot that's really in Jalandhar. If the state has none, all of its
+  districts are equally possible.
+- A plot in an unlisted district may be resolved by its own figures. So "Gaya, Bihar" gets
+  Muzaffarpur's katha if its sides fit only that, though nothing says what Gaya's is.
+
 ## The results
 
 `resolve` prints a line of JSON for each listing, with its `id`, its area's `wording`, and a `status`:
@@ -72,7 +79,7 @@ figures don't settle it, it's queued, so that the staff learn which spellings to
 | Status | When | `possible` has |
 |-|-|-|
 | `resolved` | The most local definitions that fit the figures give one size | that size |
-| `ambiguous` | They give several, as when the location is only a state | each of them |
+| `ambiguous` | They give several, as in a state that has no size of its own | each of them |
 | `flagged` | The listing contradicts all of them | their sizes, and any other region's that fits or that a figure supports |
 | `flagged` | The area may be given twice, as in `1 katha 1361 sq ft` | the same, and its size without the last part |
 | `flagged` | The location is unknown, or doesn't define the units | every size in the tree |
@@ -123,10 +130,10 @@ call instead: reducing a fraction stops the program if the library's common divi
 
 Only tested:
 - Reading the files, the wording, the sides and the prices, and the areas that those two give.
-- Finding a location's regions, which regions lie inside which, and the sizes that a region's own and
-  inherited definitions give it.
-- That a plot in a place that isn't in the tree loses nothing when a region is left to a parent with
-  the same sizes.
+- Splitting a location into names, finding its regions, which regions lie inside which, and the sizes
+  that a region's own and inherited definitions give it.
+- That a plot in a place that isn't in the tree is never published while another size in its region
+  fits. The proofs leave out the regions there that have the same sizes as their parents.
 - Which areas look like one that's given twice, and what their single size is.
 - That equal sizes are listed once, the `regions` that are named for each, the least and greatest
   sizes for searching, and the suggestion.
