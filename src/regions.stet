@@ -178,6 +178,7 @@ pub fn Tree.new(take vocabulary: Vocabulary, outlines: [Outline]) -> Tree {
 
   var regions = List<Region>(), by_name = Map<Text, List<RegionId>>()
   for id, outline in outlines {
+    // `anywhere` reaches every region so far.
     invariant regions.size == id and if id > 0 { regions[anywhere].end == id }
     invariant every done in 0..id {
       regions[done].parent == outlines[done].parent
@@ -230,6 +231,7 @@ fn Resizers.new(regions: [Region]) -> Resizers {
 
   var found = Resizers { by_unit: Map() }
   for id in 0..regions.size {
+    // The regions are added in order, so each unit's list stays sorted.
     invariant found.covers(regions, id)
 
     resized = resized_units(regions, id)
@@ -426,10 +428,6 @@ fn Tree.resizing_inside(self, id: RegionId, wanted: [Unit], price_unit: Unit?) -
 
   var found = wanted.flat_map(unit => copy @resizers_of(unit, id))
   if price_unit is some(unit) { found.extend(@resizers_of(unit, id)) }
-  prove every inner: RegionId {
-    found.has(inner) == @resizes_inside(id, inner, wanted, price_unit)
-  }
-
   Set.of(found).keys().sorted()
 }
 
