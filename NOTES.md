@@ -4,6 +4,9 @@
 None.
 
 ## Rules that must always hold
+A decision that works outranks rules 1, 2, 3 and 7 on the most local definition, on ties, and on the
+figures that it ignores.
+
 1. The most local definition wins, unless the listing's own figures contradict it.
 2. A listing whose figures contradict its local definition is flagged, and is in the queue.
 3. A plot is never published with one size that its own figures contradict, or while another size is
@@ -15,6 +18,10 @@ None.
    region fits just as well.
 8. "Patna District" and "Dist. Patna" give just the answer that "Patna" gives, and so for any region,
    unless the staff gave that wording to another one.
+9. A decision never gives a size to a listing that no longer matches it, or a size that's
+   contradicted by a figure which the staff didn't set aside.
+10. A run never overwrites a decision.
+11. A listing whose id has no decision gets just the result that it gets without `--decisions`.
 
 ## Other rules
 - A part of a location with no letter or digit is passed over, as in "Punjab, -". But a location with
@@ -55,3 +62,18 @@ None.
 - A file of listings that isn't valid CSV stops the run before anything is written.
 - Each run replaces the queue whole, and refuses a queue that's one of its inputs or the file that
   its results go to. A cell that a spreadsheet would run as a formula gets a ' before it there.
+- So does any of a listing's cells that a spreadsheet would change, since a decision has to match it.
+  In an id, a price or a unit price, that's anything with a digit but a plain number of up to 11.
+- A ' that the queue could have added is always taken off a decision's cell. So `'007` decides the id
+  `007`, and the id `'007` needs `''007`, which is how the queue writes it.
+- A cell of only spaces is a blank `size` or `ignore`, and spaces around either don't matter.
+- A decided number is compared by its value, so 529.90 is 529.9, and 353.264 picks nothing. It may
+  pick a size whose parts don't nest, since only the sides and the price are figures.
+- A figure that can't be read doesn't stop a decision, even if it isn't ignored.
+- A decided area that can't be read, such as "2 kata", is a decision that can't be read.
+- A figure's column that's missing from a file of decisions is blank, and is reported.
+- The file that a queue would replace is searched for decisions even if `--decisions` would refuse
+  it, as for another separator or encoding. It needs two of the headings `id`, `size` and `ignore`.
+  If a quote that's out of place hides some of its rows, it's taken to have a decision.
+- That search is made again just before the queue is saved. If a decision has appeared by then, the
+  run exits 2 with its results printed, and leaves the file alone.
