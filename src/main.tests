@@ -165,10 +165,10 @@ test "the listings that have problems are saved in the queue" with scenarios {
     expect run_command("resolve --regions regions listings --queue queue").stderr
       == "landmeasure: 7 listings, 2 to review\n"
     expect queued().map(row => row.join("|")) == [
-      "6|a5|Patna|2 katha|50 x 76 ft|||flagged"
+      "6|'a5|Patna|2 katha|50 x 76 ft|||flagged"
         + "|the area is 252.93 sq m at this location, but the sides give 353.03 sq m|252.93 or 353.26"
-        + "|the figures fit 353.26 sq m, as in Muzaffarpur, Bihar, India",
-      "8|a7|Patna|10 marla||||flagged|no region at this location defines marla|252.93 or 192.31|",
+        + "|the figures fit 353.26 sq m, as in Muzaffarpur, Bihar, India||",
+      "8|'a7|Patna|10 marla||||flagged|no region at this location defines marla|252.93 or 192.31|||",
     ]
 
     // A later run leaves none of the old rows behind.
@@ -207,6 +207,26 @@ test "a seller's cell can't run as a formula in the queue" with scenarios {
   with_tool(() => {
     _ = run_command("resolve --regions regions --queue queue", input: header + "1,,1 ha,=A1,,\n")
     expect queued()[0][4] == "'=A1" and queued()[0][7] == "resolved"
+  })
+}
+
+test "the queue ends with two blank columns for the staff, even if it has no rows" with scenarios {
+  with_tool(() => {
+    _ = run_command("resolve --regions regions --queue queue", input: header)
+    expect read_file("queue")
+      == "\u{feff}line,id,location,area,sides,price,unit_price,"
+        + "status,problems,possible_square_meters,suggestion,size,ignore\n"
+  })
+}
+
+test "a spreadsheet can't take a listing's cell in the queue for a number or a date"
+    with scenarios {
+  with_tool(() => {
+    id = each("007", "400638133393", "1E5", "MAR12")
+    input = header + "{id},080001,2-3,1/2,\"₹25,00,000\",₹500\n12,Patna,2 kata,5 x 7 m,1900000,\n"
+    _ = run_command("resolve --regions regions --queue queue", input: input)
+    expect queued().map(row => row[1..7].join("|"))
+      == ["'{id}|'080001|'2-3|'1/2|'₹25,00,000|'₹500", "12|Patna|2 kata|5 x 7 m|1900000|"]
   })
 }
 

@@ -461,8 +461,8 @@ fn Case.check_result(self, line: Str) {
 
 // Checks the cells of a queue's row that follow the listing's own.
 fn Case.check_review(self, cells: [Text], line: Str) {
-  [status, problems, possible, suggestion] =
-    cells else panic("the queue has four columns of its own")
+  [status, problems, possible, suggestion, "", ""] =
+    cells else panic("the queue has four columns of its own, and two blank ones")
   (expected_status, readings) = @expected()
   expect status == expected_status
   expect problems
@@ -512,7 +512,8 @@ pub fn check_run(world: World, plots: [Plot], tolerance: Tolerance, printed: Str
     case.check_result(lines[at])
     if case.problem_count(case.expected().0) == 0 { continue }
     row = rows.pop() else panic("{listing.id} is in the queue")
-    expect row[0] == "{listing.line}" and row[1..7] == cells_of(listing)
+    expect row[0] == "{listing.line}"
+    expect row[1..7].map(cell => csv.unescape_formula(cell)) == cells_of(listing)
     case.check_review(row[7..], lines[at])
   }
 

@@ -3,17 +3,30 @@ import csv
 import ./listings { Listing }
 import ./resolve { Resolution, Value }
 
-const columns: List<Text> = [
-  "line", "id", "location", "area", "sides", "price", "unit_price",
-  "status", "problems", "possible_square_meters", "suggestion",
-]
+// A decision has to match its listing's cells, so they're marked to keep a spreadsheet from
+// changing them. Only :codes covers an id such as MAR12, or a price such as ₹1,200.
+table Column             | format: csv.ColumnFormat {
+  line                   | :general
+  id                     | :codes
+  location               | :words
+  area                   | :words
+  sides                  | :words
+  price                  | :codes
+  unit_price             | :codes
+  status                 | :general
+  problems               | :general
+  possible_square_meters | :general
+  suggestion             | :general
+  size                   | :general
+  ignore                 | :general
+}
 
 pub type Queue { rows: csv.Writer, pub readonly size: Int = 0 }
 
 // Sellers wrote the cells, so they're escaped to keep a spreadsheet from running them.
 pub fn Queue.new() -> Queue {
-  var rows = csv.Writer.for_people(',', line_ending: :lf)
-  rows.write_row(columns)
+  var rows = csv.Writer.for_people(',', Column.all.map(column => column.format), line_ending: :lf)
+  rows.write_row(Column.all.map(column => "{column.name}"))
   Queue { rows }
 }
 
@@ -33,6 +46,8 @@ pub fn Queue.add_if_doubtful(edit self, listing: Listing, resolution: Resolution
     resolution.problems.join("; "),
     resolution.values.map(value => value.square_meters.rounded(2)).join(" or "),
     resolution.suggestion.map(value => suggest(value)) else "",
+    "",  // The staff fill in the last two.
+    "",
   ]
   @rows.write_row(cells)
   @size += 1
