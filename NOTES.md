@@ -76,4 +76,5 @@ figures that it ignores.
   it, as for another separator or encoding. It needs two of the headings `id`, `size` and `ignore`.
   If a quote that's out of place hides some of its rows, it's taken to have a decision.
 - That search is made again just before the queue is saved. If a decision has appeared by then, the
-  run exits 2 with its results printed, and leaves the file alone.
+  run exits 2 with its results printed, and leaves the file alone. Only a save by another program in
+  the instant between that last look and the rename can't be seen.

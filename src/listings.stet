@@ -1,5 +1,6 @@
 // Reads the website's CSV file of listings.
 import csv
+import unicode
 
 // The cells of a listing, just as the seller wrote them. `line` is where it starts in its file.
 pub data Listing {
@@ -29,7 +30,7 @@ pub fn read_batch(bytes: [u8]) -> Batch {
 
 fn read_rows(text: Str) -> Batch {
   var rows = csv.named_reader(text, ',')
-  rows.rename_columns(name => name.trim().lower_ascii().replace(" ", "_"))
+  rows.rename_columns(heading => column_name(heading))
   for name in required_columns {
     if not rows.names.has(name) { fail BadFile { reason: "there's no column named {name}" } }
   }
@@ -51,3 +52,7 @@ fn read_rows(text: Str) -> Batch {
 }
 
 fn cell(rows: csv.Reader, column: Str) -> Text { rows.get(column) else "" }
+
+pub fn column_name(heading: Str) -> Text { heading.trim().lower_ascii().replace(" ", "_") }
+
+pub fn is_given(cell: Str) -> Bool { not unicode.trim(cell).is_empty() }

@@ -3,6 +3,7 @@ import cli
 import io
 import system
 import ./convert
+import ./filled_queue
 import ./listings { Batch }
 import ./region_file
 import ./regions { Tree }
@@ -65,6 +66,28 @@ fn refuse_queue_over(input: io.Stat?, queue: cli.File?) {
   if would_replace(queue, input) { fail Failure.bad_option("--queue is one of the inputs") }
 }
 
+fn refuse_to_replace(queue: cli.File, contents: [u8]) {
+  if filled_queue.may_have_decision(contents) {
+    fail Failure.bad_option("--queue would replace decisions in {queue.text()}, so rename it first")
+  }
+}
+
+// A pipe or a terminal isn't replaced, and mustn't be read.
+fn refuse_filled_queue(queue: cli.File) {
+  if io.stat(queue.path())?.kind is some(:file) { refuse_to_replace(queue, io.read(queue.path())) }
+}
+
+// The staff may have saved a decision in the old queue while the listings were resolved.
+fn save_queue(queue: cli.File, text: Str) {
+  io.update(queue.path(), replaced => {
+    if replaced is some(contents) { refuse_to_replace(queue, contents) }
+    copy text.bytes
+  }) catch io.Error { reason: :invalid | :not_file, .. } {
+    // It's a stream, such as a pipe or /dev/stderr.
+    io.save_or_print(queue.path(), add => add(text))
+  }
+}
+
 // Refuses to go on if saving the queue would replace the results or an input.
 fn read_listing_bytes(options: Resolve) -> List<u8> {
   if options.queue is not none and would_replace(options.queue, io.stat("/dev/stdout")) {
@@ -94,6 +117,12 @@ fn read_listings(options: Resolve) -> Batch {
 fn resolve_listings(options: Resolve) {
   tree = read_regions(options.regions)
   batch = read_listings(options)
+  if options.queue is some(file) {
+    refuse_filled_queue(file) catch io.Error(e) {
+      fail Failure.read_failed("can't check the queue for decisions: {e}")
+    }
+  }
+
   for name in batch.missing_columns { note("there's no column named {name}, so it isn't checked") }
 
   var queue = Queue.new()
@@ -108,7 +137,7 @@ fn resolve_listings(options: Resolve) {
   }
 
   if options.queue is some(file) {
-    io.save_or_print(file.path(), add => add(queue.take_text())) catch e {
+    save_queue(file, queue.take_text()) catch io.Error(e) {
       fail Failure.write_failed("the queue wasn't saved: {e}")
     }
   }

@@ -1,6 +1,7 @@
 // These tests run the real main on a simulated machine.
 import csv
 import json
+import sim
 import server/scenarios {
   CommandResult, check_all_or_nothing, read_file, run_command, start_command, write_file,
 }
@@ -249,4 +250,49 @@ test "whatever fails, the queue is the old one or the new one" with scenarios {
     write_file("queue", "old")
     check_all_or_nothing("resolve --regions regions listings --queue queue")
   })
+}
+
+const filled = "\u{feff}line,id,location,area,sides,price,unit_price,status,problems,"
+  + "possible_square_meters,suggestion,size,ignore\n2,1,Patna,2 katha,50 x 76 ft,,,flagged,,,,,sides\n"
+
+const would_lose_decisions = "--queue would replace decisions in queue, so rename it first"
+
+test "a queue that the staff filled in and didn't rename stops the run" with scenarios {
+  with_tool(() => {
+    write_file("queue", filled)
+    expect run_command("resolve --regions regions listings --queue queue")
+      == refusal(2, would_lose_decisions)
+    expect read_file("queue") == filled
+  })
+}
+
+type Ending = refused_at_once | refused_after_results | overwritten | saved_after_the_queue
+
+test "a decision that's saved during a run stops it, until the instant of the rename"
+    with scenarios {
+  var endings = List<Ending>()
+  with_tool(
+    () => loop {
+      write_file("queue", "old")
+      (ran, staff) = sim.pause_at_file_operation(
+        endings.size + 1,
+        1m,
+        () => run_command("resolve --regions regions listings --queue queue"),
+        _ => write_file("queue", filled),
+      )
+      if staff is none { break }
+      endings.push(match (ran.exit_code, read_file("queue") == filled) {
+        (2, true) => if ran.stdout == "" { :refused_at_once } else { :refused_after_results }
+        (0, false) => :overwritten
+        (0, true) => :saved_after_the_queue
+        else => panic("the run ended with {ran.exit_code}")
+      })
+    }
+  )
+
+  // A spreadsheet takes no lock, so nothing can guard the few operations between io.update's last
+  // look at the old file and its rename. The new file is already written and synced by then.
+  expect endings.count(ending => ending is :overwritten) <= 5
+  endings.dedup()
+  expect endings == Ending.all
 }

@@ -1,9 +1,8 @@
 // Tests the meanings of one listing's area against its location and its figures.
-import unicode
 import ./compound { nests, sum_bottom, sum_top }
 import ./convert
 import ./fraction { Fraction, at_most, same }
-import ./listings { Listing }
+import ./listings { Listing, is_given }
 import ./prices
 import ./regions { Place, RegionId, Tree, anywhere }
 import ./sides
@@ -232,8 +231,6 @@ fn read_facts(tree: Tree, listing: Listing, tolerance: Tolerance) -> Facts {
 
   facts
 }
-
-fn is_given(cell: Str) -> Bool { not unicode.trim(cell).is_empty() }
 
 fn Facts.units(self) -> List<Unit> {
   claim result.size == @amounts.size and every at, amount in @amounts { result[at] == amount.unit }

@@ -1,3 +1,4 @@
+import unicode
 import ./region_file
 import ./samples
 

@@ -64,6 +64,28 @@ for used in regions listings results; do
   done
 done
 
+# Nor does it replace a file that has a decision, by any name.
+printf 'id,location,area,size,ignore\nbad,Patna,2 katha,,sides\n' > filled
+ln -sf filled soft
+cp filled before
+for name in filled soft; do
+  expect_exit 2 "$PROGRAM" resolve --regions regions --queue "$name" listings
+  expect_text err 'would replace decisions'
+  cmp filled before
+  [ ! -s out ]
+done
+
+# A queue that's a stream is only written to.
+expect_exit 0 "$PROGRAM" resolve --regions regions --queue /dev/stderr listings
+expect_text err '3,bad,Patna,2 katha'
+"$PROGRAM" resolve --regions regions --queue /dev/stdout listings 2> err | cat > out
+expect_text out '3,bad,Patna,2 katha'
+mkfifo pipe
+timeout 20 cat pipe > piped &
+expect_exit 0 timeout 20 "$PROGRAM" resolve --regions regions --queue pipe listings
+wait
+expect_text piped '3,bad,Patna,2 katha'
+
 # A run whose results were lost says so, and leaves the last queue alone.
 if [ -w /dev/full ]; then
   echo old > queue
