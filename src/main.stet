@@ -3,13 +3,14 @@ import cli
 import io
 import system
 import ./convert
+import ./decisions { Decisions }
 import ./filled_queue
 import ./listings { Batch }
 import ./region_file
 import ./regions { Tree }
-import ./resolve
 import ./results
 import ./review_queue { Queue }
+import ./settle
 import ./span { Tolerance }
 import ./units { Unreadable }
 
@@ -22,10 +23,11 @@ type Command =
   | from_metric(square_meters: Text, FromMetric)  // print square meters in other units, exactly
 
 data Resolve {
-  listings: cli.File?,       // a CSV file, or standard input if there's none
-  regions: cli.File,         // the tree of regions and their units
-  queue: cli.File?,          // save the listings that have problems to this CSV file
-  tolerance: Tolerance = 5,  // how far an area may be from a figure
+  listings: cli.File?,        // a CSV file, or standard input if there's none
+  regions: cli.File,          // the tree of regions and their units
+  queue: cli.File?,           // save the listings that have problems to this CSV file
+  decisions: List<cli.File>,  // a queue that the staff filled in, which may be repeated
+  tolerance: Tolerance = 5,   // how far an area may be from a figure
 }
 
 data ToMetric {
@@ -113,10 +115,38 @@ fn read_listings(options: Resolve) -> Batch {
   }
 }
 
-// Both inputs are read in full first, so a mistake in either leaves no partial output.
+fn read_decision_bytes(file: cli.File, queue: cli.File?) -> List<u8> {
+  if would_replace(queue, io.stat(file.path())) {
+    fail Failure.bad_option("--queue is one of the --decisions files")
+  }
+
+  io.reader(file.path()).read_all()
+}
+
+fn read_decisions(options: Resolve) -> Decisions {
+  var decisions = Decisions.new()
+  for file in options.decisions {
+    bytes = read_decision_bytes(file, options.queue) catch io.Error(e) {
+      fail Failure.read_failed("{e}")
+    }
+
+    missing = decisions.add_file(bytes) catch e {
+      fail Failure.bad_input("{file.text()}: {e.reason}")
+    }
+
+    for name in missing {
+      note("{file.text()}: there's no column named {name}, so it's taken as blank")
+    }
+  }
+
+  decisions
+}
+
+// All the inputs are read in full first, so a mistake in any of them leaves no partial output.
 fn resolve_listings(options: Resolve) {
   tree = read_regions(options.regions)
   batch = read_listings(options)
+  decisions = read_decisions(options)
   if options.queue is some(file) {
     refuse_filled_queue(file) catch io.Error(e) {
       fail Failure.read_failed("can't check the queue for decisions: {e}")
@@ -125,10 +155,11 @@ fn resolve_listings(options: Resolve) {
 
   for name in batch.missing_columns { note("there's no column named {name}, so it isn't checked") }
 
-  var queue = Queue.new()
+  var queue = Queue.new(), decided_count = 0
   io.with_stdout(add => {
     for listing in batch.listings {
-      resolution = resolve.resolve(tree, listing, options.tolerance)
+      resolution = settle.settle(tree, decisions, listing, options.tolerance)
+      if resolution.outcome is :decided(_) { decided_count += 1 }
       add(results.line(listing, resolution))
       queue.add_if_doubtful(listing, resolution)
     }
@@ -142,7 +173,8 @@ fn resolve_listings(options: Resolve) {
     }
   }
 
-  note("{batch.listings.size.with_noun("listing", "listings")}, {queue.size} to review")
+  decided = if options.decisions.is_empty() { "" } else { ", {decided_count} decided" }
+  note("{batch.listings.size.with_noun("listing", "listings")}{decided}, {queue.size} to review")
 }
 
 fn print_conversion(conversion: fn() -> Text fails Unreadable) {

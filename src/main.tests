@@ -296,3 +296,60 @@ test "a decision that's saved during a run stops it, until the instant of the re
   endings.dedup()
   expect endings == Ending.all
 }
+
+const decision_header = "id,location,area,sides,price,unit_price,size,ignore\n"
+
+test "a decided listing is printed like a resolved one, and isn't queued" with scenarios {
+  with_tool(() => {
+    write_file("monday", decision_header + "1,Patna,approx 2 katha,,,,2 katha,\n")
+    input = header + "1,Patna,approx 2 katha,,,\n1,Patna,3 katha,,,\n2,Patna,3 katha,,,\n"
+    ran = run_command("resolve --regions regions --decisions monday --queue queue", input: input)
+    expect ran.stderr == "landmeasure: 3 listings, 1 decided, 1 to review\n"
+    expect ran.stdout.lines()[0]
+      == `{"id":"1","wording":"approx 2 katha","status":"decided",`
+        + `"square_meters":252.93,"exact":"252.9285264",`
+        + `"min_square_meters":252.93,"max_square_meters":252.93,"possible":[`
+        + `{"square_meters":252.93,"exact":"252.9285264","regions":["Patna, Bihar, India"]}],`
+        + `"problems":[]}`
+    expect queued().map(row => row.join("|"))
+      == ["3|1|Patna|3 katha||||resolved|the listing has changed since it was decided|379.39|||"]
+  })
+}
+
+test "a file of decisions that's missing or damaged stops the run before any output"
+    with scenarios {
+  with_tool(() => {
+    write_file("good", filled)
+    command = "resolve --regions regions listings --queue queue --decisions good --decisions bad"
+    expect run_command(command) == refusal(2, "\"bad\": no such file or folder")
+    write_file("bad", "id,location,area,sides,price,unit_price,ignore\n1,Patna,2 katha,,,,sides\n")
+    expect run_command(command) == refusal(1, "bad: there's no column named size")
+    write_file("bad", decision_header + "1,,1 ha,,,,2,722 sq ft,\n")
+    expect run_command(command)
+      == refusal(1, "bad: line 2: a row has a different number of cells than the header")
+    write_file("bad", [0xff])
+    expect run_command(command) == refusal(1, "bad: it isn't UTF-8")
+    expect read_file("queue") is none
+  })
+}
+
+test "a figure with no column in a file of decisions is reported" with scenarios {
+  with_tool(() => {
+    write_file("monday", decision_header.replace("sides", "side"))
+    expect run_command("resolve --regions regions listings --decisions monday").stderr
+      == "landmeasure: monday: there's no column named sides, so it's taken as blank\n"
+        + "landmeasure: 7 listings, 0 decided, 2 to review\n"
+  })
+}
+
+test "the queue can't replace a file of decisions, even one that has none" with scenarios {
+  with_tool(() => {
+    contents = each(filled, decision_header)
+    write_file("monday", filled)
+    write_file("tuesday", contents)
+    expect run_command(
+      "resolve --regions regions listings --decisions monday --decisions tuesday --queue ./tuesday"
+    ) == refusal(2, "--queue is one of the --decisions files")
+    expect read_file("tuesday") == contents
+  })
+}

@@ -53,6 +53,17 @@ pub fn resolve(tree: Tree, listing: Listing, tolerance: Tolerance) -> Resolution
   facts.resolve_at(tree, tree.locate(listing.location))
 }
 
+// The listing's value if it comes out resolved. Unlike `resolve`, this never searches the whole
+// tree for the values of one that's flagged.
+pub fn resolved_value(tree: Tree, listing: Listing, tolerance: Tolerance) -> Value? {
+  facts = read_facts(tree, listing, tolerance) catch _ { return none }
+  local_ids = tree.most_local(tree.locate(listing.location), facts.units(), facts.bought?.unit)
+  local = facts.local_meanings(tree, local_ids)
+  decided = verdict.decide(local, [], facts.meanings_without_repeat(tree, local_ids))
+  if decided.outcome is not :resolved(_) { return none }
+  facts.values_of(tree, decided.possible)[0]
+}
+
 fn Facts.resolve_at(self, tree: Tree, place: Place) -> Resolution {
   spec local_regions = tree.most_local(place, @units(), @bought?.unit)
   spec given_once = @meanings_without_repeat(tree, local_regions)

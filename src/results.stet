@@ -35,9 +35,10 @@ fn result_for(listing: Listing, resolution: Resolution) -> Result {
   claim (result.status == "resolved") == (resolution.outcome is :resolved(_))
   claim (result.status == "ambiguous") == (resolution.outcome is :ambiguous)
   claim (result.status == "flagged") == (resolution.outcome is :flagged)
+  claim (result.status == "decided") == (resolution.outcome is :decided(_))
 
-  // Only a resolved listing is published with one size.
-  claim if resolution.outcome is :resolved(area) {
+  // Only a resolved or decided listing is published with one size.
+  claim if resolution.outcome is :resolved(area) | :decided(area) {
     result.exact == some(area.exact()) and result.square_meters == some(searchable(area))
   } else {
     result.exact is none and result.square_meters is none
@@ -49,7 +50,7 @@ fn result_for(listing: Listing, resolution: Resolution) -> Result {
       and result.possible[at].square_meters == searchable(value.square_meters)
   }
 
-  settled = if resolution.outcome is :resolved(area) { some(area) } else { none }
+  settled = if resolution.outcome is :resolved(area) | :decided(area) { some(area) } else { none }
   range = span.around(resolution.values.map(value => value.square_meters))
   Result {
     id: listing.id,

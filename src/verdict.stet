@@ -17,13 +17,18 @@ pub data Meaning {
   figures: List<Figure>,
 }
 
-pub type Outcome = resolved(square_meters: Fraction) | ambiguous | flagged
+pub type Outcome =
+  | resolved(square_meters: Fraction)
+  | ambiguous
+  | flagged
+  | decided(square_meters: Fraction)  // by the staff
 
 pub fn Outcome.status(self) -> Text {
   match self {
     :resolved(_) => "resolved"
     :ambiguous => "ambiguous"
     :flagged => "flagged"
+    :decided(_) => "decided"
   }
 }
 

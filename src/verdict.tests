@@ -21,6 +21,7 @@ fn decided(local: [u64], others: [u64], figures: [u64]) -> Text {
     :resolved(area) => "resolved as {area.exact()}"
     :ambiguous => "ambiguous"
     :flagged => "flagged"
+    :decided(_) => panic("only the staff decide")
   }
 
   "{outcome}: {verdict.possible.map(kept => kept.square_meters.exact()).join(" ")}"

@@ -1,0 +1,62 @@
+import ./samples
+
+fn plot(location: Str, area: Str, sides: Str = "", price: Str = "") -> Listing {
+  Listing { location, area, sides, price, unit_price: "500/sq ft" }
+}
+
+// The outcome of a decision: the size and its regions, or the problem that it adds.
+fn tried(listing: Listing, size: Str, ignore: Str = "", tree: Tree = samples.tree()) -> Text {
+  var staff = Decisions.new()
+  staff.add(listing, Decision { size, ignore })
+  found = settle(tree, staff, listing, 5)
+  if found.outcome is :decided(area) {
+    [value] = found.values else panic("a decided listing has one value")
+    expect value.square_meters.equals(area) and found.problems == []
+    return "{area.exact()} in {value.regions.map(path => path.cut(',').0).join(", ")}"
+  }
+
+  usual = resolve.resolve(tree, listing, 5)
+  added = found.problems.last() else panic("a decision that doesn't work is a problem")
+  expect found == Resolution { ..usual, problems: usual.problems + [added] }
+  added
+}
+
+const in_patna = "252.9285264 in Patna"
+const in_muzaffarpur = "353.2638096 in Muzaffarpur"
+const unreadable = "can't read the decision"
+const no_fit = "the decision doesn't give one size that fits the listing"
+
+test "a blank size resolves the seller's area without the ignored figures" {
+  expect tried(plot("Patna", "2 katha", "50 x 76 ft"), each("", " "), each("Sides", " BOTH "))
+    == in_patna
+  expect tried(plot("Patna", "2 katha", "50 x 76 ft"), "", "price") == no_fit
+  expect tried(plot("Patna", "2 katha", "", "1900000"), "", "price") == in_patna
+  expect tried(plot("Patna", "2 katha", "50 x 76 ft", "1900000"), "", each("sides", "price"))
+    == no_fit
+  expect tried(plot("Patna", "2 katha", "50 x 76 ft", "1900000"), "", "both") == in_patna
+  expect tried(plot("Patna", "2 katha", "30x90"), "", "sides") == in_patna
+  expect tried(plot("Bihar", "2 katha", "30x90"), "", "sides") == no_fit
+  expect tried(plot("Patna", each("big", "2 katha 2722 sq ft")), "", "both") == no_fit
+}
+
+test "an area has to come out resolved in place of the seller's" {
+  expect tried(plot("Patna", "approx 2 katha"), "2 katha") == in_patna
+  expect tried(plot("Bihar", "2-3 katha"), "2 katha") == no_fit
+  expect tried(plot("Bihar", "2-3 katha", "50 x 76 ft"), "2 katha") == in_muzaffarpur
+  expect tried(plot("Patna", "2 katha (2722 sq ft)", "30 x 90 ft"), "2722 sq m") == no_fit
+  expect tried(plot("Patna", "2 katha", "30 x 90 ft"), "2722 sq m", "sides") == "2722 in anywhere"
+  expect tried(plot("Nowhere", "2 katha"), "2,722 sq ft") == "252.88207488 in anywhere"
+  expect tried(plot("Nowhere", "2 katha"), "2 katha") == no_fit
+}
+
+test "a figure that can't be read, or a location that contradicts itself, doesn't stop a decision" {
+  expect tried(plot("Patna", "big", "30x90", "on request"), "2 katha") == in_patna
+  expect tried(plot("Patna, Punjab", "big"), "1 ha") == "10000 in anywhere"
+}
+
+test "a decision that can't be read says so before anything else" {
+  listing = plot("Nowhere", "big")
+  expect tried(listing, each("ring again", "2 kata", "0 katha", "-5", "353,26")) == unreadable
+  expect tried(listing, each("", "1 ha", "300"), each("area", "side", "sides price", "nothing"))
+    == unreadable
+}
