@@ -18,12 +18,13 @@ spec fn has_size(values: [Value], area: Fraction) -> Bool {
 }
 
 // `problems` are for the staff. `suggestion` is the one value that fits a flagged listing's
-// figures.
+// figures. `meanings` are the ones that give the values, which a decided size is checked against.
 pub data Resolution {
   outcome: Outcome,
   values: List<Value>,
   problems: List<Text>,
   suggestion: Value? = none,
+  meanings: List<Meaning> = [],
 }
 
 // What could be read from a listing. `bought` is the area that its price buys, and `problems` say
@@ -164,7 +165,7 @@ fn Facts.resolve_at(self, tree: Tree, place: Place) -> Resolution {
       problems.push("part of the location names no known region")
     }
 
-    return Resolution { outcome: decided.outcome, values, problems }
+    return Resolution { outcome: decided.outcome, values, problems, meanings: decided.possible }
   }
 
   problems.push(@why_flagged(place, local, once))
@@ -173,6 +174,7 @@ fn Facts.resolve_at(self, tree: Tree, place: Place) -> Resolution {
     values,
     problems,
     suggestion: @suggestion(tree, decided.possible),
+    meanings: decided.possible,
   }
 }
 

@@ -1,10 +1,13 @@
 // Gives a listing the size that the staff decided on, or says why their decision doesn't work.
 import unicode
 import ./decisions { Decision, Decisions }
+import ./fraction { Fraction }
 import ./listings { Listing, is_given }
 import ./regions { Tree }
 import ./resolve { Resolution, Value }
 import ./span { Tolerance }
+import ./verdict { Source }
+import ./wording
 
 // The figures that the staff found wrong.
 table Ignored | spelling: Str | has_sides: Bool | has_price: Bool {
@@ -14,10 +17,18 @@ table Ignored | spelling: Str | has_sides: Bool | has_price: Bool {
   both        | "both"        | true            | true
 }
 
-table Refusal | problem: Str {
-  changed     | "the listing has changed since it was decided"
-  unreadable  | "can't read the decision"
-  no_fit      | "the decision doesn't give one size that fits the listing"
+fn Ignored.has(self, source: Source) -> Bool {
+  match source {
+    :sides => @has_sides
+    :price => @has_price
+  }
+}
+
+table Refusal  | problem: Str {
+  changed      | "the listing has changed since it was decided"
+  unreadable   | "can't read the decision"
+  not_possible | "the decided size isn't one of the possible ones"
+  no_fit       | "the decision doesn't give one size that fits the listing"
 }
 
 pub fn settle(
@@ -34,11 +45,16 @@ pub fn settle(
 }
 
 fn apply(tree: Tree, decision: Decision, listing: Listing, tolerance: Tolerance) -> Resolution {
-  value = by_area(tree, decision, listing, tolerance) catch refusal {
-    return refused(resolve.resolve(tree, listing, tolerance), refusal)
+  ignored = read_ignored(decision.ignore)
+    else return refused(resolve.resolve(tree, listing, tolerance), :unreadable)
+  if wording.read_number(decision.size) is some(number) {
+    usual = resolve.resolve(tree, listing, tolerance)
+    return decided(by_number(usual, number, ignored)) catch refusal { refused(usual, refusal) }
   }
 
-  decided(value)
+  decided(by_area(tree, listing, decision.size, ignored, tolerance)) catch refusal {
+    refused(resolve.resolve(tree, listing, tolerance), refusal)
+  }
 }
 
 fn read_ignored(cell: Str) -> Ignored? {
@@ -46,17 +62,37 @@ fn read_ignored(cell: Str) -> Ignored? {
   Ignored.all.first_where(ignored => ignored.spelling == word)
 }
 
-// The decision's size is an area, or is blank for the seller's own.
-fn by_area(tree: Tree, decision: Decision, listing: Listing, tolerance: Tolerance) -> Value {
-  ignored = read_ignored(decision.ignore) else fail Refusal.unreadable
+// Picks the possible value that the queue shows as this number.
+fn by_number(usual: Resolution, number: Fraction, ignored: Ignored) -> Value {
+  shown = number.exact()
+  [picked] = usual.values.filter(value => value.square_meters.rounded(2) == shown)
+    else fail Refusal.not_possible
+  area = picked.square_meters
+  is_agreed = usual.meanings.any(meaning => {
+    meaning.square_meters.equals(area)
+      and meaning.figures.all(figure => ignored.has(figure.source) or figure.allows(area))
+  })
+
+  if not is_agreed { fail Refusal.no_fit }
+  picked
+}
+
+// A blank `area` stands for the seller's own.
+fn by_area(
+  tree: Tree,
+  listing: Listing,
+  area: Str,
+  ignored: Ignored,
+  tolerance: Tolerance,
+) -> Value {
   var corrected = listing
-  if is_given(decision.size) {
-    _ = tree.vocabulary.read_area(decision.size) catch _ { fail Refusal.unreadable }
-    corrected.area = decision.size
+  if is_given(area) {
+    _ = tree.vocabulary.read_area(area) catch _ { fail Refusal.unreadable }
+    corrected.area = area
   }
 
-  if ignored.has_sides { corrected.sides = "" }
-  if ignored.has_price { corrected.price = "" }
+  if ignored.has(:sides) { corrected.sides = "" }
+  if ignored.has(:price) { corrected.price = "" }
   resolve.resolved_value(tree, corrected, tolerance) else fail Refusal.no_fit
 }
 

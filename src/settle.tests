@@ -1,3 +1,4 @@
+import ./region_file
 import ./samples
 
 fn plot(location: Str, area: Str, sides: Str = "", price: Str = "") -> Listing {
@@ -24,6 +25,7 @@ fn tried(listing: Listing, size: Str, ignore: Str = "", tree: Tree = samples.tre
 const in_patna = "252.9285264 in Patna"
 const in_muzaffarpur = "353.2638096 in Muzaffarpur"
 const unreadable = "can't read the decision"
+const not_possible = "the decided size isn't one of the possible ones"
 const no_fit = "the decision doesn't give one size that fits the listing"
 
 test "a blank size resolves the seller's area without the ignored figures" {
@@ -59,4 +61,53 @@ test "a decision that can't be read says so before anything else" {
   expect tried(listing, each("ring again", "2 kata", "0 katha", "-5", "353,26")) == unreadable
   expect tried(listing, each("", "1 ha", "300"), each("area", "side", "sides price", "nothing"))
     == unreadable
+}
+
+test "a number picks the possible value that rounds to it" {
+  expect tried(plot("Bihar", "2 katha"), each("353.26", " 353.260 ", "३५३.२६")) == in_muzaffarpur
+  expect tried(plot("Bihar", "2 katha"), "252.93") == "252.9285264 in Patna, Aurangabad"
+  expect tried(plot("Bihar", "3 katha"), each("529.9", "529.90")) == "529.8957144 in Muzaffarpur"
+  expect tried(plot("Patna", "1 bigha"), "2,529.29") == "2529.285264 in Patna"
+  expect tried(plot("Jullundur, Punjab", "10 marla"), "192.31") == "192.3092928 in Jalandhar"
+  expect tried(plot("Patna", "2 katha 2722 sq ft"), "252.93") == in_patna
+  expect tried(plot("Patna", "1 katha 3000 sq ft"), "405.17") == "405.1733832 in Patna"
+  expect tried(plot("Bihar", "2 katha"), each("300", "0", "353", "353.3", "353.2638096"))
+    == not_possible
+  expect tried(plot("Patna", "approx 2 katha"), "252.93") == not_possible
+}
+
+test "ignoring a figure doesn't add to the values that a number picks from" {
+  expect tried(plot("Bihar", "2 katha", "50 x 76 ft"), "252.93", "sides") == not_possible
+}
+
+test "a number has to agree with each figure that isn't ignored" {
+  listing = plot("Patna", "2 katha", "50 x 76 ft", "1361250")
+  expect tried(listing, "353.26", each("price", "both")) == in_muzaffarpur
+  expect tried(listing, "353.26", each("", "sides")) == no_fit
+  expect tried(listing, "252.93", each("", "price")) == no_fit
+  expect tried(listing, "252.93", each("sides", "both")) == "252.9285264 in Patna, Aurangabad"
+  expect tried(plot("Bihar", "2 katha", "30x90"), "353.26") == in_muzaffarpur
+}
+
+fn tree_of(regions: [Str]) -> Tree {
+  region_file.read_tree("unit katha\nunit marla\n" + regions.join("\n"))
+}
+
+test "a number that two values round to picks neither" {
+  tree = tree_of(["region A", " katha = 10.001 m2", "region B", " katha = 10.002 m2"])
+  expect tried(plot("", "1 katha"), each("10", "10.001"), "", tree) == not_possible
+}
+
+test "a price has to agree in a region that gives the picked value" {
+  tree = tree_of([
+    "region A", " katha = 100 m2", " marla = 20 m2",
+    "region B", " katha = 100 m2", " marla = 25 m2",
+    "region C", " katha = 120 m2", " marla = 40 m2",
+    "region D", " katha = 90 m2", " marla = 30 m2",
+  ])
+  listing = Listing { location: "Nowhere", area: "1 katha", price: "4", unit_price: "1/marla" }
+  expect tried(listing, "100", "", tree) == "100 in A, B"
+
+  // Four of D's marla make 120 sq m, but D's katha doesn't.
+  expect tried(listing, "120", "", tree) == no_fit
 }
