@@ -353,3 +353,311 @@ test "the queue can't replace a file of decisions, even one that has none" with 
     expect read_file("tuesday") == contents
   })
 }
+
+const two_states = """
+  unit katha
+  unit marla
+  region Bihar
+    region Patna
+      katha = 1361.25 sq ft
+    region Muzaffarpur
+      katha = 1901.25 sq ft
+  region Punjab
+    marla = 272.25 sq ft
+    region Jalandhar
+      marla = 207 sq ft
+  """
+
+const changed = "the listing has changed since it was decided"
+const unreadable = "can't read the decision"
+const not_possible = "the decided size isn't one of the possible ones"
+const no_fit = "the decision doesn't give one size that fits the listing"
+const wrong_sides = "the area is 252.93 sq m at this location, but the sides give 353.03 sq m"
+
+// A possible value's rounded size, its exact size and its region.
+type Printed = (Text, Text, Text)
+
+const patna: Printed = ("252.93", "252.9285264", "Patna, Bihar")
+const muzaffarpur: Printed = ("353.26", "353.2638096", "Muzaffarpur, Bihar")
+
+// The values are in order of size.
+fn result_line(
+  id: Str,
+  wording: Str,
+  status: Str,
+  values: [Printed],
+  problems: [Text] = [],
+) -> Text {
+  var line = `{"id":` + "\"{id}\",\"wording\":\"{wording}\",\"status\":\"{status}\","
+  if status is "resolved" | "decided" {
+    line.add("\"square_meters\":{values[0].0},\"exact\":\"{values[0].1}\",")
+  }
+
+  if values.last() is some(last) {
+    line.add("\"min_square_meters\":{values[0].0},\"max_square_meters\":{last.0},")
+  }
+
+  possible = values.map(((rounded, exact, region)) => {
+    "\{\"square_meters\":{rounded},\"exact\":\"{exact}\",\"regions\":[\"{region}\"]}"
+  })
+
+  "{line}\"possible\":[{possible.join(",")}],\"problems\":{json.encode(copy problems)}}"
+}
+
+fn expect_run(options: Str, input: Str, summary: Str, lines: [Text]) {
+  write_file("regions", two_states)
+  ran = run_command("resolve --regions regions {options}", input: input)
+  expect ran.exit_code == 0 and ran.stdout.lines().map(line => "{line}") == lines
+  expect ran.stderr.ends_with("landmeasure: {summary}\n")
+}
+
+test "a queue that's filled in settles its listings, and the next queue can be given too"
+    with scenarios {
+  with_tool(() => {
+    monday = """
+      \u{feff}line,id,location,area,sides,price,unit_price,status,problems,possible_square_meters,suggestion,size,ignore
+      2,1,Patna,2 katha,50 x 76 ft,,,flagged,"the area is 252.93 sq m at this location, but the sides give 353.03 sq m",252.93 or 353.26,"the figures fit 353.26 sq m, as in Muzaffarpur, Bihar",353.26,
+      3,2,"Jullundur, Punjab",10 marla,,,,ambiguous,part of the location names no known region,252.93 or 192.31,,192.31,
+      4,3,Patna,2 katha,50 x 76 ft,,,flagged,"the area is 252.93 sq m at this location, but the sides give 353.03 sq m",252.93 or 353.26,"the figures fit 353.26 sq m, as in Muzaffarpur, Bihar",,
+      5,4,Patna,2 katha 2722 sq ft,,,,flagged,the last part of the area may be the same area again,505.81 or 252.93,,252.93,
+      7,sold,Nowhere,2 katha,,,,flagged,the location names no known region,252.93 or 353.26,,252.93,
+      """
+    write_file("monday.csv", monday)
+    input = """
+      id,location,area,sides,price,unit_price
+      1,Patna,2 katha,50 x 76 ft,,
+      2,"Jullundur, Punjab",10 marla,,,
+      3,Patna,2 katha,50 x 76 ft,,
+      4,Patna,2 katha 2722 sq ft,,,
+      5,Patna,2 katha,,,
+      """
+    expect_run(
+      "--decisions monday.csv --queue queue.csv",
+      input,
+      "5 listings, 3 decided, 1 to review",
+      [
+        result_line("1", "2 katha", "decided", [muzaffarpur]),
+        result_line("2", "10 marla", "decided", [("192.31", "192.3092928", "Jalandhar, Punjab")]),
+        result_line("3", "2 katha", "flagged", [patna, muzaffarpur], [wrong_sides]),
+        result_line("4", "2 katha 2722 sq ft", "decided", [patna]),
+        result_line("5", "2 katha", "resolved", [patna]),
+      ],
+    )
+    again = """
+      id,location,area,sides,price,unit_price
+      1,Patna,2 katha,50 x 76 ft,,
+      3,Patna,2 katha,50 x 76 ft,,
+      """
+    expect_run(
+      "--decisions monday.csv --decisions queue.csv",
+      again,
+      "2 listings, 1 decided, 1 to review",
+      [
+        result_line("1", "2 katha", "decided", [muzaffarpur]),
+        result_line("3", "2 katha", "flagged", [patna, muzaffarpur], [wrong_sides]),
+      ],
+    )
+  })
+}
+
+test "only the figures that a decision ignores are set aside" with scenarios {
+  with_tool(() => {
+    decisions = """
+      id,location,area,sides,price,unit_price,size,ignore
+      1,Patna,2 katha,50 x 76 ft,,,,Sides
+      2,Patna,2 katha,50 x 76 ft,,,252.93,
+      3,Patna,2 katha,50 x 76 ft,,,252.93,sides
+      4,Patna,2 katha,50 x 76 ft,1900000,500/sq ft,,sides
+      5,Patna,2 katha,50 x 76 ft,1900000,500/sq ft,,both
+      6,Patna,2 katha,50 x 76 ft,1361250,500/sq ft,353.26,price
+      7,Patna,2 katha,30x90,,,,sides
+      8,Bihar,2 katha,30x90,,,,sides
+      """
+    write_file("d.csv", decisions)
+    input = """
+      id,location,area,sides,price,unit_price
+      1,Patna,2 katha,50 x 76 ft,,
+      2,Patna,2 katha,50 x 76 ft,,
+      3,Patna,2 katha,50 x 76 ft,,
+      4,Patna,2 katha,50 x 76 ft,1900000,500/sq ft
+      5,Patna,2 katha,50 x 76 ft,1900000,500/sq ft
+      6,Patna,2 katha,50 x 76 ft,1361250,500/sq ft
+      7,Patna,2 katha,30x90,,
+      8,Bihar,2 katha,30x90,,
+      """
+    expect_run("--decisions d.csv", input, "8 listings, 5 decided, 3 to review", [
+      result_line("1", "2 katha", "decided", [patna]),
+      result_line("2", "2 katha", "flagged", [patna, muzaffarpur], [wrong_sides, no_fit]),
+      result_line("3", "2 katha", "decided", [patna]),
+      result_line(
+        "4",
+        "2 katha",
+        "flagged",
+        [patna, muzaffarpur],
+        [
+          "the area is 252.93 sq m at this location, but the sides give 353.03 sq m, and the price buys 3800 sq ft",
+          no_fit,
+        ],
+      ),
+      result_line("5", "2 katha", "decided", [patna]),
+      result_line("6", "2 katha", "decided", [muzaffarpur]),
+      result_line("7", "2 katha", "decided", [patna]),
+      result_line(
+        "8",
+        "2 katha",
+        "ambiguous",
+        [patna, muzaffarpur],
+        ["can't use the sides: a unit is missing", no_fit],
+      ),
+    ])
+  })
+}
+
+test "a decided area stands in for the seller's" with scenarios {
+  with_tool(() => {
+    decisions = """
+      id,location,area,sides,price,unit_price,size,ignore
+      1,Patna,approx 2 katha,,,,2 katha,
+      2,Bihar,2-3 katha,,,,2 katha,
+      3,Bihar,2-3 katha,50 x 76 ft,,,2 katha,
+      4,Patna,2 katha (2722 sq ft),30 x 90 ft,,,2722 sq m,
+      5,Nowhere,2 katha,,,,"2,722 sq ft",
+      6,Bihar,2 katha,,,,353.26,
+      7,Patna,approx 2 katha,,,,252.93,
+      """
+    write_file("d.csv", decisions)
+    input = """
+      id,location,area,sides,price,unit_price
+      1,Patna,approx 2 katha,,,
+      2,Bihar,2-3 katha,,,
+      3,Bihar,2-3 katha,50 x 76 ft,,
+      4,Patna,2 katha (2722 sq ft),30 x 90 ft,,
+      5,Nowhere,2 katha,,,
+      6,Bihar,2 katha,,,
+      7,Patna,approx 2 katha,,,
+      """
+    expect_run("--decisions d.csv", input, "7 listings, 4 decided, 3 to review", [
+      result_line("1", "approx 2 katha", "decided", [patna]),
+      result_line(
+        "2",
+        "2-3 katha",
+        "flagged",
+        [],
+        ["can't read the area: \"-\" isn't a known unit", no_fit],
+      ),
+      result_line("3", "2-3 katha", "decided", [muzaffarpur]),
+      result_line(
+        "4",
+        "2 katha (2722 sq ft)",
+        "flagged",
+        [],
+        ["can't read the area: \"katha (\" isn't a known unit", no_fit],
+      ),
+      result_line("5", "2 katha", "decided", [("252.88", "252.88207488", "anywhere")]),
+      result_line("6", "2 katha", "decided", [muzaffarpur]),
+      result_line(
+        "7",
+        "approx 2 katha",
+        "flagged",
+        [],
+        ["can't read the area: expected numbers and units, as in 2 acre 300 sq ft", not_possible],
+      ),
+    ])
+  })
+}
+
+test "a listing that has changed isn't given its decision, unless that's a mere price cut"
+    with scenarios {
+  with_tool(() => {
+    decisions = """
+      id,location,area,sides,price,unit_price,size,ignore
+      1,Patna,2 katha,50 x 76 ft,,,353.26,
+      2,Patna,2 katha,50 x 76 ft,25 lakh,,353.26,
+      3,Patna,2 katha,50 x 76 ft,1900000,500/sq ft,353.26,
+      4,Patna,approx 2 katha,,,,2 katha,
+      '@5,Patna,'=2 katha,,,,2 katha,
+      """
+    write_file("d.csv", decisions)
+    input = """
+      id,location,area,sides,price,unit_price
+      1,Patna,2 katha,50 x 75 ft,,
+      2,Patna,2 katha,50 x 76 ft,23 lakh,
+      3,Patna,2 katha,50 x 76 ft,1850000,500/sq ft
+      4,Patna,3 katha,,,
+      @5,Patna,=2 katha,,,
+      """
+    expect_run("--decisions d.csv", input, "5 listings, 2 decided, 3 to review", [
+      result_line(
+        "1",
+        "2 katha",
+        "flagged",
+        [patna, muzaffarpur],
+        ["the area is 252.93 sq m at this location, but the sides give 348.39 sq m", changed],
+      ),
+      result_line("2", "2 katha", "decided", [muzaffarpur]),
+      result_line(
+        "3",
+        "2 katha",
+        "flagged",
+        [patna, muzaffarpur],
+        [
+          "the area is 252.93 sq m at this location, but the sides give 353.03 sq m, and the price buys 3700 sq ft",
+          changed,
+        ],
+      ),
+      result_line(
+        "4",
+        "3 katha",
+        "resolved",
+        [("379.39", "379.3927896", "Patna, Bihar")],
+        [changed],
+      ),
+      result_line("@5", "=2 katha", "decided", [patna]),
+    ])
+  })
+}
+
+test "only the last decision that matches is tried" with scenarios {
+  with_tool(() => {
+    one = """
+      id,location,area,size,ignore
+      1,Bihar,2 katha,252.93,
+      2,Bihar,2 katha,252.93,
+      3,Bihar,2 katha,252.93,
+      4,Bihar,2 katha,252.93,
+      """
+    write_file("one.csv", one)
+    two = """
+      id,location,area,size,ignore
+      1,Bihar,2 katha,353.26,
+      2,Bihar,2 katha,,
+      3,Bihar,2 katha,300,
+      4,Bihar,3 katha,529.9,
+      5,Bihar,2 katha,ring again,
+      6,Bihar,2 katha,252.93,area
+      """
+    write_file("two.csv", two)
+    input = """
+      id,location,area,sides,price,unit_price
+      1,Bihar,2 katha,,,
+      2,Bihar,2 katha,,,
+      3,Bihar,2 katha,,,
+      4,Bihar,2 katha,,,
+      5,Bihar,2 katha,,,
+      6,Bihar,2 katha,,,
+      """
+    expect_run(
+      "--decisions one.csv --decisions two.csv",
+      input,
+      "6 listings, 3 decided, 3 to review",
+      [
+        result_line("1", "2 katha", "decided", [muzaffarpur]),
+        result_line("2", "2 katha", "decided", [patna]),
+        result_line("3", "2 katha", "ambiguous", [patna, muzaffarpur], [not_possible]),
+        result_line("4", "2 katha", "decided", [patna]),
+        result_line("5", "2 katha", "ambiguous", [patna, muzaffarpur], [unreadable]),
+        result_line("6", "2 katha", "ambiguous", [patna, muzaffarpur], [unreadable]),
+      ],
+    )
+  })
+}
