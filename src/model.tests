@@ -3,11 +3,14 @@
 import csv
 import json
 import ./convert
+import ./decisions { Decisions }
 import ./listings { Listing }
 import ./region_file
-import ./resolve
+import ./regions { Tree }
+import ./resolve { Resolution }
 import ./results
 import ./review_queue { Queue }
+import ./settle
 import ./span { Tolerance }
 
 // The model's areas are in ticks, which are small enough for every one of them to be whole.
@@ -594,4 +597,107 @@ test "the sizes that an unlisted place may have are in the order of the file" (
 
   (tree, listing) = (region_file.read_tree(regions_text(world)), case.listing())
   expect convert.to_metric(tree, listing.location, listing.area) == Set.of(lines).keys().join("")
+}
+
+table SetAside | text: Str | has_sides: Bool | has_price: Bool {
+  nothing      | ""        | false           | false
+  sides        | "Sides"   | true            | false
+  price        | "price"   | false           | true
+  both         | "BOTH"    | true            | true
+}
+
+// What the staff write as a size. For `area`, the listing's own is garbled and they give the
+// plot's.
+type Choice = blank | area | number(ticks: Int)
+
+// Every size that the plot has anywhere, whether or not it's a possible one.
+fn Case.choices(self) -> List<Choice> {
+  readings = Spot.all.map(spot => @reading(spot, is_local: true)) + @expected().1
+  areas_of(readings).map(area => Choice.number(area)) + [Choice.blank, Choice.area]
+}
+
+fn Case.agrees_apart_from(self, set_aside: SetAside, reading: Reading) -> Bool {
+  (set_aside.has_sides
+      or @plot.sides is not some(:given(_, _))
+      or reading.agreements.first() == true)
+    and (set_aside.has_price
+      or @plot.price is not some(:given(_, _))
+      or reading.agreements.last() == true)
+}
+
+// The decided size and its regions, or the problem that the decision adds.
+type Settled = size(area: Int, regions: List<Text>) | problem(Text)
+
+fn Case.settled(self, choice: Choice, set_aside: SetAside) -> Settled {
+  no_fit = Settled.problem("the decision doesn't give one size that fits the listing")
+  if choice is :number(ticks) {
+    readings = @expected().1
+    [picked] = areas_of(readings).filter(area => searchable_text(area) == searchable_text(ticks))
+      else return :problem("the decided size isn't one of the possible ones")
+    giving = readings.filter(reading => reading.area == picked)
+    if not giving.any(reading => @agrees_apart_from(set_aside, reading)) { return no_fit }
+    return :size(picked, @origins(readings, picked))
+  }
+
+  var corrected = self
+  if set_aside.has_sides { corrected.plot.sides = none }
+  if set_aside.has_price { corrected.plot.price = none }
+  ("resolved", readings) = corrected.expected() else return no_fit
+  :size(readings[0].area, corrected.origins(readings, readings[0].area))
+}
+
+fn Case.check_decision(self, tree: Tree, choice: Choice, set_aside: SetAside) {
+  var listing = @listing(), size = ""
+  if choice is :number(ticks) { size = searchable_text(ticks) }
+  if choice is :area { size = replace(edit listing.area, "about that") }
+
+  var rows = csv.Writer.for_programs(','), staff = Decisions.new()
+  rows.write_row(["id", "location", "area", "sides", "price", "unit_price", "size", "ignore"])
+  rows.write_row(cells_of(listing) + [size, "{set_aside.text}"])
+  _ = staff.add_file(rows.take_text())
+
+  // Neither another id nor a listing that has changed gets anything from the decision.
+  other = Listing { ..listing, id: "other" }
+  expect settle.settle(tree, staff, other, @tolerance) == resolve.resolve(tree, other, @tolerance)
+  found = settle.settle(tree, staff, listing, @tolerance)
+  usual = resolve.resolve(tree, listing, @tolerance)
+  if size == "" and set_aside is :nothing {
+    expect found == usual
+    return
+  }
+
+  edited = Listing { ..listing, location: "{listing.location}," }
+  expect settle.settle(tree, staff, edited, @tolerance) == with_problem(
+    resolve.resolve(tree, edited, @tolerance),
+    "the listing has changed since it was decided",
+  )
+
+  match @settled(choice, set_aside) {
+    :problem(problem) => expect found == with_problem(usual, problem)
+    :size(area, regions) => {
+      printed = json.parse(results.line(listing, found))
+      [value] = printed.at("possible").items().list() else panic("it has one value")
+      expect written(printed.root(), "status") == "decided" and found.problems == []
+      expect [printed.root(), value].all(node => written(node, "exact") == exact_text(area))
+      expect value.at("regions").items().map(region => region.text() + "").sorted() == regions
+    }
+  }
+}
+
+fn with_problem(usual: Resolution, problem: Str) -> Resolution {
+  Resolution { ..usual, problems: usual.problems + ["{problem}"] }
+}
+
+test "every decision on a plot agrees with the model" (
+  world: World,
+  plot: Plot,
+  tolerance: Tolerance,
+) {
+  tree = region_file.read_tree(regions_text(world))
+  for percent in [tolerance, 5] {
+    case = Case { world, plot, tolerance: percent }
+    for choice in case.choices() {
+      for set_aside in SetAside.all { case.check_decision(tree, choice, set_aside) }
+    }
+  }
 }
