@@ -26,7 +26,7 @@ data Resolve {
   listings: cli.File?,        // a CSV file, or standard input if there's none
   regions: cli.File,          // the tree of regions and their units
   queue: cli.File?,           // save the listings that have problems to this CSV file
-  decisions: List<cli.File>,  // a queue that the staff filled in, which may be repeated
+  decisions: List<cli.File>,  // a queue that the staff filled in
   tolerance: Tolerance = 5,   // how far an area may be from a figure
 }
 
