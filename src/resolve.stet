@@ -37,7 +37,45 @@ data Facts {
   problems: List<Text> = [],
 }
 
+// The listing's sides, if it has any that can be read, are within the tolerance of this area.
+pub spec fn sides_allow(listing: Listing, area: Fraction, tolerance: Tolerance) -> Bool {
+  if is_given(listing.sides) and sides.read_area(listing.sides) returns enclosed {
+    enclosed.is_near(area, tolerance)
+  }
+}
+
+// So is what its price buys, at one of the tree's sizes for the unit price's unit.
+pub spec fn price_allows(
+  tree: Tree,
+  listing: Listing,
+  area: Fraction,
+  tolerance: Tolerance,
+) -> Bool {
+  if is_given(listing.price)
+      and is_given(listing.unit_price)
+      and prices.read_area(tree.vocabulary, listing.price, listing.unit_price) returns bought {
+    may_buy(tree, bought, area, tolerance)
+  }
+}
+
+spec fn may_buy(tree: Tree, bought: Amount, area: Fraction, tolerance: Tolerance) -> Bool {
+  any region: RegionId {
+    tree.known_size(region, bought.unit) is some(size)
+      and is_near_product(area, bought.count, size, tolerance)
+  }
+}
+
 pub fn resolve(tree: Tree, listing: Listing, tolerance: Tolerance) -> Resolution {
+  claim result.outcome is not :decided(_)
+
+  // Each meaning carries the listing's own figures.
+  claim every meaning in result.meanings {
+    every area: Fraction {
+      (if meaning.source_allows(:sides, area) { sides_allow(listing, area, tolerance) })
+        and if meaning.source_allows(:price, area) { price_allows(tree, listing, area, tolerance) }
+    }
+  }
+
   // A flagged listing always has a reason, which is what puts it in the queue.
   claim if result.outcome is :flagged { not result.problems.is_empty() }
   claim if read_facts(tree, listing, tolerance) returns facts {
@@ -57,18 +95,51 @@ pub fn resolve(tree: Tree, listing: Listing, tolerance: Tolerance) -> Resolution
 // The listing's value if it comes out resolved. Unlike `resolve`, this never searches the whole
 // tree for the values of one that's flagged.
 pub fn resolved_value(tree: Tree, listing: Listing, tolerance: Tolerance) -> Value? {
+  claim if resolve(tree, listing, tolerance) returns full {
+    if full.outcome is :resolved(area) {
+      result is some(value) and same(value.square_meters, area)
+    } else {
+      result is none
+    }
+  }
+
+  claim if result is some(value) {
+    sides_allow(listing, value.square_meters, tolerance)
+      and price_allows(tree, listing, value.square_meters, tolerance)
+  }
+
   facts = read_facts(tree, listing, tolerance) catch _ { return none }
-  local_ids = tree.most_local(tree.locate(listing.location), facts.units(), facts.bought?.unit)
-  local = facts.local_meanings(tree, local_ids)
-  decided = verdict.decide(local, [], facts.meanings_without_repeat(tree, local_ids))
-  if decided.outcome is not :resolved(_) { return none }
-  facts.values_of(tree, decided.possible)[0]
+  facts.resolved_value_at(tree, tree.locate(listing.location))
+}
+
+fn Facts.resolved_value_at(self, tree: Tree, place: Place) -> Value? {
+  claim if @resolve_at(tree, place) returns full {
+    if full.outcome is :resolved(area) {
+      result is some(value) and same(value.square_meters, area)
+    } else {
+      result is none
+    }
+  }
+
+  claim if result is some(value) {
+    (@sides is none or @sides_agree(value.square_meters))
+      and if @bought is some(bought) { may_buy(tree, bought, value.square_meters, @tolerance) }
+  }
+
+  local_ids = tree.most_local(place, @units(), @bought?.unit)
+  once = @meanings_without_repeat(tree, local_ids)
+  decided = verdict.decide(@local_meanings(tree, local_ids), [], once)
+  :resolved(square_meters) = decided.outcome else return none
+  Value { square_meters, regions: @values_of(tree, decided.possible)[0].regions }
 }
 
 fn Facts.resolve_at(self, tree: Tree, place: Place) -> Resolution {
   spec local_regions = tree.most_local(place, @units(), @bought?.unit)
   spec given_once = @meanings_without_repeat(tree, local_regions)
   spec is_flagged = result.outcome is :flagged
+
+  claim result.outcome is not :decided(_)
+  claim every meaning in result.meanings { @has_figures_in(tree, meaning) }
 
   // A listing is flagged exactly when it contradicts every one of its most local definitions, or
   // fits one with its area taken as given twice. Then it has a problem, which puts it in the queue.
@@ -291,6 +362,19 @@ fn Facts.meanings_without_repeat(self, tree: Tree, ids: [RegionId]) -> List<Mean
   ids.filter_map(id => @without_repeat(tree, id))
 }
 
+// The meaning allows no area that the listing's sides or its price rule out.
+spec fn Facts.has_figures_in(self, tree: Tree, meaning: Meaning) -> Bool {
+  opaque
+  every area: Fraction {
+    (if @sides is some(enclosed) and meaning.source_allows(:sides, area) {
+      enclosed.is_near(area, @tolerance)
+    })
+      and if @bought is some(bought) and meaning.source_allows(:price, area) {
+        may_buy(tree, bought, area, @tolerance)
+      }
+  }
+}
+
 spec fn Facts.sides_agree(self, area: Fraction) -> Bool {
   @sides is some(enclosed) and enclosed.is_near(area, @tolerance)
 }
@@ -349,6 +433,7 @@ fn Facts.meaning_in(self, tree: Tree, id: RegionId, is_local: Bool) -> Meaning {
     == (result.is_nested
       and (@sides is none or @sides_agree(result.square_meters))
       and (@bought is none or @price_agrees(result.square_meters, tree, id, is_local)))
+  claim @has_figures_in(tree, result)
   claim has_support(result)
     == (is_consistent(result)
       or @sides_agree(result.square_meters)
@@ -372,7 +457,9 @@ fn Facts.meaning_in(self, tree: Tree, id: RegionId, is_local: Bool) -> Meaning {
 
 // The area's local meaning without its last part, if that may only repeat the rest in this region.
 fn Facts.without_repeat(self, tree: Tree, id: RegionId) -> Meaning? {
-  claim if result is some(meaning) { @amounts.size > 1 and meaning.region == id }
+  claim if result is some(meaning) {
+    @amounts.size > 1 and meaning.region == id and @has_figures_in(tree, meaning)
+  }
 
   ends_in_local_unit = @amounts.last()?.unit is some(:local(_))
   if not compound.may_repeat(convert.parts_in(tree, id, @amounts), ends_in_local_unit) {
@@ -385,7 +472,7 @@ fn Facts.without_repeat(self, tree: Tree, id: RegionId) -> Meaning? {
 fn Facts.price_figure(self, tree: Tree, id: RegionId, is_local: Bool) -> Figure? {
   claim (result is none) == (@bought is none)
   claim if result is some(figure) {
-    every area: Fraction {
+    figure.source is :price and every area: Fraction {
       agrees(figure, area) == @price_agrees(area, tree, id, is_local)
     }
   }

@@ -1,10 +1,10 @@
 // Gives a listing the size that the staff decided on, or says why their decision doesn't work.
 import unicode
 import ./decisions { Decision, Decisions }
-import ./fraction { Fraction }
+import ./fraction { Fraction, same }
 import ./listings { Listing, is_given }
 import ./regions { Tree }
-import ./resolve { Resolution, Value }
+import ./resolve { Resolution, Value, price_allows, sides_allow }
 import ./span { Tolerance }
 import ./verdict { Source }
 import ./wording
@@ -37,6 +37,32 @@ pub fn settle(
   listing: Listing,
   tolerance: Tolerance,
 ) -> Resolution {
+  spec usual = resolve.resolve(tree, listing, tolerance)
+  spec found = decisions.find(listing)
+
+  // A listing whose id has no decision gets just its usual result.
+  claim if found is :undecided { result == usual }
+
+  // Any other is decided, or gets its usual result with one more problem.
+  claim if found is not :undecided and result.outcome is not :decided(_) {
+    any refusal: Refusal {
+      result == refused(usual, refusal) and (refusal is :changed) == (found is :changed)
+    }
+  }
+
+  // It's decided only by a decision that matches it, and never against a figure that isn't ignored.
+  claim if result.outcome is :decided(area) {
+    found is :matching(decision)
+      and read_ignored(decision.ignore) is some(ignored)
+      and (ignored.has_sides or sides_allow(listing, area, tolerance))
+      and (ignored.has_price or price_allows(tree, listing, area, tolerance))
+  }
+
+  // That's then its only value, and it has no problem to put it in the queue.
+  claim if result.outcome is :decided(area) {
+    result.values is [value] and value.square_meters == area and result.problems.is_empty()
+  }
+
   match decisions.find(listing) {
     :undecided => resolve.resolve(tree, listing, tolerance)
     :changed => refused(resolve.resolve(tree, listing, tolerance), :changed)
@@ -64,6 +90,18 @@ fn read_ignored(cell: Str) -> Ignored? {
 
 // Picks the possible value that the queue shows as this number.
 fn by_number(usual: Resolution, number: Fraction, ignored: Ignored) -> Value {
+  claim if succeeds {
+    usual.values.has(result) and result.square_meters.rounded(2) == number.exact()
+  }
+
+  claim if succeeds {
+    any meaning in usual.meanings {
+      same(meaning.square_meters, result.square_meters)
+        and (ignored.has_sides or meaning.source_allows(:sides, result.square_meters))
+        and (ignored.has_price or meaning.source_allows(:price, result.square_meters))
+    }
+  }
+
   shown = number.exact()
   [picked] = usual.values.filter(value => value.square_meters.rounded(2) == shown)
     else fail Refusal.not_possible
@@ -101,6 +139,9 @@ fn decided(value: Value) -> Resolution {
 }
 
 fn refused(take usual: Resolution, refusal: Refusal) -> Resolution {
+  claim result == Resolution { ..old usual, problems: result.problems }
+  claim result.problems == old usual.problems + [refusal.problem]
+
   usual.problems.push(refusal.problem)
   usual
 }

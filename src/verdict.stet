@@ -42,6 +42,13 @@ pub spec fn is_consistent(meaning: Meaning) -> Bool {
   meaning.is_nested and every figure in meaning.figures { agrees(figure, meaning.square_meters) }
 }
 
+// The listing's sides, or its price, allow this area in the meaning's region.
+pub spec fn Meaning.source_allows(self, source: Source, area: Fraction) -> Bool {
+  every figure in @figures {
+    if figure.source == source { agrees(figure, area) }
+  }
+}
+
 pub spec fn has_support(meaning: Meaning) -> Bool {
   is_consistent(meaning) or any figure in meaning.figures { agrees(figure, meaning.square_meters) }
 }
@@ -72,6 +79,8 @@ pub fn must_flag(local: [Meaning], once: [Meaning]) -> Bool {
 // `local` has the meanings by the most local definitions, and `others` those by any other region's.
 // If the area may be given twice, `once` has its local meanings without the repeat.
 pub fn decide(local: [Meaning], others: [Meaning], once: [Meaning]) -> Verdict {
+  claim result.outcome is not :decided(_)
+
   // A listing is flagged exactly when it contradicts every one of its most local meanings, or when
   // nothing rules out that its area is given twice.
   claim (result.outcome is :flagged)
