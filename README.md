@@ -84,6 +84,7 @@ This has two limits, and neither puts a listing in the queue:
 | `flagged` | The area may be given twice, as in `1 katha 1361 sq ft` | the same, and its size without the last part |
 | `flagged` | The location is unknown, or doesn't define the units | every size in the tree |
 | `flagged` | The area can't be read | nothing |
+| `decided` | The staff's decision gives it a size | that size |
 
 An area may be given twice if its last part is within 10% of the rest, as in `1 marla 25 sq m`. For a
 local unit after a count of 1, it has to be under 1% from it, so `1 bigha 19 katha` is added up. It
@@ -91,17 +92,71 @@ isn't flagged for this if a figure rules the single size out.
 
 Each possible value has `square_meters`, rounded to two places, its `regions`, and an `exact` text
 such as `"252.9285264"` or `"200/3"`, which `from-metric` converts back. `min_square_meters` and
-`max_square_meters` span them all, for searching. Only a resolved listing has its own `square_meters`
-and `exact`.
+`max_square_meters` span them all, for searching. Only a resolved or decided listing has its own
+`square_meters` and `exact`.
 
 A listing with `problems` goes in the `--queue` file, a CSV for a spreadsheet. That's every flagged
-listing, any with a figure that can't be read or a location that contradicts itself, and any that's
-ambiguous and has a part of its location that names no region. If a flagged listing's figures fit just
-one size, the queue suggests it.
+listing, any with a figure that can't be read or a location that contradicts itself, any that's
+ambiguous and has a part of its location that names no region, and any whose decision doesn't work. If
+a flagged listing's figures fit just one size, the queue suggests it.
+
+## Deciding a listing
+
+1. Make a queue.
+
+       out/landmeasure resolve --regions example/regions.txt --queue out/queue.csv example/listings.csv
+       # landmeasure: 7 listings, 2 to review
+
+2. Open it in a spreadsheet, and fill in `size`, `ignore` or both, which are the last two columns. Here
+   the seller of a5 confirms the sides, and a7 is left for later.
+
+   | id | location | area | sides | … | possible_square_meters | … | size | ignore |
+   |-|-|-|-|-|-|-|-|-|
+   | 'a5 | Patna | 2 katha | 50 x 76 ft | | 252.93 or 353.26 | | **353.26** | |
+   | 'a7 | Patna | 10 marla | | | 252.93 or 192.31 | | | |
+
+   Leave the other cells as they are. A ' keeps the spreadsheet from changing one such as 007, and is
+   taken off when the file is read.
+
+3. Save it as UTF-8 CSV, and rename it.
+
+       mv out/queue.csv out/monday.csv
+
+4. Give it to every later run. Repeat `--decisions` for each such file, with the oldest first.
+
+       out/landmeasure resolve --regions example/regions.txt --decisions out/monday.csv \
+         --queue out/queue.csv example/listings.csv
+       # {"id":"a5","wording":"2 katha","status":"decided","square_meters":353.26,"exact":"353.2638096",…
+       # landmeasure: 7 listings, 1 decided, 1 to review
+
+If the queue would replace a file that has a decision in it, or a `--decisions` file, the run says so
+and exits 2 before it writes anything.
+
+`ignore` names the figures that are wrong: `sides`, `price` or `both`, in any case. `size` is one of
+these, and a row with both blank isn't a decision.
+
+| `size` | The decision works if |
+|-|-|
+| A number, such as `353.26` | Just one of the listing's possible values rounds to it, and the figures that aren't ignored agree with that value in a region that gives it |
+| An area, such as `2 katha` or `2,722 sq ft` | The listing is resolved with that as its area, and without the ignored figures |
+| Blank | The listing is resolved with the seller's own area, and without the ignored figures |
+
+A file of decisions is read like a file of listings, and also needs those two columns. A decision is
+for each listing, queued or not, that has exactly its id, location, area, sides, price and unit price.
+A price or a unit price alone counts as blank. If several match, only the last is tried, and those for
+absent ids are passed over.
+
+A decided listing keeps the seller's wording, has no problems, and isn't queued. Any other whose id has
+a decision comes out as it would with none, but is queued with the first of these that applies:
+1. "the listing has changed since it was decided", if no decision matches.
+2. "can't read the decision"
+3. "the decided size isn't one of the possible ones", if a number picks none or several.
+4. "the decision doesn't give one size that fits the listing"
 
 ## What's proved, and what's tested
 
-Proved, for any tree and any tolerance, once a listing's cells are read and its location is found:
+Proved of a listing with no decision, for any tree and any tolerance, once its cells are read and its
+location is found:
 - Its most local regions are the ones that it names, if they have its units, and otherwise all of
   those inside them that define the units. If a part of the location names no region, they include
   every region inside whose own size for a unit of the area or the price isn't its parent's.
@@ -122,6 +177,17 @@ Proved, for any tree and any tolerance, once a listing's cells are read and its 
 - The result that's handed to the JSON writer has the listing's id, wording, status and problems, an
   entry for each value that was kept, and a size of its own only if it's resolved, which is that size.
 
+Proved of decisions, once their rows are read and the queue's ' marks are taken off:
+- A decision that's added becomes the one for just the listings that match it, in place of any earlier
+  one. A blank row changes nothing, and nor does a decision for another id.
+- A listing whose id has no decision gets just its usual result. Any other that isn't decided gets its
+  usual result with one more problem, which says that it has changed exactly when no decision matches.
+- A listing is decided only by a decision that matches it. Unless they're ignored or can't be read, its
+  sides are then within the tolerance of the size, and so is what its price buys, at one of the tree's
+  sizes for the unit price's unit.
+- A decided listing has one value and no problems, and is handed to the JSON writer with that size and
+  the status `decided`.
+
 Also proved: a region with no definitions has its parent's sizes. Adding up an area's parts in square
 meters, and splitting that into any units again, gives exactly the same area.
 
@@ -139,8 +205,13 @@ Only tested:
   sizes for searching, and the suggestion.
 - Writing the numbers, the JSON and the queue's rows, and that each listing comes out once, in order.
   So it's only tested that the text in `exact` loses nothing, and that `from-metric` reads it back.
+- Reading a decision's `size` and `ignore`, that a good decision works and gives the size that the staff
+  meant, which region's unit its price is checked in, and which problem a bad one gets.
+- That a row of the queue matches its own listing, and that no run overwrites a decision. The old queue
+  is looked at again just before it's replaced, but another program's save in that instant is missed.
 
-The tests compare the results and the queue with a plain model, on generated trees, listings and
-tolerances, and convert each printed value back. A script runs 100,000 listings against 75,000
-regions, which takes a few seconds. Others have 40,000 regions that share a name, and street addresses
-in a state of 5,000 districts.
+The tests compare the results and the queue with a plain model, on generated trees, listings,
+decisions and tolerances, and convert each printed value back. A script runs 100,000 listings against
+75,000 regions, which takes a few seconds. Others have 40,000 regions that share a name, street
+addresses in a state of 5,000 districts, and 100,000 decisions, which add under a second. A decided
+area costs what a seller's would, so it's slower if its location leaves hundreds of districts to weigh.
