@@ -63,7 +63,8 @@ figures that it ignores.
 - Each run replaces the queue whole, and refuses a queue that's one of its inputs or the file that
   its results go to. A cell that a spreadsheet would run as a formula gets a ' before it there.
 - So does any of a listing's cells that a spreadsheet would change, since a decision has to match it.
-  In an id, a price or a unit price, that's anything with a digit but a plain number of up to 11.
+  That includes an id with a digit, and a price that ends in one, unless it's a plain whole number of
+  up to 11 digits.
 - A ' that the queue could have added is always taken off a decision's cell. So `'007` decides the id
   `007`, and the id `'007` needs `''007`, which is how the queue writes it.
 - A cell of only spaces is a blank `size` or `ignore`, and spaces around either don't matter.

@@ -224,10 +224,15 @@ test "a spreadsheet can't take a listing's cell in the queue for a number or a d
     with scenarios {
   with_tool(() => {
     id = each("007", "400638133393", "1E5", "MAR12")
-    input = header + "{id},080001,2-3,1/2,\"₹25,00,000\",₹500\n12,Patna,2 kata,5 x 7 m,1900000,\n"
+    input = header
+      + "{id},080001,2-3,1/2,\"₹25,00,000\",₹500\n12,Patna,2 kata,5 x 7 m,1900000,\n"
+      + "13,Patna,2 kata,,23 lakh,500/sq ft\n"
     _ = run_command("resolve --regions regions --queue queue", input: input)
-    expect queued().map(row => row[1..7].join("|"))
-      == ["'{id}|'080001|'2-3|'1/2|'₹25,00,000|'₹500", "12|Patna|2 kata|5 x 7 m|1900000|"]
+    expect queued().map(row => row[1..7].join("|")) == [
+      "'{id}|'080001|'2-3|'1/2|'₹25,00,000|'₹500",
+      "12|Patna|2 kata|5 x 7 m|1900000|",
+      "13|Patna|2 kata||23 lakh|500/sq ft",
+    ]
   })
 }
 

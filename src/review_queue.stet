@@ -3,30 +3,17 @@ import csv
 import ./listings { Listing }
 import ./resolve { Resolution, Value }
 
-// A decision has to match its listing's cells, so they're marked to keep a spreadsheet from
-// changing them. Only :codes covers an id such as MAR12, or a price such as ₹1,200.
-table Column             | format: csv.ColumnFormat {
-  line                   | :general
-  id                     | :codes
-  location               | :words
-  area                   | :words
-  sides                  | :words
-  price                  | :codes
-  unit_price             | :codes
-  status                 | :general
-  problems               | :general
-  possible_square_meters | :general
-  suggestion             | :general
-  size                   | :general
-  ignore                 | :general
-}
+const columns: List<Text> = [
+  "line", "id", "location", "area", "sides", "price", "unit_price",
+  "status", "problems", "possible_square_meters", "suggestion", "size", "ignore",
+]
 
 pub type Queue { rows: csv.Writer, pub readonly size: Int = 0 }
 
 // Sellers wrote the cells, so they're escaped to keep a spreadsheet from running them.
 pub fn Queue.new() -> Queue {
-  var rows = csv.Writer.for_people(',', Column.all.map(column => column.format), line_ending: :lf)
-  rows.write_row(Column.all.map(column => "{column.name}"))
+  var rows = csv.Writer.for_people(',', line_ending: :lf)
+  rows.write_row(columns)
   Queue { rows }
 }
 
@@ -49,8 +36,27 @@ pub fn Queue.add_if_doubtful(edit self, listing: Listing, resolution: Resolution
     "",  // The staff fill in the last two.
     "",
   ]
-  @rows.write_row(cells)
+  @rows.write_row_with_nulls(cells, [], kinds: formats(listing))
   @size += 1
+}
+
+// A decision has to match its listing's cells, so they're marked to keep a spreadsheet from
+// changing them. Only :codes covers an id such as MAR12.
+fn formats(listing: Listing) -> List<csv.ColumnFormat> {
+  [
+    :general,
+    :codes,
+    :words,
+    :words,
+    :words,
+    price_format(listing.price),
+    price_format(listing.unit_price),
+  ]
+}
+
+// A spreadsheet in India takes "₹1,200" or "Rs. 500" for a number, which :words doesn't expect.
+fn price_format(price: Str) -> csv.ColumnFormat {
+  if price.trim().bytes.last() is some(last) and last.is_digit() { :codes } else { :words }
 }
 
 // A spreadsheet needs the byte-order mark to show letters that aren't ASCII.
