@@ -1,7 +1,10 @@
 # Notes
 
 ## Open questions
-None.
+- Should a listing be queued if its remark may be part of a unit's name? Where the staff have named
+  both "bigha" and "bigha (kachcha)", "2 bigha (kacha)" and "2 bighas (kachcha)" don't spell the
+  second, so they're two plain bigha with a remark, and aren't queued for it. The staff can add those
+  spellings, but the queue doesn't show which ones are needed.
 
 ## Rules that must always hold
 A decision that works outranks rules 1, 2, 3 and 7 on the most local definition, on ties, and on the
@@ -22,6 +25,8 @@ figures that it ignores.
    contradicted by a figure which the staff didn't set aside.
 10. A run never overwrites a decision.
 11. A listing whose id has no decision gets just the result that it gets without `--decisions`.
+12. Nothing in a remark is ever added to a plot's size.
+13. An area that can be read whole, brackets and all, is read that way, and has no remark.
 
 ## Other rules
 - A part of a location with no letter or digit is passed over, as in "Punjab, -". But a location with
@@ -50,6 +55,10 @@ figures that it ignores.
 - An area is unreadable if it's zero, names a unit twice, or has a number that's ambiguous, such as
   "2,5". A dot never groups digits. It's a decimal point unless it follows a letter of any script, so
   "2 ac.5 guntha" has 5 guntha.
+- A remark isn't a figure, so "2 katha (5000 sq ft)" neither contradicts a katha nor picks one.
+- A remark's brackets are ASCII's ( and ), and the spaces around it may be any of Unicode's.
+- The last brackets are a remark whatever keeps the whole area from being read, even a unit that's
+  named twice. If the rest can't be read either, the problem is the one that the rest has.
 - A dot straight after ₹, ₨ or ৳ belongs to the sign, so "₹.500" is 500. "$.50" is a half.
 - A number is unreadable if it has over 100 digits in a listing's cells, or over 5,000 in the regions
   file or for `to-metric`. A fraction's parts are counted separately. `from-metric` reads square meters
