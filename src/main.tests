@@ -551,13 +551,7 @@ test "a decided area stands in for the seller's" with scenarios {
         ["can't read the area: \"-\" isn't a known unit", no_fit],
       ),
       result_line("3", "2-3 katha", "decided", [muzaffarpur]),
-      result_line(
-        "4",
-        "2 katha (2722 sq ft)",
-        "flagged",
-        [],
-        ["can't read the area: \"katha (\" isn't a known unit", no_fit],
-      ),
+      result_line("4", "2 katha (2722 sq ft)", "resolved", [patna], [no_fit]),
       result_line("5", "2 katha", "decided", [("252.88", "252.88207488", "anywhere")]),
       result_line("6", "2 katha", "decided", [muzaffarpur]),
       result_line(

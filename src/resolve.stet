@@ -267,7 +267,7 @@ fn Facts.suggestion(self, tree: Tree, possible: [Meaning]) -> Value? {
 // Fails if the area can't be read. A figure that can't be read is a problem, but contradicts
 // nothing.
 fn read_facts(tree: Tree, listing: Listing, tolerance: Tolerance) -> Facts {
-  claim if tree.vocabulary.read_area(listing.area) returns amounts {
+  claim if tree.vocabulary.read_listed_area(listing.area) returns amounts {
     succeeds and result.amounts == amounts and result.tolerance == tolerance
   } else {
     fails
@@ -296,7 +296,7 @@ fn read_facts(tree: Tree, listing: Listing, tolerance: Tolerance) -> Facts {
     is_given(listing.price) and is_given(listing.unit_price)
   }
 
-  var facts = Facts { amounts: tree.vocabulary.read_area(listing.area), tolerance }
+  var facts = Facts { amounts: tree.vocabulary.read_listed_area(listing.area), tolerance }
   if is_given(listing.sides) {
     {
       facts.sides = sides.read_area(listing.sides)

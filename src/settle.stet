@@ -115,7 +115,7 @@ fn by_number(usual: Resolution, number: Fraction, ignored: Ignored) -> Value {
   picked
 }
 
-// A blank `area` stands for the seller's own.
+// A blank `area` stands for the seller's own, which is the only one that may have a remark.
 fn by_area(
   tree: Tree,
   listing: Listing,

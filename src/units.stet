@@ -88,6 +88,12 @@ pub fn Vocabulary.read_area(
   amounts
 }
 
+// A listing's area may end with a remark in brackets. But so may a unit's name, as in
+// "bigha (kachcha)", so the whole text is tried first.
+pub fn Vocabulary.read_listed_area(self, text: Str) -> List<Amount> {
+  @read_area(text) catch problem { @read_area(wording.before_remark(text) else fail problem) }
+}
+
 // Case, spaces and dots don't matter, so "Sq. Ft." is "sqft".
 pub fn key(spelling: Str) -> Text {
   unicode.name_key(spelling).replace(" ", "").replace(".", "").replace("²", "2")

@@ -1,14 +1,22 @@
 fn sample() -> Vocabulary {
   var vocabulary = Vocabulary.new()
   vocabulary.declare(["bigha", "बीघा"])
+  vocabulary.declare(["bigha (kachcha)"])
   vocabulary.declare(["katha", "cottah"])
   vocabulary.declare(["yd2", "gaj"])
   vocabulary
 }
 
-fn area(text: Str) -> Text {
-  amounts = sample().read_area(text) catch Unreadable(problem) { return problem.reason }
+fn describe(amounts: [Amount]) -> Text {
   amounts.map(amount => "{amount.count.exact()} {amount.unit.label()}").join(" ")
+}
+
+fn area(text: Str) -> Text {
+  describe(sample().read_area(text)) catch problem { problem.reason }
+}
+
+fn listed_area(text: Str) -> Text {
+  describe(sample().read_listed_area(text)) catch problem { problem.reason }
 }
 
 test area {
@@ -23,6 +31,33 @@ test area {
   "2 katha 3 cottah"     => "katha is given twice"
   "0 bigha 0 katha"      => "it's zero"
   ""                     => "expected numbers and units, as in 2 acre 300 sq ft"
+}
+
+test listed_area {
+  "2 katha (corner plot)"               => "2 katha"
+  "2 bigha (3 katha)"                   => "2 bigha"
+  "2 katha (2,5 [or]\n1/0)"             => "2 katha"
+  "100 m2(corner)"                      => "100 sq m"
+  "100 m2\u{a0}(corner)\u{2003}\t"      => "100 sq m"
+  "2 Bigha(Kachcha) "                   => "2 bigha (kachcha)"
+  "2 bigha (kachcha) (canal side)"      => "2 bigha (kachcha)"
+  "2 bigha (kachcha) 3 katha (corner)"  => "2 bigha (kachcha) 3 katha"
+  "2 bigha (kacha)"                     => "2 bigha"
+  "1 bigha (kachcha) 2 bigha (kachcha)" => "1 bigha (kachcha) 2 bigha"
+  "0 katha (2 katha)"                   => "it's zero"
+  "2 (katha)"                           => "a unit is missing"
+  "2 katha corner)"                     => "\"katha corner)\" isn't a known unit"
+  "2 katha (corner)."                   => "\"katha (corner).\" isn't a known unit"
+  "2 katha (a (b))"                     => "\"katha (a (b))\" isn't a known unit"
+  "2 katha (a) b)"                      => "\"katha (a) b)\" isn't a known unit"
+  "2 katha (a (b)"                      => "\"katha (a\" isn't a known unit"
+}
+
+test "an area is read or refused alike with any remark" (drawn: Text) {
+  remark = drawn.replace("(", "").replace(")", "")
+  bare = each("1 bigha 3½ katha", "100 m2", "2 bigha (kachcha)", "2 kata", "0 katha", "2", "")
+  space = each("", " ", "\u{a0}")
+  expect listed_area("{bare}{space}({remark}){space}") == area(bare)
 }
 
 test "the standard units have their legal sizes" {

@@ -37,6 +37,13 @@ pub fn read_terms(text: Str, max_digits: Size = max_seller_digits) -> List<Term>
   if terms.is_empty() { none } else { terms }
 }
 
+// Returns the "2 katha" of "2 katha (corner plot)", or none if the text doesn't end with a remark.
+pub fn before_remark(text: Str) -> Str? {
+  unclosed = try unicode.trim(text).strip_suffix(")")
+  (before, some(remark)) = unclosed.cut_last('(') else return none
+  if remark.has(')') { none } else { unicode.trim(before) }
+}
+
 // Writes every digit and space in ASCII, and "2½" as "2 1/2 ", which no digit can join.
 fn in_plain_digits(text: Str) -> Text {
   var plain = ""
