@@ -409,8 +409,8 @@ fn result_line(
   "{line}\"possible\":[{possible.join(",")}],\"problems\":{json.encode(copy problems)}}"
 }
 
-fn expect_run(options: Str, input: Str, summary: Str, lines: [Text]) {
-  write_file("regions", two_states)
+fn expect_run(options: Str, input: Str, summary: Str, lines: [Text], regions: Str = two_states) {
+  write_file("regions", regions)
   ran = run_command("resolve --regions regions {options}", input: input)
   expect ran.exit_code == 0 and ran.stdout.lines().map(line => "{line}") == lines
   expect ran.stderr.ends_with("landmeasure: {summary}\n")
@@ -658,5 +658,154 @@ test "only the last decision that matches is tried" with scenarios {
         result_line("6", "2 katha", "ambiguous", [patna, muzaffarpur], [unreadable]),
       ],
     )
+  })
+}
+
+const with_kachcha = """
+  unit bigha
+  unit bigha (kachcha)
+  unit katha, कट्ठा
+  unit marla
+  region Bihar
+    bigha = 20 katha
+    region Patna
+      katha = 1361.25 sq ft
+    region Muzaffarpur
+      katha = 1901.25 sq ft
+  region Punjab
+    marla = 272.25 sq ft
+    region Jalandhar
+      marla = 207 sq ft
+  region Meerut
+    bigha = 3025 sq yd
+    bigha = 3 bigha (kachcha)
+  """
+
+// Each plot is a location, an area and the size that it should get.
+fn expect_resolved(plots: [(Text, Text, Printed)]) {
+  var input: Text = header, lines = List<Text>()
+  for at, (location, area, size) in plots {
+    input.add("{at + 1},{location},\"{area}\",,,\n")
+    lines.push(result_line("{at + 1}", area, "resolved", [size]))
+  }
+
+  expect_run("--queue queue", input, "{plots.size} listings, 0 to review", lines, with_kachcha)
+  expect queued() == []
+}
+
+test "a remark is passed over, but stays in the wording" with scenarios {
+  with_tool(() => expect_resolved([
+    ("Patna", "2 katha (corner plot)", patna),
+    ("Jalandhar", "10 marla (approx.)", ("192.31", "192.3092928", "Jalandhar, Punjab")),
+    ("Patna", "2 katha (2722 sq ft)", patna),
+    (
+      "Patna",
+      "1 bigha 3 katha (plot no. 14, on a 20 ft road)",
+      ("2908.68", "2908.6780536", "Patna, Bihar"),
+    ),
+    ("Patna", "2 katha(east facing)", patna),
+    ("Patna", "2 katha  ( corner )  ", patna),
+    ("Patna", "2 katha ()", patna),
+    ("Patna", "२ कट्ठा (सड़क किनारे)", patna),
+    ("Patna", "1,200 sq. ft. (freehold)", ("111.48", "111.483648", "anywhere")),
+  ]))
+}
+
+test "brackets in a unit's name aren't a remark, but one may follow them" with scenarios {
+  kachcha: Printed = ("1686.19", "1686.190176", "Meerut")
+  with_tool(() => expect_resolved([
+    ("Meerut", "2 bigha (kachcha)", kachcha),
+    ("Meerut", "2 bigha (kachcha) (canal side)", kachcha),
+    ("Meerut", "2 bigha (canal side)", ("5058.57", "5058.570528", "Meerut")),
+  ]))
+}
+
+fn unreadable_line(id: Str, wording: Str, reason: Str) -> Text {
+  result_line(id, wording, "flagged", [], ["can't read the area: {reason}"])
+}
+
+test "a listing with a remark is queued only if it would be without it" with scenarios {
+  with_tool(() => {
+    input = """
+      id,location,area,sides,price,unit_price
+      1,Bihar,2 katha (corner plot),,,
+      2,Bihar,2 katha (corner plot),50 x 76 ft,,
+      3,Patna,2 katha (corner plot),50 x 76 ft,,
+      4,Patna,2 kata (corner plot),,,
+      """
+    lines = [
+      result_line("1", "2 katha (corner plot)", "ambiguous", [patna, muzaffarpur]),
+      result_line("2", "2 katha (corner plot)", "resolved", [muzaffarpur]),
+      result_line("3", "2 katha (corner plot)", "flagged", [patna, muzaffarpur], [wrong_sides]),
+      unreadable_line("4", "2 kata (corner plot)", `"kata" isn't a known unit`),
+    ]
+    expect_run("--queue queue", input, "4 listings, 2 to review", lines, with_kachcha)
+    expect queued().map(row => row[3]) == ["2 katha (corner plot)", "2 kata (corner plot)"]
+  })
+}
+
+test "only one pair of round brackets at the end is a remark" with scenarios {
+  with_tool(() => {
+    input = """
+      id,location,area,sides,price,unit_price
+      1,Patna,(2 katha),,,
+      2,Patna,2 katha (corner,,,
+      3,Patna,2 katha [corner],,,
+      4,Patna,2 bigha (old) 3 katha,,,
+      5,Patna,2 katha (corner) (east facing),,,
+      """
+    lines = [
+      unreadable_line("1", "(2 katha)", "expected numbers and units, as in 2 acre 300 sq ft"),
+      unreadable_line("2", "2 katha (corner", `"katha (corner" isn't a known unit`),
+      unreadable_line("3", "2 katha [corner]", `"katha [corner]" isn't a known unit`),
+      unreadable_line("4", "2 bigha (old) 3 katha", `"bigha (old)" isn't a known unit`),
+      unreadable_line("5", "2 katha (corner) (east facing)", `"katha (corner)" isn't a known unit`),
+    ]
+    expect_run("--queue queue", input, "5 listings, 5 to review", lines, with_kachcha)
+  })
+}
+
+test "a decision has to match the remark too, and its size can't have one" with scenarios {
+  with_tool(() => {
+    decisions = """
+      id,location,area,sides,price,unit_price,size,ignore
+      1,Patna,2 katha (corner plot),50 x 76 ft,,,353.26,
+      2,Patna,2 katha (corner plot),50 x 76 ft,,,,sides
+      3,Patna,2 katha (corner plot),50 x 76 ft,,,353.26,
+      4,Patna,2 katha (corner plot),,,,2 katha (by phone),
+      """
+    write_file("d.csv", decisions)
+    input = """
+      id,location,area,sides,price,unit_price
+      1,Patna,2 katha (corner plot),50 x 76 ft,,
+      2,Patna,2 katha (corner plot),50 x 76 ft,,
+      3,Patna,2 katha (east facing),50 x 76 ft,,
+      4,Patna,2 katha (corner plot),,,
+      """
+    lines = [
+      result_line("1", "2 katha (corner plot)", "decided", [muzaffarpur]),
+      result_line("2", "2 katha (corner plot)", "decided", [patna]),
+      result_line(
+        "3",
+        "2 katha (east facing)",
+        "flagged",
+        [patna, muzaffarpur],
+        [wrong_sides, changed],
+      ),
+      result_line("4", "2 katha (corner plot)", "resolved", [patna], [unreadable]),
+    ]
+    summary = "4 listings, 2 decided, 2 to review"
+    expect_run("--queue queue --decisions d.csv", input, summary, lines, with_kachcha)
+  })
+}
+
+test "neither to-metric nor the regions file takes a remark" with scenarios {
+  with_tool(() => {
+    write_file("regions", with_kachcha)
+    expect run_command("to-metric --regions regions --location Patna '2 katha (corner plot)'")
+      == refusal(1, `can't convert the area: "katha (corner plot)" isn't a known unit`)
+    write_file("regions", "unit katha\nregion A\n  katha = 1 ha (old)\n")
+    expect run_command("to-metric --regions regions '1 ha'")
+      == refusal(1, `regions: line 3: "ha (old)" isn't a known unit`)
   })
 }

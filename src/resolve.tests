@@ -335,3 +335,19 @@ test "Siwan and Seoni keep their own sizes" {
   expect resolved_in(districts, "सीवान", "1 bigha").summary() == "resolved 2500"
   expect resolved_in(districts, "सिवनी", "1 bigha").summary() == "resolved 1100"
 }
+
+test "a remark isn't a figure" {
+  expect resolved("Patna", "2 katha (3802 sq ft)").summary() == "resolved 252.93"
+  expect resolved("Bihar", "2 katha (3802 sq ft)").summary() == "ambiguous 252.93 353.26"
+}
+
+test "a listing's other cells take no remark" {
+  remark = each("", " (approx)")
+  found = each(
+    resolved("Patna{remark}", "2 katha"),
+    resolved("Patna", "2 katha", "30 x 90 ft{remark}"),
+    resolved("Patna", "2 katha", "", "10 lakh{remark}", "5 lakh/katha"),
+    resolved("Patna", "2 katha", "", "10 lakh", "5 lakh/katha{remark}"),
+  )
+  expect found.problems.size == if remark == "" { 0 } else { 1 }
+}
