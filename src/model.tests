@@ -173,10 +173,19 @@ type Shape = rectangle | in_feet | triangle | four_sides
 type Sides = given(Shape, Figure) | unreadable
 type Price = given(per: Measure, Figure) | unreadable | total_only
 
+// What a seller writes after the area. No expected result depends on it.
+table Remark | text: Str {
+  absent     | ""
+  words      | " (corner plot)"
+  empty      | "() "
+  area       | " (2 dhur)"
+}
+
 pub data Plot {
   location: Location,
   wording: Wording,
   counts: [Count; 3],
+  remark: Remark,
   sides: Sides?,
   price: Price?,
 }
@@ -379,7 +388,7 @@ fn Case.wording_for(self, exact: Str, region: Str) -> Text {
 }
 
 fn Case.listing(self) -> Listing {
-  var listing = Listing { area: @terms().join(" ") }
+  var listing = Listing { area: @terms().join(" ") + @plot.remark.text }
   listing.location = match @plot.location {
     :name(spot) => "{spot.own_name()}"
     :path(spot) => "{spot.path}"
@@ -596,7 +605,8 @@ test "the sizes that an unlisted place may have are in the order of the file" (
   })
 
   (tree, listing) = (region_file.read_tree(regions_text(world)), case.listing())
-  expect convert.to_metric(tree, listing.location, listing.area) == Set.of(lines).keys().join("")
+  expect convert.to_metric(tree, listing.location, case.terms().join(" "))
+    == Set.of(lines).keys().join("")
 }
 
 table SetAside | text: Str | has_sides: Bool | has_price: Bool {
@@ -649,7 +659,10 @@ fn Case.settled(self, choice: Choice, set_aside: SetAside) -> Settled {
 fn Case.check_decision(self, tree: Tree, choice: Choice, set_aside: SetAside) {
   var listing = @listing(), size = ""
   if choice is :number(ticks) { size = searchable_text(ticks) }
-  if choice is :area { size = replace(edit listing.area, "about that") }
+  if choice is :area {
+    listing.area = "about that{@plot.remark.text}"
+    size = @terms().join(" ")
+  }
 
   var rows = csv.Writer.for_programs(','), staff = Decisions.new()
   rows.write_row(["id", "location", "area", "sides", "price", "unit_price", "size", "ignore"])
@@ -666,11 +679,14 @@ fn Case.check_decision(self, tree: Tree, choice: Choice, set_aside: SetAside) {
     return
   }
 
-  edited = Listing { ..listing, location: "{listing.location}," }
-  expect settle.settle(tree, staff, edited, @tolerance) == with_problem(
-    resolve.resolve(tree, edited, @tolerance),
-    "the listing has changed since it was decided",
-  )
+  moved = Listing { ..listing, location: "{listing.location}," }
+  remarked = Listing { ..listing, area: listing.area.trim_suffix(@plot.remark.text) + " (new)" }
+  for edited in [moved, remarked] {
+    expect settle.settle(tree, staff, edited, @tolerance) == with_problem(
+      resolve.resolve(tree, edited, @tolerance),
+      "the listing has changed since it was decided",
+    )
+  }
 
   match @settled(choice, set_aside) {
     :problem(problem) => expect found == with_problem(usual, problem)
