@@ -84,12 +84,15 @@ BEGIN {
   print "longest,D1," long " bigha " long " katha," long " x " long " x " long " m," long "," long "/katha"
   print "too-long,D1," long "3 bigha,,,"
   print "cells,\"" repeat("D1,x,", 200000) "\"," repeat("1 katha ", 120000) ",,,"
+  print "remark,D1,1 katha (" repeat("1 katha ", 120000) "),,,"
+  print "remarks,D1,1 katha" repeat(" (x)", 250000) ",,,"
   print "words," repeat("Dist D1 800001 ", 70000) ",1 katha,,,"
   print "figures,\"" repeat("D1,x,", 200000) "\",1 katha," repeat("1 x ", 250000) "1 m,1," repeat("/", 1000000)
 }' > listings
 
 "$PROGRAM" resolve --regions regions --queue queue listings > out
-expect_count out '"status":"flagged"' 3
+expect_count out '"status":"flagged"' 4
+expect_count out '"id":"remark",.*"status":"resolved","square_meters":101,' 1
 expect_count out '"id":"figures".*"status":"resolved","square_meters":101,' 1
 expect_count out '"id":"words".*"status":"resolved","square_meters":101,' 1
 
