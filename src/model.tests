@@ -550,6 +550,18 @@ test "the results and the queue agree with a plain model" (
   }
 }
 
+test "a listing gets just the result that it would without its remark" (
+  world: World,
+  plot: Plot,
+  drawn: Text,
+) {
+  tree = region_file.read_tree(regions_text(world))
+  bare = Case { world, plot: Plot { ..plot, remark: :absent }, tolerance: 5 }.listing()
+  remark = each(drawn.replace("(", "").replace(")", ""), bare.area, bare.sides)
+  expect resolve.resolve(tree, Listing { ..bare, area: "{bare.area} ({remark})" }, 5)
+    == resolve.resolve(tree, bare, 5)
+}
+
 test "each possible value converts back in each of its regions" (world: World, plots: List<Plot>) {
   tree = region_file.read_tree(regions_text(world))
   for at, listing in listings_of(world, plots, 5) {

@@ -91,6 +91,18 @@ pub fn Vocabulary.read_area(
 // A listing's area may end with a remark in brackets. But so may a unit's name, as in
 // "bigha (kachcha)", so the whole text is tried first.
 pub fn Vocabulary.read_listed_area(self, text: Str) -> List<Amount> {
+  // An area that can be read whole is never cut short.
+  claim if @read_area(text) returns whole { succeeds and result == whole }
+
+  // Any other is read only from what's before its remark, so the remark can't add to its size.
+  claim if not (@read_area(text) returns _) {
+    if wording.before_remark(text) is some(before) and @read_area(before) returns amounts {
+      succeeds and result == amounts
+    } else {
+      fails
+    }
+  }
+
   @read_area(text) catch problem { @read_area(wording.before_remark(text) else fail problem) }
 }
 

@@ -37,8 +37,23 @@ pub fn read_terms(text: Str, max_digits: Size = max_seller_digits) -> List<Term>
   if terms.is_empty() { none } else { terms }
 }
 
+// From `start` on, the text is one pair of round brackets, with no other between them.
+spec fn is_remark_from(text: Str, start: Int) -> Bool {
+  0 <= start < text.size - 1
+    and text[start] == '('
+    and text[text.size - 1] == ')'
+    and every at in start + 1..text.size - 1 { text[at] != '(' and text[at] != ')' }
+}
+
 // Returns the "2 katha" of "2 katha (corner plot)", or none if the text doesn't end with a remark.
 pub fn before_remark(text: Str) -> Str? {
+  spec trimmed = unicode.trim(text)
+
+  claim (result is not none) == any start in 0..trimmed.size { is_remark_from(trimmed, start) }
+  claim every start in 0..trimmed.size {
+    if is_remark_from(trimmed, start) { result == some(unicode.trim(trimmed[..start])) }
+  }
+
   unclosed = try unicode.trim(text).strip_suffix(")")
   (before, some(remark)) = unclosed.cut_last('(') else return none
   if remark.has(')') { none } else { unicode.trim(before) }
