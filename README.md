@@ -52,6 +52,18 @@ Two sides are a rectangle and three a triangle. Four only give the most that the
 price over the unit price gives another area. An area agrees with one of these figures if it's within
 5% of it, or `--tolerance PERCENT`. A number in a listing may have up to 100 digits.
 
+An area may end with a remark, which is one pair of round brackets with no other inside. The listing
+gets the answer that it would get without it, but keeps all of its wording:
+
+    printf 'id,location,area,sides,price,unit_price\n1,Patna,2 katha (2722 sq ft),,,\n' |
+      out/landmeasure resolve --regions example/regions.txt
+    # {"id":"1","wording":"2 katha (2722 sq ft)","status":"resolved","square_meters":252.93,…
+
+Only one remark is passed over, so `2 katha (corner) (east facing)` can't be read. An area that can be
+read whole has none, so if the staff name a unit `bigha (kachcha)`, then `2 bigha (kachcha)` is two of
+that unit. Declare each of its spellings, or `2 bigha (kacha)` is two plain bigha with a remark. No
+other cell takes a remark, and nor does a decision's `size` or the area for `to-metric`.
+
 ## Locations
 
 A location's parts are separated by commas, in any order, and all three commands read them alike.
@@ -143,8 +155,8 @@ these, and a row with both blank isn't a decision.
 
 A file of decisions is read like a file of listings, and also needs those two columns. A decision is
 for each listing, queued or not, that has exactly its id, location, area, sides, price and unit price.
-A price or a unit price alone counts as blank. If several match, only the last is tried, and those for
-absent ids are passed over.
+The area includes any remark. A price or a unit price alone counts as blank. If several match, only
+the last is tried, and those for absent ids are passed over.
 
 A decided listing keeps the seller's wording, has no problems, and isn't queued. Any other whose id has
 a decision comes out as it would with none, but is queued with the first of these that applies:
@@ -188,6 +200,10 @@ Proved of decisions, once their rows are read and the queue's ' marks are taken 
 - A decided listing has one value and no problems, and is handed to the JSON writer with that size and
   the status `decided`.
 
+Proved of remarks: a listing's area that can be read whole is read that way. Any other is read exactly
+when it ends with a remark and what's before that can be read, and then has just the parts that are
+before it. So nothing in a remark is added to a plot's size.
+
 Also proved: a region with no definitions has its parent's sizes. Adding up an area's parts in square
 meters, and splitting that into any units again, gives exactly the same area.
 
@@ -196,6 +212,7 @@ call instead: reducing a fraction stops the program if the library's common divi
 
 Only tested:
 - Reading the files, the wording, the sides and the prices, and the areas that those two give.
+- That a listing's whole result, with the words of its problems, is the same without its remark.
 - Splitting a location into names, finding its regions, which regions lie inside which, and the sizes
   that a region's own and inherited definitions give it.
 - That a plot in a place that isn't in the tree is never published while another size in its region
