@@ -167,68 +167,78 @@ a decision comes out as it would with none, but is queued with the first of thes
 
 ## What's proved, and what's tested
 
-Proved of a listing with no decision, for any tree and any tolerance, once its cells are read and its
-location is found:
+The proofs hold for any tree and any tolerance. They begin once a listing's cells are read and its
+location is found, and end before its result is written. They don't rule out a crash.
+
+Here, a listing's *local sizes* are what its area comes to in its most local regions. A size *fits* if
+it's within the tolerance of the sides and of what the price buys, where those can be read, and if what
+follows each part of the area is less than one of that part's units.
+
+Proved of a listing with no decision:
 - Its most local regions are the ones that it names, if they have its units, and otherwise all of
-  those inside them that define the units. If a part of the location names no region, they include
-  every region inside whose own size for a unit of the area or the price isn't its parent's.
-- In each region, its area is the exact sum of its parts. That fits the listing exactly when the
-  parts nest, and it's within the tolerance of both the sides and the price, where it has them.
-- A price is sized in the same region, or else in one inside it that agrees on the area's units.
-- It's flagged exactly when none of its most local areas fits, or when its area looks like one that's
-  given twice, and the single size fits. Then it has a stated problem, as it does if a figure can't be
-  read, or if it's ambiguous and a part of its location names no region. A listing with a problem is
-  counted in the queue.
-- It gets a size only from a most local region where it fits, and only if no other of those fits with
-  a different size. So a published size never contradicts the sides or the price that were read. It's
-  ambiguous only if two sizes that fit really differ.
-- It keeps every most local size that fits. If it's flagged, it keeps all the local ones, and the size
-  from each other defining region in the tree that fits or that a figure supports, or from all of
-  them if there's no local one, and the single size of an area that looks given twice. It keeps
-  nothing else.
-- The result that's handed to the JSON writer has the listing's id, wording, status and problems, an
-  entry for each value that was kept, and a size of its own only if it's resolved, which is that size.
+  those inside them that define the units. If a part of the location names no region, they also include
+  every region inside that changes the size of the area's units or the price's.
+- In each region, its size is the exact sum of its parts. A unit price is measured in that same region,
+  or else in one inside it where the area's units have the same sizes.
+- It's resolved only at a local size that fits, and only if no different local size fits too. So that
+  size never contradicts the sides or the price that were read. It's ambiguous only if two different
+  local sizes fit.
+- It's flagged exactly when no local size fits, or when its area looks given twice and would fit
+  without the repeat.
+- If it isn't flagged, its possible values are just the local sizes that fit.
+- If it's flagged, they're just all its local sizes, its size without any repeat, and each other
+  region's size that fits or that agrees with one figure. With no local size, it keeps every region's.
+- It has a stated problem if it's flagged, if a figure can't be read, or if it's ambiguous and a part of
+  its location names no region. A listing with a problem is counted among those to review.
+- Its result has its own id, wording, status, problems and possible values. It has a `square_meters`
+  only if it's resolved, and that comes from the size that it was resolved at.
 
 Proved of decisions, once their rows are read and the queue's ' marks are taken off:
-- A decision that's added becomes the one for just the listings that match it, in place of any earlier
-  one. A blank row changes nothing, and nor does a decision for another id.
+- A decision is for just the listings that match it, and replaces any earlier one for them. A blank row
+  changes nothing, and nor does a decision for another id.
 - A listing whose id has no decision gets just its usual result. Any other that isn't decided gets its
   usual result with one more problem, which says that it has changed exactly when no decision matches.
-- A listing is decided only by a decision that matches it. Unless they're ignored or can't be read, its
-  sides are then within the tolerance of the size, and so is what its price buys, at one of the tree's
-  sizes for the unit price's unit.
-- A decided listing has one value and no problems, and is handed to the JSON writer with that size and
-  the status `decided`.
+- A listing is decided only by a decision that matches it. Its size is then within the tolerance of its
+  sides and of what its price buys, unless those are ignored or can't be read. For a unit price in a
+  local unit, that's only proved of some region's size for the unit, which may not be the right one.
+- A decided listing's result has the status `decided`, one size and no problems.
 
-Proved of remarks: a listing's area that can be read whole is read that way. Any other is read exactly
-when it ends with a remark and what's before that can be read, and then has just the parts that are
-before it. So nothing in a remark is added to a plot's size.
+Proved of remarks: an area that can be read whole is read that way. Any other is read exactly when it
+ends with a remark and what's before the remark can be read, and then nothing in the remark is added to
+its size. It's only tested that an area such as `2 katha (2722 sq ft)` can't be read whole, which is
+what keeps its two numbers from being added up.
 
 Also proved: a region with no definitions has its parent's sizes. Adding up an area's parts in square
 meters, and splitting that into any units again, gives exactly the same area.
 
-The proofs are about calls that return, so they don't rule out a crash. One step is checked on every
-call instead: reducing a fraction stops the program if the library's common divisor doesn't divide it.
+Checked on every call: reducing a fraction stops the program if that would change its value.
 
 Only tested:
-- Reading the files, the wording, the sides and the prices, and the areas that those two give.
+- Reading the files, the area, the sides and the prices, and working out the areas that the sides and
+  the prices give.
 - That a listing's whole result, with the words of its problems, is the same without its remark.
 - Splitting a location into names, finding its regions, which regions lie inside which, and the sizes
   that a region's own and inherited definitions give it.
 - That a plot in a place that isn't in the tree is never published while another size in its region
   fits. The proofs leave out the regions there that have the same sizes as their parents.
-- Which areas look like one that's given twice, and what their single size is.
+- Which areas look given twice, and what their size is without the repeat.
 - That equal sizes are listed once, the `regions` that are named for each, the least and greatest
   sizes for searching, and the suggestion.
 - Writing the numbers, the JSON and the queue's rows, and that each listing comes out once, in order.
-  So it's only tested that the text in `exact` loses nothing, and that `from-metric` reads it back.
+- That the text in `exact` loses nothing, and that `to-metric` and `from-metric` read and print an area
+  exactly.
 - Reading a decision's `size` and `ignore`, that a good decision works and gives the size that the staff
-  meant, which region's unit its price is checked in, and which problem a bad one gets.
+  meant, and which problem a bad one gets.
 - That a row of the queue matches its own listing, and that no run overwrites a decision. The old queue
   is looked at again just before it's replaced, but another program's save in that instant is missed.
 
+REVIEWS.md lists known bugs in three of those jobs: finding a region's name, noticing an area that's
+given twice, and keeping a decision from being overwritten.
+
 The tests compare the results and the queue with a plain model, on generated trees, listings,
 decisions and tolerances, and convert each printed value back. A script runs 100,000 listings against
-75,000 regions, which takes a few seconds. Others have 40,000 regions that share a name, street
-addresses in a state of 5,000 districts, and 100,000 decisions, which add under a second. A decided
-area costs what a seller's would, so it's slower if its location leaves hundreds of districts to weigh.
+75,000 regions, which takes a few seconds. Only 200 of those are flagged or have no location. Such a
+listing is much slower than the rest, since the whole tree is searched for it. Other scripts have
+40,000 regions that share a name, street addresses in a state of 5,000 districts, and 100,000
+decisions, which add under a second. A decided area costs what a seller's would, so it's slower if its
+location leaves hundreds of districts to weigh.
