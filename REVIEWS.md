@@ -92,3 +92,93 @@ listings in the first five is queued.
    nothing. With 750 districts and 100,000 listings, a tenth of them flagged, a run takes 4.5 s with no
    villages, 8 s with 75,000, and 71 s with 600,000, which is about what India has. With none flagged,
    that last run takes 1.5 s. A blank or unknown location costs about as much as a flag.
+
+## 2027-01-07, a second review, at 946c204
+
+The code hasn't changed since the review above, so I don't repeat its findings. I read the code and its
+claims, and ran the built program on:
+- about 250 listings and decisions, many where two rules meet, such as an area that's given twice in an
+  unknown place, or a decision whose tree has been edited since
+- 16 odd or mistaken regions files, odd headings and line endings, tolerances from 0 to 100, and output
+  that can't be written
+- input built from a known answer: 30,000 locations in trees full of shared names, 16,000 sets of sides,
+  most of them just inside or outside the tolerance, and 1,500 trees of inherited definitions, each with
+  an area taken to square meters and back. Every one came out right.
+- a million listings (3 s, 220 MB), 100 units, 75,000 regions with sizes of their own, and prices per
+  katha in wide locations. No run took over 4 s.
+
+Nothing panicked. I didn't try a real spreadsheet either. The regions below are example/regions.txt,
+unless others are given.
+
+### Bugs, worst first
+
+**1. An area that's given twice loses its real size, unless a local definition shows the repeat.**
+
+    id,location,area,sides
+    1,Gaya,"2 katha, 2722 sq ft",30 x 90 ft
+    2,Jalandhar,"10 marla, 2722 sq ft",45 x 60 ft
+
+Each should be flagged with 252.93 sq m among its possible values, since SPEC.md says that an unresolved
+area keeps them all. That's 2 of Patna's katha or 10 of Punjab's marla, and the square feet and the sides
+both agree with it. Each keeps it without the ", 2722 sq ft", and the first does in "Gaya, Bihar" or with
+no location. README.md's table has a row for each reason to flag, but none for two of them at once.
+
+They're flagged, but keep only sums of both parts, all of which their sides rule out. The first spans
+386.66 to 606.15, and the second has just 445.19. So a search for the real size misses them, and their
+problems don't mention a repeat. A decision of 252.93 on the first is refused as not a possible size.
+
+**2. A postal code that names a region isn't found in another script's digits.** Change Jalandhar's line
+to `region Jalandhar, 144001`.
+
+    id,location,area,sides
+    1,Punjab - १४४००१,10 marla,45 x 60 ft
+    2,੧੪੪੦੦੧,10 marla,
+
+NOTES.md says that a postal code may be in the digits of any script, and is a name if the staff make it
+one. So the first should be flagged and queued, as "Punjab - 144001" is, and the second should be
+resolved at 192.31 sq m, as "144001" is.
+
+The first is `resolved` at Punjab's 252.93, and isn't queued. The second is flagged as an unknown place.
+
+**3. An area can't be read if its "and" has a capital.** This one is small, since the listing is queued.
+
+    id,location,area
+    1,Patna,"1 ACRE AND 1,200 SQ. FT."
+    2,Patna,2 Katha And 3 Dhur
+
+They should be resolved at 4158.34 and 271.9 sq m, as they are with "and". The first is README.md's own
+example in capitals. No rule speaks of this word, but case doesn't matter in a unit, "BY" or "PER".
+
+Both are flagged with no possible values, and a problem such as `"ACRE AND" isn't a known unit`.
+
+### For the owner to decide
+
+These follow README.md or NOTES.md, or aren't ruled out there, but could hurt a user. None of the sizes
+that are questioned in the first eight puts its listing in the queue.
+
+1. Should a run of dots end in a decimal point? "1 kanal...10 marla" in Ludhiana is read as 1 kanal and
+   0.10 marla, and is resolved at 508.39 sq m. With one dot, or a space after the three, it's 758.79.
+2. Are the limits on an area that's given twice wide enough? "1 acre, 1.5 bigha" in Patna is resolved at
+   7840.78 sq m, and "1 hectare, 7.4 bigha" in Kolkata at 19899.75, though a hectare is 7.47 bigha there.
+   A seller who means another size of unit is added up too: "1 kanal, 500 sq yd" in Ludhiana is 923.92.
+   `to-metric` never warns of a repeat, so "2 katha, 2722 sq ft" in Patna is 505.81.
+3. Should a district's subdivision resize a unit that it didn't define? Say that India has
+   `guntha = 1/40 acre`, Maharashtra `bigha = 1/2 acre` and Aurangabad `bigha = 30 guntha`. In Aurangabad,
+   "1 bigha" stays the state's 2023.43 sq m, and not 3035.14. The guntha shrinks instead, so "40 guntha"
+   is 2697.9 and not an acre. Nothing tells the staff.
+4. Should a region that's named with "District" be found without it? With `region Patna District`,
+   "2 katha" with sides of `50 x 76 ft` is flagged in "Patna District, Bihar". In "Patna, Bihar" and
+   "Dist. Patna, Bihar", it's resolved at Muzaffarpur's 353.26 sq m.
+5. Should a village weigh as much as a district of the same name? If Muzaffarpur has a village named
+   Patna, that same plot is resolved at 353.26 even in "Patna District, Bihar". With no sides, it's
+   ambiguous there.
+6. Should one town's size stand for its whole district? Add a Gaya with no katha, and inside it a Bodh
+   Gaya with one. "2 katha" in "Gaya" or in the unlisted "Sherghati, Gaya" is resolved at Bodh Gaya's
+   size, though it's flagged in another town of Gaya's that is listed.
+7. Should a decided number pass by another state's unit price? "1440 sq ft" in Patna, for 10 lakh at
+   5 lakh per katha, is flagged, since that buys 2722.5 sq ft there. With nothing ignored, a `size` of
+   "1440 sq ft" is refused. But 133.78, which is the same size, is `decided` by West Bengal's katha.
+8. Should four sides flag an area that's far below what they enclose? "2 katha" in Patna is resolved at
+   252.93 sq m with sides of `500 x 760 x 500 x 760 ft`, which as a rectangle is 140 times that.
+9. Should the queue cut a long list of possible sizes short? With 7,500 sizes of katha in the tree, one
+   listing in an unknown place gets a cell of about 81,000 characters. A cell in Excel holds 32,767.
