@@ -809,3 +809,18 @@ test "neither to-metric nor the regions file takes a remark" with scenarios {
       == refusal(1, `regions: line 3: "ha (old)" isn't a known unit`)
   })
 }
+
+test "a filled-in queue that was saved as UTF-16 with no byte-order mark stops the run"
+    with scenarios {
+  with_tool(() => {
+    var saved = List<u8>()
+    for byte in "{decision_header}1,Patna,2 katha,50 x 76 ft,,,353.26,\n".bytes {
+      saved.put_le16(byte)
+    }
+
+    write_file("queue", saved)
+    expect run_command("resolve --regions regions listings --queue queue")
+      == refusal(2, would_lose_decisions)
+    expect scenarios.read_file_bytes("queue") == some(saved)
+  })
+}
