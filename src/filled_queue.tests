@@ -54,3 +54,51 @@ test "nothing that a seller writes looks like a decision, or hides one" (rows: L
   expect not may_have_decision(written)
   expect may_have_decision(written.trim_suffix("\"\"\n").trim_suffix("\n") + "sides\n")
 }
+
+type Width = utf8 | utf16 | utf32
+data Form { width: Width, is_big_endian: Bool }
+
+fn Form.encode(self, text: Str) -> List<u8> {
+  var saved = List<u8>(), units = List<u16>()
+  units.extend_utf16(text)
+  match @width {
+    :utf8 => saved.extend(text)
+    :utf16 => for unit in units {
+      if @is_big_endian { saved.put_be16(unit) } else { saved.put_le16(unit) }
+    }
+    :utf32 => for character in text.chars {
+      code = u32(Int(character))
+      if @is_big_endian { saved.put_be32(code) } else { saved.put_le32(code) }
+    }
+  }
+
+  saved
+}
+
+test "in any of Unicode's encodings, a queue is kept just if it has a decision" (
+  form: Form,
+  area: Text,
+) {
+  // A converter may add its own mark to the queue's.
+  marks = "\u{feff}".repeat(each(0, 1, 2))
+  title = each("", "ਸੋਮਵਾਰ 🏠\n")
+  size = each("", "5", "५")
+  text = "{marks}{title}id,area,size\n1,\"{area.replace("\"", "\"\"")}\",{size}\n"
+  expect may_have_decision(form.encode(text)) == (size != "")
+}
+
+test "a cell that looks like a heading in another form never hides a decision" (
+  form: Form,
+  other: Form,
+) {
+  (separator, other_separator) = (each(",", ";"), each(",", ";"))
+  decoy = other.encode("\nsize{other_separator}id\n").utf8_lossy()
+  text = "id,area,size\n1,big,5\n,\"DECOY,\",\n".replace(",", separator).replace("DECOY", decoy)
+  expect may_have_decision(form.encode(each("", "Monday\n") + text))
+}
+
+test "nor does it look like a decision in a queue that's as it was written" (other: Form) {
+  decoy = other.encode("\nid,size\n1,5\n").utf8_lossy()
+  padding = " ".repeat(each(0..4))
+  expect not may_have_decision("\u{feff}id,area,size\n1,\"{padding}{decoy}\",\n")
+}
