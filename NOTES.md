@@ -83,7 +83,8 @@ figures that it ignores.
 - A decided area that can't be read, such as "2 kata", is a decision that can't be read.
 - A figure's column that's missing from a file of decisions is blank, and is reported.
 - The file that a queue would replace is searched for decisions even if `--decisions` would refuse
-  it, as for another separator or encoding. It needs two of the headings `id`, `size` and `ignore`.
+  it, as for another separator, or for UTF-16 or UTF-32 in either byte order, with or without a mark.
+  It needs two of the headings `id`, `size` and `ignore`.
   If a quote that's out of place hides some of its rows, it's taken to have a decision.
 - That search is made again just before the queue is saved. If a decision has appeared by then, the
   run exits 2 with its results printed, and leaves the file alone. Only a save by another program in
