@@ -351,3 +351,21 @@ test "a listing's other cells take no remark" {
   )
   expect found.problems.size == if remark == "" { 0 } else { 1 }
 }
+
+test "an emoji or the dots of initials don't hide a region's name" {
+  tree = region_file.read_tree(
+    "unit marla\nregion Punjab\n marla = 272.25 sq ft\n region Jalandhar\n  marla = 207 sq ft\n"
+      + " region S.A.S. Nagar\n  marla = 225 sq ft\n region SBS Nagar\n  marla = 240 sq ft\n"
+  )
+  (location, sides_text, summary) = each(
+    ("Jalandhar \u{2764}\u{fe0f}, Punjab", "45 x 60 ft", "flagged 192.31 252.93"),
+    ("\u{2714}\u{fe0f}Jalandhar", "", "resolved 192.31"),
+    ("SAS Nagar, Punjab", "45 x 60 ft", "flagged 209.03 252.93"),
+    ("Dist. SAS Nagar Punjab", "", "resolved 209.03"),
+    ("S A S Nagar", "", "resolved 209.03"),
+    ("S.B.S. Nagar", "", "resolved 222.97"),
+    ("Dist.Jalandhar-Punjab", "", "resolved 192.31"),
+  )
+  expect resolve(tree, Listing { location, area: "10 marla", sides: sides_text }, 5).summary()
+    == summary
+}
