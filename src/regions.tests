@@ -190,3 +190,67 @@ test "names that differ only in a vowel mark are different names" {
   tree = region_file.read_tree(names.map(name => "region {name}\n").join(""))
   for at, name in names { expect tree.locate(name) == :within([at + 1]) }
 }
+
+test "no invisible character hides a name, wherever it is" {
+  tree = samples.tree()
+  patna = tree.locate("Patna")
+  for code in 0..0xe1000 {
+    hidden = Char.of(u32(code)) else continue
+    if not unicode.is_default_ignorable(hidden) { continue }
+    expect (code, tree.locate("{hidden}Pat{hidden}na {hidden}, Bihar")) == (code, patna)
+  }
+}
+
+table Sign   | text: Str {
+  dot        | "."
+  spaced_dot | ". "
+  hyphen     | "-"
+  apostrophe | "’"
+  bracket    | "("
+  danda      | "।"
+  heart      | "\u{2764}\u{fe0f}"
+  keycap     | "*\u{fe0f}\u{20e3}"
+  joiner     | "\u{200d}"
+}
+
+// Puts each sign before one of the name's characters, or at its end.
+fn with_signs(name: Str, signs: [(u8, Sign)]) -> Text {
+  var pieces = name.char_list().map(character => "{character}")
+  for (at, sign) in signs { pieces.insert(Int(at) % (pieces.size + 1), sign.text) }
+  pieces.join("")
+}
+
+test "a name is found whatever signs the staff and the seller each put in it" (
+  staff_signs: List<(u8, Sign)>,
+  seller_signs: List<(u8, Sign)>,
+) {
+  name = each("SAS Nagar", "HP", "पुराना किला")
+  tree = region_file.read_tree("region State\n region {with_signs(name, staff_signs)}\n")
+  typed = with_signs(name, seller_signs)
+  for location in [typed, "{typed}, State", "{typed} District", "Dist.{typed}-State"] {
+    expect (location, tree.locate(location)) == (location, :within([2]))
+  }
+
+  expect tree.locate("{typed} - 140301") == :unlisted_in([2])
+}
+
+fn located_among_alike(location: Str) -> Place {
+  region_file.read_tree(
+    "region East\n region Rampur\n region Ram-pur\n region H.P.\n region Ward 12\n"
+      + "region West\n region HP\n region Old Fort\n region Eastwest\n"
+  ).locate(location)
+}
+
+test located_among_alike {
+  "Rampur"         => :within([2])
+  "Ram pur"        => :within([3])
+  "Ram.pur East"   => :within([3])
+  "R.ampur"        => :within([2, 3])
+  "HP"             => :within([7])
+  "HP, East"       => :within([4])
+  "H.P. West"      => :within([7])
+  "East-West"      => :within([9])
+  "East West"      => :contradictory
+  "Oldfort, West"  => :unlisted_in([6])
+  "Ward 1-2, East" => :unlisted_in([1])
+}
