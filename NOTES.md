@@ -34,7 +34,11 @@ figures that it ignores.
 - A part's names are taken from the left, and a shorter one only if the longest would leave a word
   over. "District" with no name in its part names no region.
 - A postal code may be in the digits of any script. If the staff make it a region's name, it's a name.
-- Case, punctuation and invisible characters don't matter in a region's name, but vowel marks do.
+- Case, punctuation, emoji and invisible characters don't matter in a region's name, so "SAS Nagar" and
+  "S. A. S. Nagar" find each other. Vowel marks do matter, and so do a plain space and a sign between
+  digits: "Ram Nagar" isn't Ramnagar, and "Ward 1-2" isn't Ward 12.
+- If the staff have names that differ only by a sign, such as "Rampur" and "Ram-pur", a location means
+  the one with its own words, unless it would then contradict itself.
 - "Patna, Patna" may mean a district or its town of the same name, and is ambiguous if their sizes
   differ and no figure settles it. The staff can give the town a second name, such as "Patna City".
 - A name that several regions share means any of them that define the units, until another part of

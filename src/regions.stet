@@ -2,6 +2,7 @@
 import unicode
 import ./definitions { Conflict, Definition, Sizes }
 import ./fraction { Fraction, same }
+import ./spellings { Spelling }
 import ./units { Unit, Vocabulary }
 
 // A region's position in its tree. A parent comes before its children, and a region's descendants
@@ -26,8 +27,9 @@ type Resizers { by_unit: Map<Unit, List<RegionId>> }
 pub type Tree {
   pub readonly vocabulary: Vocabulary,
   regions: List<Region>,
-  by_name: Map<Text, List<RegionId>>,  // each list is in order
-  longest_name: Size,                  // in words
+  by_name: Map<Text, List<RegionId>>,     // each list is in order
+  by_letters: Map<Text, List<Spelling>>,  // only the names of several words
+  longest_name: Size,                     // the size of its letters
   resizers: Resizers,
 }
   // A search from `anywhere` reaches every region.
@@ -177,6 +179,7 @@ pub fn Tree.new(take vocabulary: Vocabulary, outlines: [Outline]) -> Tree {
   }
 
   var regions = List<Region>(), by_name = Map<Text, List<RegionId>>()
+  var by_letters = Map<Text, List<Spelling>>()
   for id, outline in outlines {
     // `anywhere` reaches every region so far.
     invariant regions.size == id and if id > 0 { regions[anywhere].end == id }
@@ -211,7 +214,12 @@ pub fn Tree.new(take vocabulary: Vocabulary, outlines: [Outline]) -> Tree {
       regions[above].end = id + 1
     }
 
-    for name in outline.names { by_name.get_or_insert(name_key(name), []).push_unique(id) }
+    for name in outline.names {
+      spelling = spellings.of(name)
+      letters = spellings.letters(spelling)
+      by_name.get_or_insert(spellings.key(spelling), []).push_unique(id)
+      if letters != spelling { by_letters.get_or_insert(letters, []).push_unique(spelling) }
+    }
 
     if regions[id].sized_by == id {
       levels = upward.map(above => outlines[above].definitions)
@@ -221,9 +229,9 @@ pub fn Tree.new(take vocabulary: Vocabulary, outlines: [Outline]) -> Tree {
     }
   }
 
-  longest_name = by_name.map((key, _) => key.words().count()).max() else 0
+  longest_name = by_name.map((key, _) => key.size - key.count(" ")).max() else 0
   resizers = Resizers.new(regions)
-  Tree { vocabulary, regions, by_name, longest_name, resizers }
+  Tree { vocabulary, regions, by_name, by_letters, longest_name, resizers }
 }
 
 fn Resizers.new(regions: [Region]) -> Resizers {
@@ -299,53 +307,119 @@ pub fn Tree.locate(self, location: Str) -> Place {
     return :within([anywhere])
   }
 
-  parts = Set.of(location.split(',').list().flat_map(part => @split_part(name_key(part)))).keys()
-  known = parts.filter(part => @by_name.has(part))
-  if known.is_empty() { return :unknown }
-  matches = @named_on_one_path(known).sorted()
-  if matches.is_empty() { return :contradictory }
+  // Two of the staff's names may differ only by a sign, so a name's own words are tried first.
+  parts = location.split(',').map(part => spellings.of(part))
+  place = @place_of(parts, [:by_words, :despite_signs])
+  if place is :contradictory { @place_of(parts, [:despite_signs]) } else { place }
+}
 
-  is_unlisted = parts.any(part => not @by_name.has(part) and has_letter_or_digit(part))
+// "S A S Nagar" matches "S.A.S. Nagar" by its words, and "SAS Nagar" only despite the signs.
+type Matching = by_words | despite_signs
+
+// Each part, and each name in it, is read by the first of the matchings that finds a region.
+fn Tree.place_of(self, parts: [Spelling], matchings: [Matching]) -> Place {
+  var known = List<List<Text>>(), is_unlisted = false
+  for piece in Set.of(parts.flat_map(part => @split_part(part, matchings))) {
+    keys = @keys_for(piece, matchings)
+    if not keys.is_empty() {
+      known.push(keys)
+    } else if has_letter_or_digit(piece) {
+      is_unlisted = true
+    }
+  }
+
+  if known.is_empty() { return :unknown }
+  matches = @named_on_one_path(known)
+  if matches.is_empty() { return :contradictory }
   if is_unlisted { :unlisted_in(matches) } else { :within(matches) }
 }
 
-// Splits the key of a part such as "Dist. Patna Bihar - 800001" into its names and postal codes. A
-// part that has any other word, or no name, stays whole.
-fn Tree.split_part(self, key: Str) -> List<Text> {
-  // These come first, since in "Dist. Old Fort" a region named "Dist Old" could take a word away.
-  for whole in [key, key.trim_suffix(" district"), key.trim_prefix("dist ")] {
-    if @by_name.has(whole) { return [whole] }
+// The keys of the staff's names that a spelling stands for.
+fn Tree.keys_for(self, spelling: Str, matchings: [Matching]) -> List<Text> {
+  for matching in matchings {
+    var keys: List<Text> = match matching {
+      :by_words => [spellings.key(spelling)]
+      :despite_signs => @keys_alike(spelling)
+    }
+
+    keys.retain(key => @by_name.has(key))
+    if not keys.is_empty() { return keys }
   }
 
-  words = key.words().list()
-  ends = @piece_ends(words)
-  var pieces = List<Text>(), first = 0
-  while first < words.size {
-    end = ends[first] else return [key]
-    piece = words[first..end].join(" ")
+  []
+}
+
+// The last may be the spelling as one word, which needn't be a name.
+fn Tree.keys_alike(self, spelling: Str) -> List<Text> {
+  letters = spellings.letters(spelling)
+  var keys = List<Text>()
+  for name in @by_letters.get(letters) else [] {
+    if spellings.are_alike(name, spelling) { keys.push_unique(spellings.key(name)) }
+  }
+
+  if not spelling.has(' ') { keys.push(letters) }
+  keys
+}
+
+// Splits a part such as "Dist. Patna Bihar - 800001" into its names and postal codes. A part that
+// has any other word, or no name, stays whole.
+fn Tree.split_part(self, part: Str, matchings: [Matching]) -> List<Spelling> {
+  for matching in matchings {
+    if @pieces_of(part, matching) is some(pieces) { return pieces }
+  }
+
+  [part]
+}
+
+fn Tree.pieces_of(self, part: Str, matching: Matching) -> List<Spelling>? {
+  key = spellings.key(part)
+
+  // These come first, since in "Dist. Old Fort" a region named "Dist Old" could take a word away.
+  before_district = part.first_bytes(key.trim_suffix(" district").size)
+  after_dist = part.last_bytes(key.trim_prefix("dist ").size)
+  if @is_name(part, matching) { return [part] }
+  for whole in [before_district, after_dist] {
+    if whole != part and @is_name(whole, matching) { return [whole] }
+  }
+
+  // Where each word begins, and where one more would.
+  var starts: List<Int> = [0]
+  for word in key.words() { starts.push(starts[starts.size - 1] + word.size + 1) }
+
+  ends = @piece_ends(part, starts, matching)
+  var pieces = List<Spelling>(), first = 0
+  while first < ends.size {
+    end = try ends[first]
+    piece = part[starts[first]..starts[end] - 1]
     if not is_district_word(piece) { pieces.push(piece) }
     first = end
   }
 
-  if pieces.any(piece => @by_name.has(piece)) { pieces } else { [key] }
+  if pieces.any(piece => @is_name(piece, matching)) { pieces } else { none }
 }
 
 // For each word, the end of the longest name, postal code or district word that begins there and
 // leaves only more of those.
-fn Tree.piece_ends(self, words: [Str]) -> List<Int?> {
-  var ends = List<Int?>.filled(words.size, none)
-  for first in reverse 0..words.size {
-    for end in reverse first + 1..=min(first + @longest_name, words.size) {
-      if end < words.size and ends[end] is none { continue }
-      piece = words[first..end].join(" ")
-      if @by_name.has(piece) or is_district_word(piece) or is_postal_code(piece) {
+fn Tree.piece_ends(self, part: Str, starts: [Int], matching: Matching) -> List<Int?> {
+  word_count = starts.size - 1
+  var ends = List<Int?>.filled(word_count, none)
+  for first in reverse 0..word_count {
+    for end in first + 1..=word_count {
+      piece = part[starts[first]..starts[end] - 1]
+      gap_count = end - first - 1
+      if gap_count > 0 and piece.size - gap_count > @longest_name { break }
+      if end < word_count and ends[end] is none { continue }
+      if is_district_word(piece) or is_postal_code(piece) or @is_name(piece, matching) {
         ends[first] = end
-        break
       }
     }
   }
 
   ends
+}
+
+fn Tree.is_name(self, spelling: Str, matching: Matching) -> Bool {
+  not @keys_for(spelling, [matching]).is_empty()
 }
 
 fn is_district_word(key: Str) -> Bool { key is "district" | "dist" }
@@ -354,24 +428,26 @@ fn is_postal_code(key: Str) -> Bool {
   key.char_count() == 6 and key.chars.all(character => unicode.is_digit(character))
 }
 
-// A key may have only marks, such as the invisible one that follows an emoji.
-fn has_letter_or_digit(key: Str) -> Bool {
-  key.chars.any(character => unicode.category(character).label[0] is 'L' | 'N')
+// A spelling may be empty, or have only marks.
+fn has_letter_or_digit(spelling: Str) -> Bool {
+  spelling.chars.any(character => unicode.category(character).label[0] is 'L' | 'N')
 }
 
 // The regions that have one of these names, and are at or inside a region with each of the others.
-fn Tree.named_on_one_path(self, keys: [Text]) -> List<RegionId> {
-  require not keys.is_empty()
+// Each name is given as the keys that it stands for. The regions are in order.
+fn Tree.named_on_one_path(self, names: [List<Text>]) -> List<RegionId> {
+  require not names.is_empty()
 
   // Thousands of regions may share a name, so the rarer names narrow the search first.
-  rarest_first = keys.sorted_by(key => @named(key).size)
-  var matches = copy @named(rarest_first[0])
-  for key in rarest_first[1..] {
-    ids = @named(key)
-    kept = matches.filter(id => @is_within_any(id, ids))
-    matches = Set.of(kept + @those_inside(matches, ids)).keys()
+  rarest_first = names.sorted_by(keys => keys.sum(key => @named(key).size))
+  var matches = rarest_first[0].flat_map(key => copy @named(key))
+  for keys in rarest_first[1..] {
+    kept = matches.filter(id => keys.any(key => @is_within_any(id, @named(key))))
+    matches = Set.of(kept + keys.flat_map(key => @those_inside(matches, @named(key)))).keys()
   }
 
+  matches.sort()
+  matches.dedup()
   matches
 }
 
@@ -482,15 +558,4 @@ pub fn Tree.have_same_sizes(self, first: RegionId, second: RegionId, wanted: [Un
 }
 
 // Regions are told apart by the words of their names, whatever signs are around or between them.
-// An invisible character, such as a joiner, may be in the middle of a word.
-pub fn name_key(name: Str) -> Text {
-  var plain = ""
-  for character in name.chars {
-    category = unicode.category(character)
-    if category is :format { continue }
-    is_in_word = category.label[0] is 'L' | 'M' | 'N'  // a letter, a mark or a number
-    plain.push_char(if is_in_word { character } else { ' ' })
-  }
-
-  unicode.name_key(plain).words().list().join(" ")
-}
+pub fn name_key(name: Str) -> Text { spellings.key(spellings.of(name)) }
