@@ -369,3 +369,16 @@ test "an emoji or the dots of initials don't hide a region's name" {
   expect resolve(tree, Listing { location, area: "10 marla", sides: sides_text }, 5).summary()
     == summary
 }
+
+const given_twice = "the last part of the area may be the same area again"
+
+test "an area that's given again in several parts isn't doubled" {
+  area = "0.2 acre, 1 kanal 12 marla"
+  expect resolved("Ludhiana", area).summary() == "flagged 1618.74 1424.76 809.37"
+  expect resolved("Ludhiana", area).problems == [given_twice]
+  expect resolved("Ludhiana", area, "66 x 132 ft").summary() == "flagged 1618.74 809.37"
+  expect resolved("Ludhiana", area, "132 x 132 ft").summary() == "resolved 1618.74"
+  expect resolved("Patna", "0.75 acre, 1 bigha 4 katha").summary()
+    == "flagged 6070.28 4640.51 3035.14"
+  expect resolved("Patna", "1 bigha 19 katha 19 dhur").summary() == "resolved 5052.25"
+}
