@@ -138,6 +138,8 @@ table Wording      | units: Str {
   katha_dhur       | "katha dhur"
   kanal            | "kanal"
   kanal_katha      | "kanal katha"
+  kanal_katha_dhur | "kanal katha dhur"
+  ha_bigha_katha   | "ha bigha katha"
   katha_m2         | "katha m2"
   dhur_m2          | "dhur m2"
   standard         | "ha m2"
@@ -266,13 +268,22 @@ fn Case.sizes_agree(self, one: Spot, other: Spot, units: [Measure]) -> Bool {
   units.all(unit => size_at(@world, one, unit) == size_at(@world, other, unit))
 }
 
-fn Case.may_repeat(self, spot: Spot) -> Bool {
-  last = @units().size - 1
-  if last == 0 { return false }
-  rest = @area(spot, end: last)
-  is_local_after_one = @units()[last] is not (:m2 | :ha) and @plot.counts[last - 1] is :one
-  (@area(spot, first: last) - rest).abs() * 10_000
-    <= rest * if is_local_after_one { 99 } else { 1000 }
+// The parts from which the area may be given again.
+fn Case.repeat_starts(self, spot: Spot) -> List<Int> {
+  units = @units()
+  var starts = List<Int>()
+  for start in 1..units.size {
+    (once, again) = (@area(spot, end: start), @area(spot, first: start))
+    is_after_one = @plot.counts[start - 1] is :one
+    if is_after_one and units[start - 1] is not (:m2 | :ha) and units.size - start > 1 {
+      if again < @size(spot, units[start - 1]) { continue }
+    }
+
+    limit = if is_after_one and units[start] is not (:m2 | :ha) { 99 } else { 1000 }
+    if (again - once).abs() * 10_000 <= once * limit { starts.push(start) }
+  }
+
+  starts
 }
 
 // Reads the parts before `end`.
@@ -307,6 +318,10 @@ fn Case.reading(self, spot: Spot, is_local: Bool, end: Int = 3) -> Reading {
   Reading { spot, area, is_nested, agreements }
 }
 
+fn Case.single_readings(self, spot: Spot, is_local: Bool) -> List<Reading> {
+  @repeat_starts(spot).map(end => @reading(spot, is_local, end))
+}
+
 fn Case.local_spots(self) -> List<Spot> {
   named: List<Spot> = match @plot.location {
     :name(spot) => Spot.all.filter(other => other.own_name() == spot.own_name())
@@ -326,9 +341,7 @@ fn Case.local_spots(self) -> List<Spot> {
 fn Case.expected(self) -> (Text, List<Reading>) {
   local = @local_spots().map(spot => @reading(spot, is_local: true))
   fitting = local.filter(reading => reading.fits())
-  once = @local_spots()
-    .filter(spot => @may_repeat(spot))
-    .map(spot => @reading(spot, is_local: true, end: @units().size - 1))
+  once = @local_spots().flat_map(spot => @single_readings(spot, is_local: true))
   if not once.any(reading => reading.fits()) {
     if areas_of(fitting).size == 1 { return ("resolved", fitting) }
     if areas_of(fitting).size > 1 { return ("ambiguous", fitting) }
@@ -379,12 +392,11 @@ fn Case.terms(self) -> List<Text> {
   List.filled_by(@units().size, at => "{@plot.counts[at].text} {@units()[at].name}")
 }
 
-// The seller's words that give a value in a region: all of them, unless the last part is a repeat.
+// The seller's words that give a value in a region: all of them, but for any repeat.
 fn Case.wording_for(self, exact: Str, region: Str) -> Text {
   spot = Spot.all.first_where(spot => spot.path == region) else Spot.anywhere
-  last = @units().size - 1
-  is_once = @may_repeat(spot) and exact == exact_text(@area(spot, end: last))
-  if is_once { @terms()[..last].join(" ") } else { @terms().join(" ") }
+  starts = @repeat_starts(spot).filter(start => exact == exact_text(@area(spot, end: start)))
+  @terms().first_items(starts.first() else 3).join(" ")
 }
 
 fn Case.listing(self) -> Listing {

@@ -382,3 +382,19 @@ test "an area that's given again in several parts isn't doubled" {
     == "flagged 6070.28 4640.51 3035.14"
   expect resolved("Patna", "1 bigha 19 katha 19 dhur").summary() == "resolved 5052.25"
 }
+
+type Dhurs = Int where 21 <= it <= 4000
+
+test "no plot is published at twice its size, however many parts it's given in each time" (
+  drawn: Dhurs,
+) {
+  dhurs = each(drawn, 400, 640)  // The last two are one bigha and one acre.
+  square_meters = convert.to_metric(samples.tree(), "Patna", "{dhurs} dhur").cut('\t').0 + ""
+  unit_names = [each("bigha", "katha,dhur", "bigha,katha,dhur"), each("acre", "acre,sq yd,sq ft")]
+  ways = unit_names.map(
+    names => convert.from_metric(samples.tree(), "Patna", square_meters, names).cut('\t').0 + ""
+  )
+  found = resolved("Patna", each(ways, ways.reversed()).join(", "))
+  expect found.outcome is :flagged
+  expect found.values.any(value => value.square_meters.exact() == square_meters)
+}
