@@ -46,6 +46,8 @@ figures that it ignores.
 - An area in standard units alone is resolved even if its location is unknown.
 - What follows a part of an area must come to less than one of that part's units. So "1 bigha 18
   katha" contradicts a bigha of 16 katha.
+- If a repeat could begin at more than one part, each single size is kept, the largest first. So
+  "2 bigha 1 katha, 55811 sq ft" in Patna keeps both 2 bigha 1 katha and 2 bigha.
 - A flagged listing gets no size, even if its figures fit just one other district, since a mistyped
   side can do that by chance.
 - A flagged listing keeps any other region's size that one figure supports or that nothing rules out.

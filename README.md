@@ -93,14 +93,20 @@ This has two limits, and neither puts a listing in the queue:
 | `resolved` | The most local definitions that fit the figures give one size | that size |
 | `ambiguous` | They give several, as in a state that has no size of its own | each of them |
 | `flagged` | The listing contradicts all of them | their sizes, and any other region's that fits or that a figure supports |
-| `flagged` | The area may be given twice, as in `1 katha 1361 sq ft` | the same, and its size without the last part |
+| `flagged` | The area may be given twice, as in `1 katha 1361 sq ft` | the same, and its size without the repeat |
 | `flagged` | The location is unknown, or doesn't define the units | every size in the tree |
 | `flagged` | The area can't be read | nothing |
 | `decided` | The staff's decision gives it a size | that size |
 
-An area may be given twice if its last part is within 10% of the rest, as in `1 marla 25 sq m`. For a
-local unit after a count of 1, it has to be under 1% from it, so `1 bigha 19 katha` is added up. It
-isn't flagged for this if a figure rules the single size out.
+An area may be given twice if its last part, or several last parts together, are within 10% of the rest,
+as in `1 marla 25 sq m` or `0.2 acre, 1 kanal 12 marla`. It isn't flagged for this if a figure rules the
+single size out. These are added up, and aren't queued for it:
+- Last parts that are further from the rest, as in `1 kanal, 500 sq yd`.
+- Those that begin with a local unit and follow a count of 1, unless they're under 1% from the rest. So
+  `1 bigha 19 katha` is added up, but so is `1 acre, 1.5 bigha` in Patna.
+- Several that follow just 1 of a local unit and come to less, as in `1 bigha 19 katha 19 dhur`.
+
+`to-metric` always adds up every part.
 
 Each possible value has `square_meters`, rounded to two places, its `regions`, and an `exact` text
 such as `"252.9285264"` or `"200/3"`, which `from-metric` converts back. `min_square_meters` and

@@ -69,15 +69,35 @@ pub fn is_nested(parts: [Part]) -> Bool {
   true
 }
 
-// Returns true if the last part comes to about as much as the rest, as in "0.12 acre 5000 sq ft".
-// It may then be the same area again, in another unit.
-pub fn may_repeat(parts: [Part], ends_in_local_unit: Bool) -> Bool {
-  if parts.size < 2 { return false }
-  (rest, last) = (parts[..parts.size - 1], parts[parts.size - 1..])
+// Each position from which the parts come to about as much as those before, as in
+// "0.12 acre 5000 sq ft". They may then be the same area again, in other units. The shortest repeat
+// is first. `is_local` says which of the parts are in local units.
+pub fn repeat_starts(parts: [Part], is_local: [Bool]) -> List<Int> {
+  require is_local.size == parts.size
+  claim every start in result { 1 <= start < parts.size }
+
+  var starts = List<Int>()
+  for start in reverse 1..parts.size {
+    if may_repeat_from(start, parts, is_local) { starts.push(start) }
+  }
+
+  starts
+}
+
+fn may_repeat_from(start: Int, parts: [Part], is_local: [Bool]) -> Bool {
+  (before, again) = (parts[start - 1], total(parts[start..]))
 
   // Sellers round a lot, but a real remainder in a local unit can come close to one of the unit
-  // before it, as in "1 bigha 19 katha".
-  follows_one_unit = rest[rest.size - 1].count.equals(fraction.whole(1))
-  rounding: Tolerance = if ends_in_local_unit and follows_one_unit { 0.99 } else { 10 }
-  span.exactly(total(rest)).widened(rounding).includes(total(last))
+  // before it, as in "1 bigha 19 katha". One in several parts can come as close as it likes.
+  follows_one_unit = before.count.equals(fraction.whole(1))
+  has_several_parts = parts.size - start > 1
+  if follows_one_unit
+      and is_local[start - 1]
+      and has_several_parts
+      and again.is_below(before.size) {
+    return false
+  }
+
+  rounding: Tolerance = if is_local[start] and follows_one_unit { 0.99 } else { 10 }
+  span.exactly(total(parts[..start])).widened(rounding).includes(again)
 }

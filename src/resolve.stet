@@ -352,14 +352,14 @@ fn Facts.meanings_elsewhere(self, tree: Tree, local_ids: [RegionId]) -> List<Mea
 
 fn Facts.meanings_without_repeat(self, tree: Tree, ids: [RegionId]) -> List<Meaning> {
   claim every id in ids {
-    if @without_repeat(tree, id) is some(meaning) { result.has(meaning) }
+    every meaning in @without_repeat(tree, id) { result.has(meaning) }
   }
 
   claim every meaning in result {
-    ids.has(meaning.region) and @without_repeat(tree, meaning.region) == some(meaning)
+    ids.has(meaning.region) and @without_repeat(tree, meaning.region).has(meaning)
   }
 
-  ids.filter_map(id => @without_repeat(tree, id))
+  ids.flat_map(id => @without_repeat(tree, id))
 }
 
 // The meaning allows no area that the listing's sides or its price rule out.
@@ -455,18 +455,21 @@ fn Facts.meaning_in(self, tree: Tree, id: RegionId, is_local: Bool) -> Meaning {
   }
 }
 
-// The area's local meaning without its last part, if that may only repeat the rest in this region.
-fn Facts.without_repeat(self, tree: Tree, id: RegionId) -> Meaning? {
-  claim if result is some(meaning) {
+// The area's local meanings without its last parts, if those may only repeat the rest in this
+// region.
+fn Facts.without_repeat(self, tree: Tree, id: RegionId) -> List<Meaning> {
+  claim every meaning in result {
     @amounts.size > 1 and meaning.region == id and @has_figures_in(tree, meaning)
   }
 
-  ends_in_local_unit = @amounts.last()?.unit is some(:local(_))
-  if not compound.may_repeat(convert.parts_in(tree, id, @amounts), ends_in_local_unit) {
-    return none
-  }
+  if @amounts.size < 2 { return [] }
+  in_local_units = @amounts.map(amount => amount.unit is :local(_))
+  compound.repeat_starts(convert.parts_in(tree, id, @amounts), in_local_units)
+    .map(start => @with_first_parts(start).meaning_in(tree, id, is_local: true))
+}
 
-  Facts { ..self, amounts: @amounts[..@amounts.size - 1] }.meaning_in(tree, id, is_local: true)
+fn Facts.with_first_parts(self, count: Int) -> Facts {
+  Facts { ..self, amounts: @amounts[..count] }
 }
 
 fn Facts.price_figure(self, tree: Tree, id: RegionId, is_local: Bool) -> Figure? {
