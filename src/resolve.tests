@@ -398,3 +398,17 @@ test "no plot is published at twice its size, however many parts it's given in e
   expect found.outcome is :flagged
   expect found.values.any(value => value.square_meters.exact() == square_meters)
 }
+
+test "a flagged listing keeps its single size from another region where it looks given twice" {
+  in_jalandhar = resolved("Jalandhar", "10 marla, 2722 sq ft")
+  expect in_jalandhar.summary() == "flagged 445.19 252.93"
+  expect in_jalandhar.problems == [
+    "the area is 445.19 sq m at this location, but the later parts of the area make up a whole unit of an earlier part",
+  ]
+  expect resolved("Jalandhar", "10 marla, 2722 sq ft", "30 x 40 ft").summary() == "flagged 445.19"
+
+  unknown = resolved("Gaya", "2 katha, 2722 sq ft", each("30 x 90 ft", "30 x 40 ft"))
+  expect unknown.summary() == "flagged 505.81 606.15 386.66 252.93"
+  expect unknown.problems == ["the location names no known region"]
+  expect resolved("Muzaffarpur", "1 katha 1361 sq ft").summary() == "resolved 303.07"
+}

@@ -111,3 +111,8 @@ test "a price has to agree in a region that gives the picked value" {
   // Four of D's marla make 120 sq m, but D's katha doesn't.
   expect tried(listing, "120", "", tree) == no_fit
 }
+
+test "a number may pick another region's single size" {
+  expect tried(plot("Gaya", "2 katha, 2722 sq ft", "30 x 90 ft"), "252.93")
+    == "252.9285264 in Patna, Aurangabad"
+}
