@@ -349,7 +349,7 @@ fn Case.expected(self) -> (Text, List<Reading>) {
 
   rivals = Spot.all
     .filter(spot => @has_sizes(spot, @units()))
-    .map(spot => @reading(spot, is_local: false))
+    .flat_map(spot => [@reading(spot, is_local: false)] + @single_readings(spot, is_local: false))
     .filter(reading => local.is_empty() or reading.fits() or reading.agreements.has(true))
   ("flagged", local + rivals + once)
 }
@@ -606,6 +606,21 @@ test "a plot in an unlisted place is never published while its region has anothe
         found = resolve.resolve(tree, Listing { ..listing, location: truth.path }, tolerance)
         if found.outcome is :flagged { continue }
         expect found.values.all(value => value.square_meters.equals(published))
+      }
+    }
+  }
+}
+
+test "a plot in an unknown place keeps every size that it would have in a known one" (
+  world: World,
+  plots: List<Plot>,
+) {
+  tree = region_file.read_tree(regions_text(world))
+  for listing in listings_of(world, plots, 5) {
+    kept = resolve.resolve(tree, Listing { ..listing, location: "Atlantis" }, 5).values
+    for truth in Spot.all {
+      for value in resolve.resolve(tree, Listing { ..listing, location: truth.path }, 5).values {
+        expect kept.any(other => other.square_meters.equals(value.square_meters))
       }
     }
   }
