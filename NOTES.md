@@ -14,7 +14,7 @@ figures that it ignores.
 2. A listing whose figures contradict its local definition is flagged, and is in the queue.
 3. A plot is never published with one size that its own figures contradict, or while another size is
    just as possible.
-4. An unresolved area keeps all its possible values.
+4. An unresolved area keeps all its possible values, also when it's given twice.
 5. Converting to square meters and back gives exactly the same area.
 6. Every listing comes out once, in order, with the seller's wording unchanged.
 7. A plot in a place that isn't in the tree is never published at one size while another size in its

@@ -106,7 +106,10 @@ single size out. These are added up, and aren't queued for it:
   `1 bigha 19 katha` is added up, but so is `1 acre, 1.5 bigha` in Patna.
 - Several that follow just 1 of a local unit and come to less, as in `1 bigha 19 katha 19 dhur`.
 
-`to-metric` always adds up every part.
+Only a local definition can flag a repeat, so `1 katha 1361 sq ft` is added up in Muzaffarpur. But a
+listing that's flagged anyway keeps its single size from each other region where it looks given twice,
+on the same terms as any other region's size. Those values come last, and add no problem. `to-metric`
+always adds up every part.
 
 Each possible value has `square_meters`, rounded to two places, its `regions`, and an `exact` text
 such as `"252.9285264"` or `"200/3"`, which `from-metric` converts back. `min_square_meters` and

@@ -127,15 +127,15 @@ fn Facts.resolved_value_at(self, tree: Tree, place: Place) -> Value? {
   }
 
   local_ids = tree.most_local(place, @units(), @bought?.unit)
-  once = @meanings_without_repeat(tree, local_ids)
-  decided = verdict.decide(@local_meanings(tree, local_ids), [], once)
+  once = @meanings_without_repeat(tree, local_ids, is_local: true)
+  decided = verdict.decide(@meanings_in(tree, local_ids, is_local: true), [], once, [])
   :resolved(square_meters) = decided.outcome else return none
   Value { square_meters, regions: @values_of(tree, decided.possible)[0].regions }
 }
 
 fn Facts.resolve_at(self, tree: Tree, place: Place) -> Resolution {
   spec local_regions = tree.most_local(place, @units(), @bought?.unit)
-  spec given_once = @meanings_without_repeat(tree, local_regions)
+  spec given_once = @meanings_without_repeat(tree, local_regions, true)
   spec is_flagged = result.outcome is :flagged
 
   claim result.outcome is not :decided(_)
@@ -203,6 +203,16 @@ fn Facts.resolve_at(self, tree: Tree, place: Place) -> Resolution {
     }
   }
 
+  claim every id: RegionId {
+    if is_flagged and tree.defines(id, @units()) and not local_regions.has(id) {
+      every meaning in @without_repeat(tree, id, false) {
+        if local_regions.is_empty() or has_support(meaning) {
+          has_size(result.values, meaning.square_meters)
+        }
+      }
+    }
+  }
+
   // No other value is kept.
   claim every value in result.values {
     (any id in local_regions {
@@ -219,15 +229,25 @@ fn Facts.resolve_at(self, tree: Tree, place: Place) -> Resolution {
             and (local_regions.is_empty() or has_support(meaning))
         }
       }
+      or any id: RegionId {
+        is_flagged
+          and tree.defines(id, @units())
+          and any meaning in @without_repeat(tree, id, false) {
+            same(value.square_meters, meaning.square_meters)
+              and (local_regions.is_empty() or has_support(meaning))
+          }
+      }
   }
 
   local_ids = tree.most_local(place, @units(), @bought?.unit)
-  local = @local_meanings(tree, local_ids)
-  once = @meanings_without_repeat(tree, local_ids)
+  local = @meanings_in(tree, local_ids, is_local: true)
+  once = @meanings_without_repeat(tree, local_ids, is_local: true)
 
   // There may be thousands of other meanings, and they only matter to a flagged listing.
-  others = if verdict.must_flag(local, once) { @meanings_elsewhere(tree, local_ids) } else { [] }
-  decided = verdict.decide(local, others, once)
+  other_ids = if verdict.must_flag(local, once) { @regions_elsewhere(tree, local_ids) } else { [] }
+  others = @meanings_in(tree, other_ids, is_local: false)
+  others_once = @meanings_without_repeat(tree, other_ids, is_local: false)
+  decided = verdict.decide(local, others, once, others_once)
   values = @values_of(tree, decided.possible)
   var problems = @problems
   if decided.outcome is not :flagged {
@@ -322,44 +342,40 @@ fn Facts.units(self) -> List<Unit> {
   @amounts.map(amount => amount.unit)
 }
 
-fn Facts.local_meanings(self, tree: Tree, local_ids: [RegionId]) -> List<Meaning> {
-  claim every id in local_ids { result.has(@meaning_in(tree, id, is_local: true)) }
-  claim every meaning in result {
-    local_ids.has(meaning.region) and meaning == @meaning_in(tree, meaning.region, is_local: true)
-  }
-
-  local_ids.map(id => @meaning_in(tree, id, is_local: true))
-}
-
-fn Facts.meanings_elsewhere(self, tree: Tree, local_ids: [RegionId]) -> List<Meaning> {
-  // Every region in the tree that defines the units is tried.
+// Every region in the tree that defines the units is tried.
+fn Facts.regions_elsewhere(self, tree: Tree, local_ids: [RegionId]) -> List<RegionId> {
   claim every id: RegionId {
-    if tree.defines(id, @units()) and not local_ids.has(id) {
-      result.has(@meaning_in(tree, id, is_local: false))
-    }
-  }
-
-  claim every meaning in result {
-    tree.defines(meaning.region, @units())
-      and meaning == @meaning_in(tree, meaning.region, is_local: false)
+    result.has(id) == (tree.defines(id, @units()) and not local_ids.has(id))
   }
 
   local = Set.of(local_ids)
-  tree.defining_within(anywhere, @units())
-    .filter(id => not local.has(id))
-    .map(id => @meaning_in(tree, id, is_local: false))
+  tree.defining_within(anywhere, @units()).filter(id => not local.has(id))
 }
 
-fn Facts.meanings_without_repeat(self, tree: Tree, ids: [RegionId]) -> List<Meaning> {
+fn Facts.meanings_in(self, tree: Tree, ids: [RegionId], is_local: Bool) -> List<Meaning> {
+  claim every id in ids { result.has(@meaning_in(tree, id, is_local)) }
+  claim every meaning in result {
+    ids.has(meaning.region) and meaning == @meaning_in(tree, meaning.region, is_local)
+  }
+
+  ids.map(id => @meaning_in(tree, id, is_local))
+}
+
+fn Facts.meanings_without_repeat(
+  self,
+  tree: Tree,
+  ids: [RegionId],
+  is_local: Bool,
+) -> List<Meaning> {
   claim every id in ids {
-    every meaning in @without_repeat(tree, id) { result.has(meaning) }
+    every meaning in @without_repeat(tree, id, is_local) { result.has(meaning) }
   }
 
   claim every meaning in result {
-    ids.has(meaning.region) and @without_repeat(tree, meaning.region).has(meaning)
+    ids.has(meaning.region) and @without_repeat(tree, meaning.region, is_local).has(meaning)
   }
 
-  ids.flat_map(id => @without_repeat(tree, id))
+  ids.flat_map(id => @without_repeat(tree, id, is_local))
 }
 
 // The meaning allows no area that the listing's sides or its price rule out.
@@ -455,9 +471,8 @@ fn Facts.meaning_in(self, tree: Tree, id: RegionId, is_local: Bool) -> Meaning {
   }
 }
 
-// The area's local meanings without its last parts, if those may only repeat the rest in this
-// region.
-fn Facts.without_repeat(self, tree: Tree, id: RegionId) -> List<Meaning> {
+// The area's meanings without its last parts, if those may only repeat the rest in this region.
+fn Facts.without_repeat(self, tree: Tree, id: RegionId, is_local: Bool) -> List<Meaning> {
   claim every meaning in result {
     @amounts.size > 1 and meaning.region == id and @has_figures_in(tree, meaning)
   }
@@ -465,7 +480,7 @@ fn Facts.without_repeat(self, tree: Tree, id: RegionId) -> List<Meaning> {
   if @amounts.size < 2 { return [] }
   in_local_units = @amounts.map(amount => amount.unit is :local(_))
   compound.repeat_starts(convert.parts_in(tree, id, @amounts), in_local_units)
-    .map(start => @with_first_parts(start).meaning_in(tree, id, is_local: true))
+    .map(start => @with_first_parts(start).meaning_in(tree, id, is_local))
 }
 
 fn Facts.with_first_parts(self, count: Int) -> Facts {

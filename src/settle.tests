@@ -69,7 +69,7 @@ test "a number picks the possible value that rounds to it" {
   expect tried(plot("Bihar", "3 katha"), each("529.9", "529.90")) == "529.8957144 in Muzaffarpur"
   expect tried(plot("Patna", "1 bigha"), "2,529.29") == "2529.285264 in Patna"
   expect tried(plot("Jullundur, Punjab", "10 marla"), "192.31") == "192.3092928 in Jalandhar"
-  expect tried(plot("Patna", "2 katha 2722 sq ft"), "252.93") == in_patna
+  expect tried(plot("Patna", "2 katha 2722 sq ft"), "252.93") == "252.9285264 in Patna, Aurangabad"
   expect tried(plot("Patna", "1 katha 3000 sq ft"), "405.17") == "405.1733832 in Patna"
   expect tried(plot("Bihar", "2 katha"), each("300", "0", "353", "353.3", "353.2638096"))
     == not_possible

@@ -77,8 +77,13 @@ pub fn must_flag(local: [Meaning], once: [Meaning]) -> Bool {
 }
 
 // `local` has the meanings by the most local definitions, and `others` those by any other region's.
-// If the area may be given twice, `once` has its local meanings without the repeat.
-pub fn decide(local: [Meaning], others: [Meaning], once: [Meaning]) -> Verdict {
+// If the area may be given twice, `once` and `others_once` have those meanings without the repeat.
+pub fn decide(
+  local: [Meaning],
+  others: [Meaning],
+  once: [Meaning],
+  others_once: [Meaning],
+) -> Verdict {
   claim result.outcome is not :decided(_)
 
   // A listing is flagged exactly when it contradicts every one of its most local meanings, or when
@@ -112,7 +117,7 @@ pub fn decide(local: [Meaning], others: [Meaning], once: [Meaning]) -> Verdict {
   }
 
   claim if result.outcome is :flagged {
-    every meaning in others {
+    every meaning in others + others_once {
       if local.is_empty() or has_support(meaning) { result.possible.has(meaning) }
     }
   }
@@ -131,17 +136,22 @@ pub fn decide(local: [Meaning], others: [Meaning], once: [Meaning]) -> Verdict {
     every meaning in result.possible {
       local.has(meaning)
         or once.has(meaning)
-        or (others.has(meaning) and (local.is_empty() or has_support(meaning)))
+        or ((others + others_once).has(meaning) and (local.is_empty() or has_support(meaning)))
     }
   }
 
   if must_flag(local, once) {
-    rivals = others.filter(meaning => local.is_empty() or meaning.is_supported())
-    return Verdict { outcome: :flagged, possible: local + rivals + once }
+    possible = local + rivals(others, local) + once + rivals(others_once, local)
+    return Verdict { outcome: :flagged, possible }
   }
 
   fitting = local.filter(meaning => meaning.fits())
   area = fitting[0].square_meters
   is_settled = fitting.all(meaning => meaning.square_meters.equals(area))
   Verdict { outcome: if is_settled { :resolved(area) } else { :ambiguous }, possible: fitting }
+}
+
+// Those of other regions' meanings that a flagged listing keeps.
+fn rivals(others: [Meaning], local: [Meaning]) -> List<Meaning> {
+  others.filter(meaning => local.is_empty() or meaning.is_supported())
 }

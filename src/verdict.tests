@@ -16,6 +16,7 @@ fn decided(local: [u64], others: [u64], figures: [u64]) -> Text {
     local.map(area => meaning(area, figures)),
     others.map(area => meaning(area, figures)),
     [],
+    [],
   )
   outcome = match verdict.outcome {
     :resolved(area) => "resolved as {area.exact()}"
