@@ -824,3 +824,49 @@ test "a filled-in queue that was saved as UTF-16 with no byte-order mark stops t
     expect scenarios.read_file_bytes("queue") == some(saved)
   })
 }
+
+const may_be_name = "the remark may be part of a unit's name"
+
+test "an area is refused if its remark may be part of a unit's name" with scenarios {
+  with_tool(() => {
+    meerut = """
+      unit bigha, beegha
+      unit bigha (kachcha)
+      unit biswa
+      unit kachcha biswa
+      region Meerut
+        bigha = 3025 sq yd
+        bigha = 3 bigha (kachcha)
+        bigha = 20 biswa
+        biswa = 3 kachcha biswa
+      """
+    write_file("d.csv", decision_header + "8,Meerut,2 bigha (kacha),,,,2 bigha (kachcha),\n")
+    input = """
+      id,location,area,sides,price,unit_price
+      1,Meerut,2 bighas (kachcha),,,
+      2,Meerut,2 bigha (kacha),,,
+      3,Meerut,"2 beegha (kachcha, approx)",,,
+      4,Meerut,5 biswa (kachcha),,,
+      5,Meerut,2 bigha (kachcha),,,
+      6,Meerut,5 kachcha biswa (corner plot),,,
+      7,Meerut,1 acre (corner plot),,,
+      8,Meerut,2 bigha (kacha),,,
+      """
+    kachcha: Printed = ("1686.19", "1686.190176", "Meerut")
+    lines = [
+      unreadable_line("1", "2 bighas (kachcha)", may_be_name),
+      unreadable_line("2", "2 bigha (kacha)", may_be_name),
+      unreadable_line("3", "2 beegha (kachcha, approx)", may_be_name),
+      unreadable_line("4", "5 biswa (kachcha)", may_be_name),
+      result_line("5", "2 bigha (kachcha)", "resolved", [kachcha]),
+      result_line("6", "5 kachcha biswa (corner plot)", "resolved", [
+        ("210.77", "210.773772", "Meerut"),
+      ]),
+      result_line("7", "1 acre (corner plot)", "resolved", [
+        ("4046.86", "4046.8564224", "anywhere"),
+      ]),
+      result_line("8", "2 bigha (kacha)", "decided", [kachcha]),
+    ]
+    expect_run("--decisions d.csv", input, "8 listings, 1 decided, 4 to review", lines, meerut)
+  })
+}
