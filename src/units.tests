@@ -111,3 +111,43 @@ test "whatever is declared, a name and its plural are one unit" (
     for name in ["acre", "acres"] { expect vocabulary.unit(name) == :standard(:acre) }
   }
 }
+
+table Qualified | pattern: Str {
+  bracketed     | "NAME (kachcha)"
+  unspaced      | "NAME(kachcha)"
+  before        | "kachcha NAME"
+  hyphenated    | "old-NAME-kachcha"
+  abbreviated   | "k.NAME"
+}
+
+test "a unit is never read in place of one whose name includes its own" (
+  qualified: Qualified,
+  drawn: Text,
+) {
+  (in_longer_name, typed) = each(
+    ("bigha", "Bighas"),
+    ("BIGHAS", "बीघा"),
+    ("बीघा", "bigha,"),
+    ("sq. yd", "square yards"),
+    ("sqft", "sq ft"),
+  )
+  longer = qualified.pattern.replace("NAME", in_longer_name)
+  lines: List<List<Str>> = [["bigha", "बीघा"], ["small", longer]]
+  var vocabulary = Vocabulary.new()
+  for line in each(lines, lines.reversed()) { vocabulary.declare(line) }
+
+  remark = each("kachcha", drawn.replace("(", "").replace(")", ""))
+  found = describe(vocabulary.read_listed_area("1 ha 2 {typed} ({remark})")) catch e { e.reason }
+  is_whole = unit_key("{typed} ({remark})") == unit_key(longer)
+  expect found
+    == if is_whole { "1 hectare 2 small" } else { "the remark may be part of a unit's name" }
+  expect describe(vocabulary.read_listed_area("2 {typed} 1 ha ({remark})")).ends_with("1 hectare")
+}
+
+test "a unit takes a remark if its name is only in its own other names, or inside a word" {
+  var vocabulary = Vocabulary.new()
+  vocabulary.declare(["biswa", "pucca biswa"])
+  vocabulary.declare(["biswansi", "old katha"])
+  unit = each("biswa", "hectare", "sq m", "sq ft", "sq yd", "acre")
+  expect describe(vocabulary.read_listed_area("2 {unit} (corner)")) == "2 {unit}"
+}
