@@ -1,11 +1,5 @@
 # Notes
 
-## Open questions
-- Should a listing be queued if its remark may be part of a unit's name? Where the staff have named
-  both "bigha" and "bigha (kachcha)", "2 bigha (kacha)" and "2 bighas (kachcha)" don't spell the
-  second, so they're two plain bigha with a remark, and aren't queued for it. The staff can add those
-  spellings, but the queue doesn't show which ones are needed.
-
 ## Rules that must always hold
 A decision that works outranks rules 1, 2, 3 and 7 on the most local definition, on ties, and on the
 figures that it ignores.
@@ -65,6 +59,7 @@ figures that it ignores.
 - A remark's brackets are ASCII's ( and ), and the spaces around it may be any of Unicode's.
 - The last brackets are a remark whatever keeps the whole area from being read, even a unit that's
   named twice. If the rest can't be read either, the problem is the one that the rest has.
+- Any sign or space ends a word of a unit's name, so "k.bigha" and "old-bighas" both include "bigha".
 - A dot straight after ₹, ₨ or ৳ belongs to the sign, so "₹.500" is 500. "$.50" is a half.
 - A number is unreadable if it has over 100 digits in a listing's cells, or over 5,000 in the regions
   file or for `to-metric`. A fraction's parts are counted separately. `from-metric` reads square meters

@@ -61,8 +61,15 @@ gets the answer that it would get without it, but keeps all of its wording:
 
 Only one remark is passed over, so `2 katha (corner) (east facing)` can't be read. An area that can be
 read whole has none, so if the staff name a unit `bigha (kachcha)`, then `2 bigha (kachcha)` is two of
-that unit. Declare each of its spellings, or `2 bigha (kacha)` is two plain bigha with a remark. No
-other cell takes a remark, and nor does a decision's `size` or the area for `to-metric`.
+that unit. No other cell takes a remark, and nor does a decision's `size` or the area for `to-metric`.
+
+A remark may be part of a unit's name. So an area can't be read if another unit's name includes, as
+whole words, any name of the unit just before its remark, as `bigha (kachcha)` and `kachcha bigha` do
+for `2 bigha (kacha)`. This has two limits:
+- It goes by the names alone. So `2 bigha (corner plot)` is refused too, even in a region that has no
+  size for the other unit.
+- It only knows the names that the staff declared. Without one, `2 bigha (kachcha)` is two plain bigha,
+  and isn't queued.
 
 ## Locations
 

@@ -713,11 +713,15 @@ test "a remark is passed over, but stays in the wording" with scenarios {
 
 test "brackets in a unit's name aren't a remark, but one may follow them" with scenarios {
   kachcha: Printed = ("1686.19", "1686.190176", "Meerut")
-  with_tool(() => expect_resolved([
-    ("Meerut", "2 bigha (kachcha)", kachcha),
-    ("Meerut", "2 bigha (kachcha) (canal side)", kachcha),
-    ("Meerut", "2 bigha (canal side)", ("5058.57", "5058.570528", "Meerut")),
-  ]))
+  with_tool(() => {
+    expect_resolved([
+      ("Meerut", "2 bigha (kachcha)", kachcha),
+      ("Meerut", "2 bigha (kachcha) (canal side)", kachcha),
+    ])
+    input = header + "3,Meerut,2 bigha (canal side),,,\n"
+    lines = [unreadable_line("3", "2 bigha (canal side)", may_be_name)]
+    expect_run("--queue queue", input, "1 listing, 1 to review", lines, with_kachcha)
+  })
 }
 
 fn unreadable_line(id: Str, wording: Str, reason: Str) -> Text {

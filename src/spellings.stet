@@ -1,4 +1,4 @@
-// Compares the ways that a region's name is written, whatever signs are in it or around it.
+// Compares the ways that a name is written, whatever signs are in it or around it.
 import unicode
 
 // A name's words in lower case, as in "s-a-s-nagar west". A hyphen stands for a gap with a sign in

@@ -2,6 +2,7 @@
 // large a local unit is depends on the region, and isn't known here.
 import unicode
 import ./fraction { Fraction }
+import ./spellings as names
 import ./wording
 
 // The units that are the same everywhere. A size is in square meters, times 100,000,000.
@@ -29,17 +30,23 @@ pub data Amount { count: Fraction, unit: Unit }
 // Why some wording can't be used, in words for the staff.
 pub data Unreadable { reason: Text }
 
-pub type Vocabulary { by_key: Map<Text, Unit> }
+pub type Vocabulary {
+  by_key: Map<Text, Unit>,
+  phrases: Map<Unit, Set<Text>>,  // each unit's names, as the keys of their words
+  // the units that have these words in a row in one of their names
+  by_phrase: Map<Text, Set<Unit>>,
+}
 
 pub fn Vocabulary.new() -> Vocabulary {
-  var by_key = Map<Text, Unit>()
+  var vocabulary = Vocabulary { by_key: Map(), phrases: Map(), by_phrase: Map() }
   for standard in Standard.all {
     for spelling in standard.spellings.split(',') {
-      by_key[unit_key(spelling)] = :standard(standard)
+      vocabulary.by_key[unit_key(spelling)] = :standard(standard)
+      vocabulary.add_phrases(spelling, :standard(standard))
     }
   }
 
-  Vocabulary { by_key }
+  vocabulary
 }
 
 // Makes these the spellings of one unit, which is a new one unless the first is already known.
@@ -56,7 +63,29 @@ pub fn Vocabulary.declare(edit self, spellings: [Str]) {
     if named != unit {
       fail Unreadable { reason: "\"{spelling}\" is already a name for {named.label()}" }
     }
+
+    @add_phrases(spelling, unit)
   }
+}
+
+fn Vocabulary.add_phrases(edit self, spelling: Str, unit: Unit) {
+  plain = names.key(names.of(spelling))
+  words = plain.words().list()
+  @phrases.get_or_insert(unit, Set()).add(unit_key(plain))
+  for first in 0..words.size {
+    for last in first..words.size {
+      @by_phrase.get_or_insert(unit_key(words[first..=last].join("")), Set()).add(unit)
+    }
+  }
+}
+
+// Another unit's name includes one of the last unit's as whole words, as "kachcha bigha" does
+// "bigha".
+fn Vocabulary.ends_in_part_of_name(self, amounts: [Amount]) -> Bool {
+  unit = amounts.last()?.unit else return false
+  @phrases[unit].any(
+    phrase => @by_phrase.get(phrase) is some(named) and named.any(other => other != unit)
+  )
 }
 
 pub fn Vocabulary.unit(self, spelling: Str) -> Unit {
@@ -95,15 +124,25 @@ pub fn Vocabulary.read_listed_area(self, text: Str) -> List<Amount> {
   claim if @read_area(text) returns whole { succeeds and result == whole }
 
   // Any other is read only from what's before its remark, so the remark can't add to its size.
+  // Nor is it read if the remark could change its last unit.
   claim if not (@read_area(text) returns _) {
-    if wording.before_remark(text) is some(before) and @read_area(before) returns amounts {
+    if wording.before_remark(text) is some(before)
+        and @read_area(before) returns amounts
+        and not @ends_in_part_of_name(amounts) {
       succeeds and result == amounts
     } else {
       fails
     }
   }
 
-  @read_area(text) catch problem { @read_area(wording.before_remark(text) else fail problem) }
+  @read_area(text) catch problem {
+    amounts = @read_area(wording.before_remark(text) else fail problem)
+    if @ends_in_part_of_name(amounts) {
+      fail Unreadable { reason: "the remark may be part of a unit's name" }
+    }
+
+    amounts
+  }
 }
 
 // Case, spaces and dots don't matter, so "Sq. Ft." is "sqft".

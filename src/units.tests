@@ -33,17 +33,20 @@ test area {
   ""                     => "expected numbers and units, as in 2 acre 300 sq ft"
 }
 
+const may_be_name = "the remark may be part of a unit's name"
+
 test listed_area {
   "2 katha (corner plot)"               => "2 katha"
-  "2 bigha (3 katha)"                   => "2 bigha"
+  "2 acre (3 katha)"                    => "2 acre"
+  "2 bigha (3 katha)"                   => may_be_name
   "2 katha (2,5 [or]\n1/0)"             => "2 katha"
   "100 m2(corner)"                      => "100 sq m"
   "100 m2\u{a0}(corner)\u{2003}\t"      => "100 sq m"
   "2 Bigha(Kachcha) "                   => "2 bigha (kachcha)"
   "2 bigha (kachcha) (canal side)"      => "2 bigha (kachcha)"
   "2 bigha (kachcha) 3 katha (corner)"  => "2 bigha (kachcha) 3 katha"
-  "2 bigha (kacha)"                     => "2 bigha"
-  "1 bigha (kachcha) 2 bigha (kachcha)" => "1 bigha (kachcha) 2 bigha"
+  "2 bigha (kacha)"                     => may_be_name
+  "1 bigha (kachcha) 2 bigha (kachcha)" => may_be_name
   "0 katha (2 katha)"                   => "it's zero"
   "2 (katha)"                           => "a unit is missing"
   "2 katha corner)"                     => "\"katha corner)\" isn't a known unit"
@@ -139,8 +142,7 @@ test "a unit is never read in place of one whose name includes its own" (
   remark = each("kachcha", drawn.replace("(", "").replace(")", ""))
   found = describe(vocabulary.read_listed_area("1 ha 2 {typed} ({remark})")) catch e { e.reason }
   is_whole = unit_key("{typed} ({remark})") == unit_key(longer)
-  expect found
-    == if is_whole { "1 hectare 2 small" } else { "the remark may be part of a unit's name" }
+  expect found == if is_whole { "1 hectare 2 small" } else { may_be_name }
   expect describe(vocabulary.read_listed_area("2 {typed} 1 ha ({remark})")).ends_with("1 hectare")
 }
 
