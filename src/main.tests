@@ -874,3 +874,103 @@ test "an area is refused if its remark may be part of a unit's name" with scenar
     expect_run("--decisions d.csv", input, "8 listings, 1 decided, 4 to review", lines, meerut)
   })
 }
+
+const wrong_remark = "the area is 252.93 sq m at this location, but the remark gives 353.03 sq m"
+
+test "a figure in a remark picks, supports and contradicts sizes" with scenarios {
+  with_tool(() => {
+    input = """
+      id,location,area,sides,price,unit_price
+      1,Patna,2 katha (3800 sq ft),,,
+      2,Patna,2 katha (approx 3800 sq ft),,,
+      3,Patna,"2 katha (50 x 76 ft, corner plot)",,,
+      4,Jalandhar,10 marla (302 sq yd),,,
+      5,Patna,"2 katha (2,700 sq. ft. approx)",,,
+      6,Bihar,2 katha (3800 sq ft),,,
+      7,Bihar,2 katha (3800 sq ft),30 x 90 ft,,
+      8,Patna,2 katha (3800 sq ft),50 x 75 ft,,
+      """
+    both = [patna, muzaffarpur]
+    marlas: List<Printed> = [
+      ("192.31", "192.3092928", "Jalandhar, Punjab"),
+      ("252.93", "252.9285264", "Punjab"),
+    ]
+    expect_run("--queue queue", input, "8 listings, 6 to review", [
+      result_line("1", "2 katha (3800 sq ft)", "flagged", both, [wrong_remark]),
+      result_line("2", "2 katha (approx 3800 sq ft)", "flagged", both, [wrong_remark]),
+      result_line("3", "2 katha (50 x 76 ft, corner plot)", "flagged", both, [wrong_remark]),
+      result_line("4", "10 marla (302 sq yd)", "flagged", marlas, [
+        "the area is 192.31 sq m at this location, but the remark gives 252.51 sq m",
+      ]),
+      result_line("5", "2 katha (2,700 sq. ft. approx)", "resolved", [patna]),
+      result_line("6", "2 katha (3800 sq ft)", "resolved", [muzaffarpur]),
+      result_line("7", "2 katha (3800 sq ft)", "flagged", both, [
+        "the area is 252.93 to 353.26 sq m at this location, but no one size fits all of the figures",
+      ]),
+      result_line("8", "2 katha (3800 sq ft)", "flagged", both, [
+        "the area is 252.93 sq m at this location, but the sides give 348.39 sq m, and the remark gives 353.03 sq m",
+      ]),
+    ])
+  })
+}
+
+test "a remark that only looks like a figure is queued, and contradicts nothing" with scenarios {
+  with_tool(() => {
+    input = """
+      id,location,area,sides,price,unit_price
+      1,Patna,2 bigha (3 katha),,,
+      2,Patna,"2 katha (plot 14, 3800 sq ft)",,,
+      3,Patna,"2 katha (2722 sq ft, 253 sq m)",,,
+      4,Bihar,2 katha (30 x 90),,,
+      5,Patna,"2 katha (plot no. 14, on a 20 ft road)",,,
+      6,Patna,2 katha (2 halls),,,
+      7,Patna,2 katha (Rs 500/sq ft),,,
+      """
+    unusable: List<Text> = ["can't use the remark"]
+    two_bigha: Printed = ("5058.57", "5058.570528", "Patna, Bihar")
+    lines = [
+      result_line("1", "2 bigha (3 katha)", "resolved", [two_bigha], unusable),
+      result_line("2", "2 katha (plot 14, 3800 sq ft)", "resolved", [patna], unusable),
+      result_line("3", "2 katha (2722 sq ft, 253 sq m)", "resolved", [patna], unusable),
+      result_line("4", "2 katha (30 x 90)", "ambiguous", [patna, muzaffarpur], unusable),
+      result_line("5", "2 katha (plot no. 14, on a 20 ft road)", "resolved", [patna]),
+      result_line("6", "2 katha (2 halls)", "resolved", [patna]),
+      result_line("7", "2 katha (Rs 500/sq ft)", "resolved", [patna]),
+    ]
+    regions = "unit bigha\n" + two_states.replace("Bihar\n", "Bihar\n  bigha = 20 katha\n")
+    expect_run("--queue queue", input, "7 listings, 4 to review", lines, regions)
+  })
+}
+
+test "a decision has to agree with a remark's figure, unless it's ignored" with scenarios {
+  with_tool(() => {
+    decisions = """
+      id,location,area,sides,price,unit_price,size,ignore
+      1,Patna,2 katha (3800 sq ft),,,,353.26,
+      2,Patna,2 katha (3800 sq ft),,,,252.93,
+      3,Patna,2 katha (3800 sq ft),,,,2722 sq ft,
+      4,Patna,2 katha (3800 sq ft),,,,,both
+      5,Patna,2 katha (3800 sq ft),,,,,Remark
+      6,Patna,2 katha (3800 sq ft),,,,3800 sq ft,
+      7,Patna,2 katha (3800 sq ft),50 x 76 ft,,,252.93,remark
+      8,Patna,2 katha (3800 sq ft),50 x 76 ft,1900000,500/sq ft,252.93,all
+      9,Patna,2 katha (30 x 90),,,,252.93,
+      """
+    write_file("d.csv", decisions)
+    (area, both) = ("2 katha (3800 sq ft)", [patna, muzaffarpur])
+    both_wrong = "{wrong_sides}, and the remark gives 353.03 sq m"
+
+    // A file of listings may have other columns, so the same rows serve as the listings.
+    expect_run("--decisions d.csv", decisions, "9 listings, 5 decided, 4 to review", [
+      result_line("1", area, "decided", [muzaffarpur]),
+      result_line("2", area, "flagged", both, [wrong_remark, no_fit]),
+      result_line("3", area, "flagged", both, [wrong_remark, no_fit]),
+      result_line("4", area, "flagged", both, [wrong_remark, no_fit]),
+      result_line("5", area, "decided", [patna]),
+      result_line("6", area, "decided", [("353.03", "353.031552", "anywhere")]),
+      result_line("7", area, "flagged", both, [both_wrong, no_fit]),
+      result_line("8", area, "decided", [patna]),
+      result_line("9", "2 katha (30 x 90)", "decided", [patna]),
+    ])
+  })
+}
