@@ -2,6 +2,7 @@
 // calls none of the program's code.
 import csv
 import json
+import unicode
 import ./convert
 import ./decisions { Decisions }
 import ./listings { Listing }
@@ -175,13 +176,8 @@ type Shape = rectangle | in_feet | triangle | four_sides
 type Sides = given(Shape, Figure) | unreadable
 type Price = given(per: Measure, Figure) | unreadable | total_only
 
-// What a seller writes after the area. No expected result depends on it.
-table Remark | text: Str {
-  absent     | ""
-  words      | " (corner plot)"
-  empty      | "() "
-  area       | " (2 dhur)"
-}
+// What a seller writes after the area.
+type Remark = absent | words | empty | unusable | amount(Figure) | sides(Shape, Figure)
 
 pub data Plot {
   location: Location,
@@ -198,10 +194,12 @@ data Ratio { top: i128, bottom: i128 }
 // One plot, with all that decides its result.
 data Case { world: World, plot: Plot, tolerance: Tolerance }
 
-// The plot as it reads in one region. `agreements` has an entry for each figure.
-data Reading { spot: Spot, area: Int, is_nested: Bool, agreements: List<Bool> }
+type Clue = sides | price | remark
 
-fn Reading.fits(self) -> Bool { @is_nested and not @agreements.has(false) }
+// The plot as it reads in one region. `agreements` has an entry for each figure.
+data Reading { spot: Spot, area: Int, is_nested: Bool, agreements: Map<Clue, Bool> }
+
+fn Reading.fits(self) -> Bool { @is_nested and not @agreements.values().has(false) }
 
 fn Case.units(self) -> List<Measure> {
   @plot.wording.units.words().filter_map(name => Measure.from_name(name))
@@ -258,6 +256,11 @@ fn Case.is_near(self, area: Int, figure: Ratio) -> Bool {
     and (figure.top - figure.bottom * area) * 10_000 <= figure.top * @tolerance.units
 }
 
+fn Case.sides_agree(self, shape: Shape, figure: Figure, area: Int) -> Bool {
+  enclosed = @sides(shape, figure).1
+  if shape is :four_sides { @is_not_above(area, enclosed) } else { @is_near(area, enclosed) }
+}
+
 // The region itself if it has these units, and otherwise those inside it that have.
 fn Case.nearest(self, spot: Spot, units: [Measure]) -> List<Spot> {
   if @has_sizes(spot, units) { return [spot] }
@@ -289,21 +292,24 @@ fn Case.repeat_starts(self, spot: Spot) -> List<Int> {
 // Reads the parts before `end`.
 fn Case.reading(self, spot: Spot, is_local: Bool, end: Int = 3) -> Reading {
   (area, units) = (@area(spot, end: end), @units().first_items(end).list())
-  var is_nested = true, agreements = List<Bool>()
+  var is_nested = true, agreements = Map<Clue, Bool>()
   for at, unit in units {
     if @area(spot, at + 1, end) >= @size(spot, unit) { is_nested = false }
   }
 
   if @plot.sides is some(:given(shape, figure)) {
-    enclosed = @sides(shape, figure).1
-    agreements.push(
-      if shape is :four_sides { @is_not_above(area, enclosed) } else { @is_near(area, enclosed) }
-    )
+    agreements[:sides] = @sides_agree(shape, figure, area)
+  }
+
+  match @plot.remark {
+    :amount(figure) => agreements[:remark] = @is_near(area, @figure(figure))
+    :sides(shape, figure) => agreements[:remark] = @sides_agree(shape, figure, area)
+    :absent | :words | :empty | :unusable => {}
   }
 
   if @plot.price is some(:given(per, figure)) {
     paid = @figure(figure)
-    agreements.push(@nearest(spot, [per]).any(sized_in => {
+    agreements[:price] = @nearest(spot, [per]).any(sized_in => {
       bought = Ratio {
         top: paid.top * @size(sized_in, per),
         bottom: paid.bottom * @size(figure.like, per),
@@ -312,7 +318,7 @@ fn Case.reading(self, spot: Spot, is_local: Bool, end: Int = 3) -> Reading {
       (is_local or sized_in == spot)
         and @sizes_agree(spot, sized_in, units)
         and @is_near(area, bought)
-    }))
+    })
   }
 
   Reading { spot, area, is_nested, agreements }
@@ -350,7 +356,7 @@ fn Case.expected(self) -> (Text, List<Reading>) {
   rivals = Spot.all
     .filter(spot => @has_sizes(spot, @units()))
     .flat_map(spot => [@reading(spot, is_local: false)] + @single_readings(spot, is_local: false))
-    .filter(reading => local.is_empty() or reading.fits() or reading.agreements.has(true))
+    .filter(reading => local.is_empty() or reading.fits() or reading.agreements.values().has(true))
   ("flagged", local + rivals + once)
 }
 
@@ -385,6 +391,7 @@ fn Case.problem_count(self, status: Str) -> Int {
     status == "ambiguous" and @plot.location is :misspelled_in(_) | :postal_code_in(_),
     @plot.sides is some(:unreadable),
     @plot.price is some(:unreadable),
+    @plot.remark is :unusable,
   ].count(is_problem => is_problem)
 }
 
@@ -399,8 +406,22 @@ fn Case.wording_for(self, exact: Str, region: Str) -> Text {
   @terms().first_items(starts.first() else 3).join(" ")
 }
 
+fn Case.remark_text(self) -> Text {
+  match @plot.remark {
+    :absent => ""
+    :words => " (corner plot)"
+    :empty => "() "
+    :unusable => " (2 dhur)"
+    :amount(figure) => {
+      ticks = @figure(figure)
+      " (approx {ticks.top}/{ticks.bottom * ticks_per_square_meter} m2 in all)"
+    }
+    :sides(shape, figure) => " (approx {@sides(shape, figure).0}, next to the road)"
+  }
+}
+
 fn Case.listing(self) -> Listing {
-  var listing = Listing { area: @terms().join(" ") + @plot.remark.text }
+  var listing = Listing { area: @terms().join(" ") + @remark_text() }
   listing.location = match @plot.location {
     :name(spot) => "{spot.own_name()}"
     :path(spot) => "{spot.path}"
@@ -562,16 +583,25 @@ test "the results and the queue agree with a plain model" (
   }
 }
 
-test "a listing gets just the result that it would without its remark" (
+test "a remark with no number changes nothing, and one with sides gives the sizes that they would" (
   world: World,
   plot: Plot,
   drawn: Text,
 ) {
   tree = region_file.read_tree(regions_text(world))
   bare = Case { world, plot: Plot { ..plot, remark: :absent }, tolerance: 5 }.listing()
-  remark = each(drawn.replace("(", "").replace(")", ""), bare.area, bare.sides)
-  expect resolve.resolve(tree, Listing { ..bare, area: "{bare.area} ({remark})" }, 5)
-    == resolve.resolve(tree, bare, 5)
+  usual = resolve.resolve(tree, bare, 5)
+  words = unicode
+    .split_where(drawn, character => {
+      character is '(' | ')' or unicode.category(character).label[0] == 'N'
+    })
+    .join("")
+  expect resolve.resolve(tree, Listing { ..bare, area: "{bare.area} ({words})" }, 5) == usual
+
+  moved =
+    resolve.resolve(tree, Listing { ..bare, area: "{bare.area} ({bare.sides})", sides: "" }, 5)
+  expect (moved.outcome, moved.values) == (usual.outcome, usual.values)
+  expect (moved.suggestion, moved.problems.size) == (usual.suggestion, usual.problems.size)
 }
 
 test "each possible value converts back in each of its regions" (world: World, plots: List<Plot>) {
@@ -648,11 +678,13 @@ test "the sizes that an unlisted place may have are in the order of the file" (
     == Set.of(lines).keys().join("")
 }
 
-table SetAside | text: Str | has_sides: Bool | has_price: Bool {
-  nothing      | ""        | false           | false
-  sides        | "Sides"   | true            | false
-  price        | "price"   | false           | true
-  both         | "BOTH"    | true            | true
+table SetAside | text: Str | has_sides: Bool | has_price: Bool | has_remark: Bool {
+  nothing      | ""        | false           | false           | false
+  sides        | "Sides"   | true            | false           | false
+  price        | "price"   | false           | true            | false
+  both         | "BOTH"    | true            | true            | false
+  remark       | "Remark"  | false           | false           | true
+  everything   | "all"     | true            | true            | true
 }
 
 // What the staff write as a size. For `area`, the listing's own is garbled and they give the
@@ -666,12 +698,9 @@ fn Case.choices(self) -> List<Choice> {
 }
 
 fn Case.agrees_apart_from(self, set_aside: SetAside, reading: Reading) -> Bool {
-  (set_aside.has_sides
-      or @plot.sides is not some(:given(_, _))
-      or reading.agreements.first() == true)
-    and (set_aside.has_price
-      or @plot.price is not some(:given(_, _))
-      or reading.agreements.last() == true)
+  (set_aside.has_sides or reading.agreements.get(:sides) != false)
+    and (set_aside.has_price or reading.agreements.get(:price) != false)
+    and (set_aside.has_remark or reading.agreements.get(:remark) != false)
 }
 
 // The decided size and its regions, or the problem that the decision adds.
@@ -691,6 +720,7 @@ fn Case.settled(self, choice: Choice, set_aside: SetAside) -> Settled {
   var corrected = self
   if set_aside.has_sides { corrected.plot.sides = none }
   if set_aside.has_price { corrected.plot.price = none }
+  if set_aside.has_remark { corrected.plot.remark = :absent }
   ("resolved", readings) = corrected.expected() else return no_fit
   :size(readings[0].area, corrected.origins(readings, readings[0].area))
 }
@@ -699,7 +729,7 @@ fn Case.check_decision(self, tree: Tree, choice: Choice, set_aside: SetAside) {
   var listing = @listing(), size = ""
   if choice is :number(ticks) { size = searchable_text(ticks) }
   if choice is :area {
-    listing.area = "about that{@plot.remark.text}"
+    listing.area = "about that{@remark_text()}"
     size = @terms().join(" ")
   }
 
@@ -719,7 +749,7 @@ fn Case.check_decision(self, tree: Tree, choice: Choice, set_aside: SetAside) {
   }
 
   moved = Listing { ..listing, location: "{listing.location}," }
-  remarked = Listing { ..listing, area: listing.area.trim_suffix(@plot.remark.text) + " (new)" }
+  remarked = Listing { ..listing, area: listing.area.trim_suffix(@remark_text()) + " (new)" }
   for edited in [moved, remarked] {
     expect settle.settle(tree, staff, edited, @tolerance) == with_problem(
       resolve.resolve(tree, edited, @tolerance),
