@@ -14,6 +14,9 @@ table Length | tenths_of_mm: u64 | spellings: Str {
   inch       | 254               | "in inch inches \" ” \u{2033} ''"
 }
 
+const longest_spelling =
+  Length.all.flat_map(length => length.spellings.words().map(word => word.size)).max() else 0
+
 // Reads sides such as "60 x 40 ft". Two make a rectangle, and three a triangle. Four don't fix a
 // shape, so they only give the most that they could enclose.
 pub fn read_area(text: Str) -> Span {
@@ -26,10 +29,26 @@ pub fn read_area(text: Str) -> Span {
   }
 }
 
+// The text between two numbers has an x, as in "30ftx90" or "30 hath x 90", that isn't in a word.
+pub fn may_separate(between: Str) -> Bool {
+  if between.contains("×") or between.lower_ascii().words().has("x") { return true }
+  unit = with_plain_x(between).trim().strip_suffix("x") else return false
+  unit.is_blank() or find_length(unit) is not none
+}
+
+// Where the unit of length ends that the text begins with.
+pub fn end_of_unit(text: Str) -> Size? {
+  wording.name_ends(text, longest_spelling + "s".size)
+    .last_where(end => find_length(text[..end]) is not none)
+}
+
+fn with_plain_x(text: Str) -> Text {
+  unicode.lower(text).replace("×", "x").replace("*", "x").replace(" by ", "x")
+}
+
 // In meters. A side that's only a number has the unit that the last side begins with.
 fn read_lengths(text: Str) -> List<Fraction> {
-  separated = unicode.lower(text).replace("×", "x").replace("*", "x").replace(" by ", "x")
-  sides = separated.split('x').map(side => {
+  sides = with_plain_x(text).split('x').map(side => {
     wording.read_terms(side) else fail Unreadable { reason: "expected lengths, as in 60 x 40 ft" }
   })
 
@@ -62,13 +81,20 @@ fn add_up(terms: [Term]) -> Fraction {
 }
 
 fn meters_in(spelling: Str) -> Fraction {
+  length = find_length(spelling) else {
+    if units.key(spelling).is_empty() { fail Unreadable { reason: "a unit is missing" } }
+    fail Unreadable { reason: "\"{spelling}\" isn't a known unit of length" }
+  }
+
+  fraction.ratio(length.tenths_of_mm, 10_000)
+}
+
+fn find_length(spelling: Str) -> Length? {
   key = units.key(spelling)
-  if key.is_empty() { fail Unreadable { reason: "a unit is missing" } }
-  length = Length.all.first_where(
+  Length.all.first_where(
     length => length.spellings.words().has(key.trim_suffix("s"))
       or length.spellings.words().has(key)
-  ) else fail Unreadable { reason: "\"{spelling}\" isn't a known unit of length" }
-  fraction.ratio(length.tenths_of_mm, 10_000)
+  )
 }
 
 // Brahmagupta's formula for the largest area with four given sides. If one of them is zero, it's

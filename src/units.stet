@@ -32,6 +32,7 @@ pub data Unreadable { reason: Text }
 
 pub type Vocabulary {
   by_key: Map<Text, Unit>,
+  longest_name: Size = 0,
   phrases: Map<Unit, Set<Text>>,  // each unit's names, as the keys of their words
   // the units that have these words in a row in one of their names
   by_phrase: Map<Text, Set<Unit>>,
@@ -42,7 +43,7 @@ pub fn Vocabulary.new() -> Vocabulary {
   for standard in Standard.all {
     for spelling in standard.spellings.split(',') {
       vocabulary.by_key[unit_key(spelling)] = :standard(standard)
-      vocabulary.add_phrases(spelling, :standard(standard))
+      vocabulary.index_name(spelling, :standard(standard))
     }
   }
 
@@ -64,11 +65,12 @@ pub fn Vocabulary.declare(edit self, spellings: [Str]) {
       fail Unreadable { reason: "\"{spelling}\" is already a name for {named.label()}" }
     }
 
-    @add_phrases(spelling, unit)
+    @index_name(spelling, unit)
   }
 }
 
-fn Vocabulary.add_phrases(edit self, spelling: Str, unit: Unit) {
+fn Vocabulary.index_name(edit self, spelling: Str, unit: Unit) {
+  @longest_name = max(@longest_name, spelling.size)
   plain = names.key(names.of(spelling))
   words = plain.words().list()
   @phrases.get_or_insert(unit, Set()).add(unit_key(plain))
@@ -92,6 +94,15 @@ pub fn Vocabulary.unit(self, spelling: Str) -> Unit {
   wanted = unit_key(spelling)
   if wanted.is_empty() { fail Unreadable { reason: "a unit is missing" } }
   @by_key.get(wanted) else fail Unreadable { reason: "\"{spelling.trim()}\" isn't a known unit" }
+}
+
+// The unit with the longest name that the text begins with, and where that name ends.
+pub fn Vocabulary.leading_unit(self, text: Str) -> (Unit, Size)? {
+  for end in reverse wording.name_ends(text, @longest_name + "s".size) {
+    if @by_key.get(unit_key(text[..end])) is some(unit) { return (unit, end) }
+  }
+
+  none
 }
 
 // Reads an area that's more than zero, and that names no unit twice.

@@ -60,7 +60,7 @@ pub fn before_remark(text: Str) -> Str? {
 }
 
 // Writes every digit and space in ASCII, and "2½" as "2 1/2 ", which no digit can join.
-fn in_plain_digits(text: Str) -> Text {
+pub fn in_plain_digits(text: Str) -> Text {
   var plain = ""
   for character in text.chars {
     if unicode.digit_value(character) is some(digit) {
@@ -77,14 +77,14 @@ fn in_plain_digits(text: Str) -> Text {
   plain
 }
 
-fn end_of_number(text: Str) -> Size {
+pub fn end_of_number(text: Str) -> Size {
   var end = text.skip(0, number_characters)
   while end > 0 and not text[end - 1].is_digit() { end -= 1 }
   end
 }
 
 // Returns where the first number at or after `from` begins, or the end of the text.
-fn next_number(text: Str, from: Size) -> Size {
+pub fn next_number(text: Str, from: Size) -> Size {
   for at in from..text.size {
     if not text[at].is_digit() and text[at] != '.' { continue }
     follows_letter = ends_in_letter(text[..at])
@@ -100,6 +100,29 @@ fn next_number(text: Str, from: Size) -> Size {
   text.size
 }
 
+// Each place where a unit's name could end, if the text begins with one that has at most `max_size`
+// characters apart from spaces and dots. That's never inside a word, or past the next number.
+pub fn name_ends(text: Str, max_size: Int) -> List<Size> {
+  var ends = List<Size>(), size = 0
+  for (at, character) in unicode.char_indices(text) {
+    if character is ' ' | '.' { continue }
+    size += 1
+    if size > max_size or (character.is_digit() and not ends_in_letter(text[..at])) { break }
+    end = at + character.utf8_size()
+    if not text[end..].first_chars(1).chars.any(next => are_one_word(character, next)) {
+      ends.push(end)
+    }
+  }
+
+  ends
+}
+
+// A digit may begin the next number, as in "2katha3dhur".
+fn are_one_word(character: Char, next: Char) -> Bool {
+  if next.is_digit() { return character.is_digit() }
+  [character, next].all(either => unicode.category(either).label[0] is 'L' | 'M' | 'N')
+}
+
 // A mark counts too, since the vowel that ends "बीघा" is one.
 fn ends_in_letter(text: Str) -> Bool {
   var rest = text
@@ -108,7 +131,7 @@ fn ends_in_letter(text: Str) -> Bool {
 }
 
 // Drops what joins a term to the next, as in "2 bigha, and 3 katha".
-fn without_connector(words: Str) -> Str {
+pub fn without_connector(words: Str) -> Str {
   var kept = words.trim()
   for connector in [" and", "&", "+", ","] { kept = kept.trim_suffix(connector).trim() }
   kept
