@@ -6,8 +6,8 @@ figures that it ignores.
 
 1. The most local definition wins, unless the listing's own figures contradict it.
 2. A listing whose figures contradict its local definition is flagged, and is in the queue.
-3. A plot is never published with one size that its own figures contradict, or while another size is
-   just as possible.
+3. A plot is never published with one size that its own figures contradict, a remark's included, or
+   while another size is just as possible.
 4. An unresolved area keeps all its possible values, also when it's given twice.
 5. Converting to square meters and back gives exactly the same area.
 6. Every listing comes out once, in order, with the seller's wording unchanged.
@@ -55,7 +55,11 @@ figures that it ignores.
 - An area is unreadable if it's zero, names a unit twice, or has a number that's ambiguous, such as
   "2,5". A dot never groups digits. It's a decimal point unless it follows a letter of any script, so
   "2 ac.5 guntha" has 5 guntha.
-- A remark isn't a figure, so "2 katha (5000 sq ft)" neither contradicts a katha nor picks one.
+- In a remark, the unit after a number is the longest name there that ends with a word, so "2 halls" has
+  no hectares. A hyphen may join the two, as in "a 2-acre plot".
+- As in the sides, ×, * and "by" may stand for an x. The x of a word such as "next" doesn't count.
+- A decision has to agree with a remark's figure even if the rest of the seller's area can't be read.
+  Ignoring the remark sets aside only its figure, and doesn't make "2 bigha (kacha)" readable.
 - A remark's brackets are ASCII's ( and ), and the spaces around it may be any of Unicode's.
 - The last brackets are a remark whatever keeps the whole area from being read, even a unit that's
   named twice. If the rest can't be read either, the problem is the one that the rest has.
@@ -79,7 +83,7 @@ figures that it ignores.
   `007`, and the id `'007` needs `''007`, which is how the queue writes it.
 - A cell of only spaces is a blank `size` or `ignore`, and spaces around either don't matter.
 - A decided number is compared by its value, so 529.90 is 529.9, and 353.264 picks nothing. It may
-  pick a size whose parts don't nest, since only the sides and the price are figures.
+  pick a size whose parts don't nest, since only the sides, the price and the remark are figures.
 - A figure that can't be read doesn't stop a decision, even if it isn't ignored.
 - A decided area that can't be read, such as "2 kata", is a decision that can't be read.
 - A figure's column that's missing from a file of decisions is blank, and is reported.

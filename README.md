@@ -1,7 +1,7 @@
 # landmeasure
 
 Reads plot sizes in traditional units, such as "2 bigha 3 katha", whose sizes vary by district. It
-tests each possible meaning against the listing's location, sides and unit price, and gives
+tests each possible meaning against the listing's location, sides, unit price and remark, and gives
 searchable square meters, the seller's wording, and a queue of listings for the staff to review.
 
 Build it with `stet release -o out/landmeasure`, and then:
@@ -52,14 +52,26 @@ Two sides are a rectangle and three a triangle. Four only give the most that the
 price over the unit price gives another area. An area agrees with one of these figures if it's within
 5% of it, or `--tolerance PERCENT`. A number in a listing may have up to 100 digits.
 
-An area may end with a remark, which is one pair of round brackets with no other inside. The listing
-gets the answer that it would get without it, but keeps all of its wording:
+An area may end with a remark, which is one pair of round brackets with no other inside. It stays in
+the wording, and is never added to the size.
 
-    printf 'id,location,area,sides,price,unit_price\n1,Patna,2 katha (2722 sq ft),,,\n' |
+| A remark with | Examples | Is |
+|-|-|-|
+| One amount of a standard unit, or usable sides, and no other number | `(approx 3800 sq ft)`, `(50 x 76 ft, corner)` | a figure, which picks, supports and contradicts sizes as sides do |
+| Any other number just before a unit of area, or an x between numbers | `(3 katha)`, `(plot 14, 3800 sq ft)`, `(30 x 90)` | queued with "can't use the remark", and contradicts nothing |
+| Neither | `(corner plot)`, `(on a 20 ft road)`, `(Rs 500/sq ft)` | passed over |
+
+    printf 'id,location,area,sides,price,unit_price\n1,Patna,2 katha (3800 sq ft),,,\n' |
       out/landmeasure resolve --regions example/regions.txt
-    # {"id":"1","wording":"2 katha (2722 sq ft)","status":"resolved","square_meters":252.93,…
+    # {"id":"1","wording":"2 katha (3800 sq ft)","status":"flagged",… but the remark gives 353.03 sq m"]}
 
-Only one remark is passed over, so `2 katha (corner) (east facing)` can't be read. An area that can be
+The other words aren't understood, which has two limits:
+- A figure is always taken to be the whole plot's, even in `(with a 900 sq ft house)` or
+  `(Rs 500 sq ft)`. So is the 2 acres of `(2 AC rooms)`.
+- A size in words, in a spelling that isn't declared, or apart from its unit is passed over, and isn't
+  queued, as in `(half an acre)`, `(3800 sqr ft)` or `(sq ft: 3800)`.
+
+An area has only one remark, so `2 katha (corner) (east facing)` can't be read. An area that can be
 read whole has none, so if the staff name a unit `bigha (kachcha)`, then `2 bigha (kachcha)` is two of
 that unit. No other cell takes a remark, and nor does a decision's `size` or the area for `to-metric`.
 
@@ -160,8 +172,8 @@ a flagged listing's figures fit just one size, the queue suggests it.
 If the queue would replace a file that has a decision in it, or a `--decisions` file, the run says so
 and exits 2 before it writes anything.
 
-`ignore` names the figures that are wrong: `sides`, `price` or `both`, in any case. `size` is one of
-these, and a row with both blank isn't a decision.
+`ignore` names the figures that are wrong: `sides`, `price`, `both` of those, `remark` or `all` three,
+in any case. `size` is one of these, and a row with both blank isn't a decision.
 
 | `size` | The decision works if |
 |-|-|

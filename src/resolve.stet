@@ -5,6 +5,7 @@ import ./fraction { Fraction, at_most, same }
 import ./listings { Listing, is_given }
 import ./prices
 import ./regions { Place, RegionId, Tree, anywhere }
+import ./remarks
 import ./sides
 import ./span { Span, Tolerance }
 import ./units { Amount, Unit, Unreadable }
@@ -27,12 +28,13 @@ pub data Resolution {
   meanings: List<Meaning> = [],
 }
 
-// What could be read from a listing. `bought` is the area that its price buys, and `problems` say
-// why a figure is missing.
+// What could be read from a listing. `bought` is the area that its price buys, `remarked` is
+// the one that its remark gives, and `problems` say why a figure is missing.
 data Facts {
   amounts: List<Amount>,
   sides: Span? = none,
   bought: Amount? = none,
+  remarked: Span? = none,
   tolerance: Tolerance,
   problems: List<Text> = [],
 }
@@ -58,6 +60,13 @@ pub spec fn price_allows(
   }
 }
 
+// So is the remark, if it's a figure.
+pub spec fn remark_allows(tree: Tree, remark: Str, area: Fraction, tolerance: Tolerance) -> Bool {
+  if remarks.read(tree.vocabulary, remark) returns :figure(remarked) {
+    remarked.is_near(area, tolerance)
+  }
+}
+
 spec fn may_buy(tree: Tree, bought: Amount, area: Fraction, tolerance: Tolerance) -> Bool {
   any region: RegionId {
     tree.known_size(region, bought.unit) is some(size)
@@ -66,25 +75,33 @@ spec fn may_buy(tree: Tree, bought: Amount, area: Fraction, tolerance: Tolerance
 }
 
 pub fn resolve(tree: Tree, listing: Listing, tolerance: Tolerance) -> Resolution {
+  spec own_remark = tree.vocabulary.remark_of(listing.area)
+
   claim result.outcome is not :decided(_)
 
   // Each meaning carries the listing's own figures.
   claim every meaning in result.meanings {
     every area: Fraction {
       (if meaning.source_allows(:sides, area) { sides_allow(listing, area, tolerance) })
-        and if meaning.source_allows(:price, area) { price_allows(tree, listing, area, tolerance) }
+        and (if meaning.source_allows(:price, area) {
+          price_allows(tree, listing, area, tolerance)
+        })
+        and if meaning.source_allows(:remark, area) {
+          remark_allows(tree, own_remark, area, tolerance)
+        }
     }
   }
 
   // A flagged listing always has a reason, which is what puts it in the queue.
   claim if result.outcome is :flagged { not result.problems.is_empty() }
-  claim if read_facts(tree, listing, tolerance) returns facts {
+  claim if read_facts(tree, listing, own_remark, tolerance) returns facts {
     result == facts.resolve_at(tree, tree.locate(listing.location))
   } else {
     result.outcome is :flagged and result.values.is_empty()
   }
 
-  facts = read_facts(tree, listing, tolerance) catch problem {
+  remark = tree.vocabulary.remark_of(listing.area)
+  facts = read_facts(tree, listing, remark, tolerance) catch problem {
     problems: List<Text> = ["can't read the area: {problem.reason}"]
     return Resolution { outcome: :flagged, values: [], problems }
   }
@@ -92,23 +109,26 @@ pub fn resolve(tree: Tree, listing: Listing, tolerance: Tolerance) -> Resolution
   facts.resolve_at(tree, tree.locate(listing.location))
 }
 
-// The listing's value if it comes out resolved. Unlike `resolve`, this never searches the whole
-// tree for the values of one that's flagged.
-pub fn resolved_value(tree: Tree, listing: Listing, tolerance: Tolerance) -> Value? {
-  claim if resolve(tree, listing, tolerance) returns full {
-    if full.outcome is :resolved(area) {
+// The listing's value if it comes out resolved, with this remark's figure in place of its own.
+// Unlike `resolve`, this never searches the whole tree for the values of one that's flagged.
+pub fn resolved_value(tree: Tree, listing: Listing, remark: Str, tolerance: Tolerance) -> Value? {
+  claim if read_facts(tree, listing, remark, tolerance) returns facts {
+    if facts.resolve_at(tree, tree.locate(listing.location)).outcome is :resolved(area) {
       result is some(value) and same(value.square_meters, area)
     } else {
       result is none
     }
+  } else {
+    result is none
   }
 
   claim if result is some(value) {
     sides_allow(listing, value.square_meters, tolerance)
       and price_allows(tree, listing, value.square_meters, tolerance)
+      and remark_allows(tree, remark, value.square_meters, tolerance)
   }
 
-  facts = read_facts(tree, listing, tolerance) catch _ { return none }
+  facts = read_facts(tree, listing, remark, tolerance) catch _ { return none }
   facts.resolved_value_at(tree, tree.locate(listing.location))
 }
 
@@ -123,6 +143,7 @@ fn Facts.resolved_value_at(self, tree: Tree, place: Place) -> Value? {
 
   claim if result is some(value) {
     (@sides is none or @sides_agree(value.square_meters))
+      and (@remarked is none or @remark_agrees(value.square_meters))
       and if @bought is some(bought) { may_buy(tree, bought, value.square_meters, @tolerance) }
   }
 
@@ -178,9 +199,10 @@ fn Facts.resolve_at(self, tree: Tree, place: Place) -> Resolution {
     }
   }
 
-  // No plot is published with a size that its sides or its price contradict.
+  // No plot is published with a size that its sides, its price or its remark contradict.
   claim if result.outcome is :resolved(area) {
     (@sides is none or @sides_agree(area))
+      and (@remarked is none or @remark_agrees(area))
       and (@bought is none or any id in local_regions { @price_agrees(area, tree, id, true) })
   }
 
@@ -279,14 +301,14 @@ fn Facts.why_flagged(self, place: Place, local: [Meaning], once: [Meaning]) -> T
 }
 
 fn Facts.suggestion(self, tree: Tree, possible: [Meaning]) -> Value? {
-  if @sides is none and @bought is none { return none }
+  if @sides is none and @bought is none and @remarked is none { return none }
   [only] = @values_of(tree, possible.filter(meaning => meaning.fits())) else return none
   only
 }
 
 // Fails if the area can't be read. A figure that can't be read is a problem, but contradicts
 // nothing.
-fn read_facts(tree: Tree, listing: Listing, tolerance: Tolerance) -> Facts {
+fn read_facts(tree: Tree, listing: Listing, remark: Str, tolerance: Tolerance) -> Facts {
   claim if tree.vocabulary.read_listed_area(listing.area) returns amounts {
     succeeds and result.amounts == amounts and result.tolerance == tolerance
   } else {
@@ -307,6 +329,14 @@ fn read_facts(tree: Tree, listing: Listing, tolerance: Tolerance) -> Facts {
       result.bought == some(bought)
     } else {
       result.bought is none and not result.problems.is_empty()
+    }
+  }
+
+  claim if succeeds {
+    match remarks.read(tree.vocabulary, remark) {
+      :figure(remarked) => result.remarked == some(remarked)
+      :unusable => result.remarked is none and not result.problems.is_empty()
+      :passed_over => result.remarked is none
     }
   }
 
@@ -331,6 +361,12 @@ fn read_facts(tree: Tree, listing: Listing, tolerance: Tolerance) -> Facts {
     } catch problem {
       facts.problems.push("can't use the prices: {problem.reason}")
     }
+  }
+
+  match remarks.read(tree.vocabulary, remark) {
+    :figure(remarked) => facts.remarked = remarked
+    :unusable => facts.problems.push("can't use the remark")
+    :passed_over => {}
   }
 
   facts
@@ -378,13 +414,16 @@ fn Facts.meanings_without_repeat(
   ids.flat_map(id => @without_repeat(tree, id, is_local))
 }
 
-// The meaning allows no area that the listing's sides or its price rule out.
+// The meaning allows no area that one of the listing's figures rules out.
 spec fn Facts.has_figures_in(self, tree: Tree, meaning: Meaning) -> Bool {
   opaque
   every area: Fraction {
     (if @sides is some(enclosed) and meaning.source_allows(:sides, area) {
       enclosed.is_near(area, @tolerance)
     })
+      and (if @remarked is some(remarked) and meaning.source_allows(:remark, area) {
+        remarked.is_near(area, @tolerance)
+      })
       and if @bought is some(bought) and meaning.source_allows(:price, area) {
         may_buy(tree, bought, area, @tolerance)
       }
@@ -393,6 +432,10 @@ spec fn Facts.has_figures_in(self, tree: Tree, meaning: Meaning) -> Bool {
 
 spec fn Facts.sides_agree(self, area: Fraction) -> Bool {
   @sides is some(enclosed) and enclosed.is_near(area, @tolerance)
+}
+
+spec fn Facts.remark_agrees(self, area: Fraction) -> Bool {
+  @remarked is some(remarked) and remarked.is_near(area, @tolerance)
 }
 
 spec fn Facts.price_agrees(self, area: Fraction, tree: Tree, id: RegionId, is_local: Bool) -> Bool {
@@ -448,11 +491,13 @@ fn Facts.meaning_in(self, tree: Tree, id: RegionId, is_local: Bool) -> Meaning {
   claim is_consistent(result)
     == (result.is_nested
       and (@sides is none or @sides_agree(result.square_meters))
+      and (@remarked is none or @remark_agrees(result.square_meters))
       and (@bought is none or @price_agrees(result.square_meters, tree, id, is_local)))
   claim @has_figures_in(tree, result)
   claim has_support(result)
     == (is_consistent(result)
       or @sides_agree(result.square_meters)
+      or @remark_agrees(result.square_meters)
       or @price_agrees(result.square_meters, tree, id, is_local))
 
   var figures = List<Figure>()
@@ -461,6 +506,9 @@ fn Facts.meaning_in(self, tree: Tree, id: RegionId, is_local: Bool) -> Meaning {
   }
 
   if @price_figure(tree, id, is_local) is some(figure) { figures.push(figure) }
+  if @remarked is some(remarked) {
+    figures.push(Figure { source: :remark, allowed: [remarked.widened(@tolerance)] })
+  }
 
   parts = convert.parts_in(tree, id, @amounts)
   Meaning {
@@ -576,6 +624,10 @@ fn Facts.contradiction(self, local: [Meaning]) -> Text {
     is_sized = local.any(meaning => meaning.figures.all(figure => not figure.allowed.is_empty()))
     doubt = if is_sized { "" } else { ", which isn't defined there" }
     reasons.push("the price buys {bought.count.rounded(2)} {bought.unit.label()}{doubt}")
+  }
+
+  if @remarked is some(remarked) and rules_out_all(:remark, local) {
+    reasons.push("the remark gives {remarked.describe()} sq m")
   }
 
   if reasons.is_empty() { reasons.push("no one size fits all of the figures") }

@@ -336,9 +336,11 @@ test "Siwan and Seoni keep their own sizes" {
   expect resolved_in(districts, "सिवनी", "1 bigha").summary() == "resolved 1100"
 }
 
-test "a remark isn't a figure" {
-  expect resolved("Patna", "2 katha (3802 sq ft)").summary() == "resolved 252.93"
-  expect resolved("Bihar", "2 katha (3802 sq ft)").summary() == "ambiguous 252.93 353.26"
+test "a remark's figure is never added to the area, and may suggest a size" {
+  found = resolved("Patna", "2 katha (3802 sq ft)")
+  expect found.summary() == "flagged 252.93 353.26"
+  expect found.suggestion?.regions == some(["Muzaffarpur, Bihar, India"])
+  expect resolved("Bihar", "2 katha (3802 sq ft)").summary() == "resolved 353.26"
 }
 
 test "a listing's other cells take no remark" {

@@ -4,23 +4,26 @@ import ./decisions { Decision, Decisions }
 import ./fraction { Fraction, same }
 import ./listings { Listing, is_given }
 import ./regions { Tree }
-import ./resolve { Resolution, Value, price_allows, sides_allow }
+import ./resolve { Resolution, Value, price_allows, remark_allows, sides_allow }
 import ./span { Tolerance }
 import ./verdict { Source }
 import ./wording
 
 // The figures that the staff found wrong.
-table Ignored | spelling: Str | has_sides: Bool | has_price: Bool {
-  nothing     | ""            | false           | false
-  sides       | "sides"       | true            | false
-  price       | "price"       | false           | true
-  both        | "both"        | true            | true
+table Ignored | spelling: Str | has_sides: Bool | has_price: Bool | has_remark: Bool {
+  nothing     | ""            | false           | false           | false
+  sides       | "sides"       | true            | false           | false
+  price       | "price"       | false           | true            | false
+  both        | "both"        | true            | true            | false
+  remark      | "remark"      | false           | false           | true
+  everything  | "all"         | true            | true            | true
 }
 
 fn Ignored.has(self, source: Source) -> Bool {
   match source {
     :sides => @has_sides
     :price => @has_price
+    :remark => @has_remark
   }
 }
 
@@ -39,6 +42,7 @@ pub fn settle(
 ) -> Resolution {
   spec usual = resolve.resolve(tree, listing, tolerance)
   spec found = decisions.find(listing)
+  spec remark = tree.vocabulary.remark_of(listing.area)
 
   // A listing whose id has no decision gets just its usual result.
   claim if found is :undecided { result == usual }
@@ -56,6 +60,7 @@ pub fn settle(
       and read_ignored(decision.ignore) is some(ignored)
       and (ignored.has_sides or sides_allow(listing, area, tolerance))
       and (ignored.has_price or price_allows(tree, listing, area, tolerance))
+      and (ignored.has_remark or remark_allows(tree, remark, area, tolerance))
   }
 
   // That's then its only value, and it has no problem to put it in the queue.
@@ -99,6 +104,7 @@ fn by_number(usual: Resolution, number: Fraction, ignored: Ignored) -> Value {
       same(meaning.square_meters, result.square_meters)
         and (ignored.has_sides or meaning.source_allows(:sides, result.square_meters))
         and (ignored.has_price or meaning.source_allows(:price, result.square_meters))
+        and (ignored.has_remark or meaning.source_allows(:remark, result.square_meters))
     }
   }
 
@@ -115,7 +121,8 @@ fn by_number(usual: Resolution, number: Fraction, ignored: Ignored) -> Value {
   picked
 }
 
-// A blank `area` stands for the seller's own, which is the only one that may have a remark.
+// A blank `area` stands for the seller's own, which is the only one that may have a remark. The
+// staff's area is checked against that remark too.
 fn by_area(
   tree: Tree,
   listing: Listing,
@@ -131,7 +138,8 @@ fn by_area(
 
   if ignored.has(:sides) { corrected.sides = "" }
   if ignored.has(:price) { corrected.price = "" }
-  resolve.resolved_value(tree, corrected, tolerance) else fail Refusal.no_fit
+  remark = if ignored.has(:remark) { "" } else { tree.vocabulary.remark_of(listing.area) }
+  resolve.resolved_value(tree, corrected, remark, tolerance) else fail Refusal.no_fit
 }
 
 fn decided(value: Value) -> Resolution {

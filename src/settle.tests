@@ -116,3 +116,15 @@ test "a number may pick another region's single size" {
   expect tried(plot("Gaya", "2 katha, 2722 sq ft", "30 x 90 ft"), "252.93")
     == "252.9285264 in Patna, Aurangabad"
 }
+
+test "a remark's figure counts even if the rest of the area can't be read" {
+  listing = plot("Patna", "about 2 katha (3800 sq ft)")
+  expect tried(listing, "2 katha", each("", "both")) == no_fit
+  expect tried(listing, "2 katha", each("remark", " ALL ")) == in_patna
+}
+
+test "ignoring a remark doesn't say which unit the seller meant" {
+  tree = tree_of(["unit old katha", "region A", " katha = 100 m2", " old katha = 30 m2"])
+  expect tried(plot("A", "2 katha (old)"), "", each("remark", "all"), tree) == no_fit
+  expect tried(plot("A", "2 katha (old)"), "2 old katha", "", tree) == "60 in A"
+}

@@ -137,7 +137,7 @@ pub fn Vocabulary.read_listed_area(self, text: Str) -> List<Amount> {
   // Any other is read only from what's before its remark, so the remark can't add to its size.
   // Nor is it read if the remark could change its last unit.
   claim if not (@read_area(text) returns _) {
-    if wording.before_remark(text) is some(before)
+    if wording.cut_remark(text) is some((before, _))
         and @read_area(before) returns amounts
         and not @ends_in_part_of_name(amounts) {
       succeeds and result == amounts
@@ -147,13 +147,28 @@ pub fn Vocabulary.read_listed_area(self, text: Str) -> List<Amount> {
   }
 
   @read_area(text) catch problem {
-    amounts = @read_area(wording.before_remark(text) else fail problem)
+    (before, _) = wording.cut_remark(text) else fail problem
+    amounts = @read_area(before)
     if @ends_in_part_of_name(amounts) {
       fail Unreadable { reason: "the remark may be part of a unit's name" }
     }
 
     amounts
   }
+}
+
+// The words of a listed area's remark, or "" if it has none. The rest needn't be readable, since
+// the staff's decision on such an area still has to agree with its remark.
+pub fn Vocabulary.remark_of(self, text: Str) -> Text {
+  claim if wording.cut_remark(text) is some((_, remark)) and not (@read_area(text) returns _) {
+    result == remark
+  } else {
+    result == ""
+  }
+
+  (_, words) = wording.cut_remark(text) else return ""
+  _ = @read_area(text) catch _ { return words }
+  ""
 }
 
 // Case, spaces and dots don't matter, so "Sq. Ft." is "sqft".

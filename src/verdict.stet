@@ -3,7 +3,7 @@ import ./fraction { Fraction, at_most, same }
 import ./regions { RegionId }
 import ./span { Span }
 
-pub type Source = sides | price
+pub type Source = sides | price | remark
 
 // What one of a listing's own figures says of its area. It has several spans if it's a price for a
 // unit whose own size is in doubt, and none if that unit has no size.
@@ -42,7 +42,7 @@ pub spec fn is_consistent(meaning: Meaning) -> Bool {
   meaning.is_nested and every figure in meaning.figures { agrees(figure, meaning.square_meters) }
 }
 
-// The listing's sides, or its price, allow this area in the meaning's region.
+// The listing's sides, its price or its remark allows this area in the meaning's region.
 pub spec fn Meaning.source_allows(self, source: Source, area: Fraction) -> Bool {
   every figure in @figures {
     if figure.source == source { agrees(figure, area) }

@@ -45,18 +45,21 @@ spec fn is_remark_from(text: Str, start: Int) -> Bool {
     and every at in start + 1..text.size - 1 { text[at] != '(' and text[at] != ')' }
 }
 
-// Returns the "2 katha" of "2 katha (corner plot)", or none if the text doesn't end with a remark.
-pub fn before_remark(text: Str) -> Str? {
+// Cuts "2 katha (corner plot)" into "2 katha" and "corner plot", or returns none if the text
+// doesn't end with a remark.
+pub fn cut_remark(text: Str) -> (Str, Str)? {
   spec trimmed = unicode.trim(text)
 
   claim (result is not none) == any start in 0..trimmed.size { is_remark_from(trimmed, start) }
   claim every start in 0..trimmed.size {
-    if is_remark_from(trimmed, start) { result == some(unicode.trim(trimmed[..start])) }
+    if is_remark_from(trimmed, start) {
+      result == some((unicode.trim(trimmed[..start]), trimmed[start + 1..trimmed.size - 1]))
+    }
   }
 
   unclosed = try unicode.trim(text).strip_suffix(")")
   (before, some(remark)) = unclosed.cut_last('(') else return none
-  if remark.has(')') { none } else { unicode.trim(before) }
+  if remark.has(')') { none } else { (unicode.trim(before), remark) }
 }
 
 // Writes every digit and space in ASCII, and "2½" as "2 1/2 ", which no digit can join.
