@@ -113,10 +113,12 @@ pub fn resolve(tree: Tree, listing: Listing, tolerance: Tolerance) -> Resolution
 // Unlike `resolve`, this never searches the whole tree for the values of one that's flagged.
 pub fn resolved_value(tree: Tree, listing: Listing, remark: Str, tolerance: Tolerance) -> Value? {
   claim if read_facts(tree, listing, remark, tolerance) returns facts {
-    if facts.resolve_at(tree, tree.locate(listing.location)).outcome is :resolved(area) {
-      result is some(value) and same(value.square_meters, area)
-    } else {
-      result is none
+    if facts.resolve_at(tree, tree.locate(listing.location)) returns full {
+      if full.outcome is :resolved(area) {
+        result is some(value) and same(value.square_meters, area)
+      } else {
+        result is none
+      }
     }
   } else {
     result is none
@@ -266,10 +268,13 @@ fn Facts.resolve_at(self, tree: Tree, place: Place) -> Resolution {
   once = @meanings_without_repeat(tree, local_ids, is_local: true)
 
   // There may be thousands of other meanings, and they only matter to a flagged listing.
-  other_ids = if verdict.must_flag(local, once) { @regions_elsewhere(tree, local_ids) } else { [] }
-  others = @meanings_in(tree, other_ids, is_local: false)
-  others_once = @meanings_without_repeat(tree, other_ids, is_local: false)
-  decided = verdict.decide(local, others, once, others_once)
+  others = if verdict.must_flag(local, once) {
+    @meanings_elsewhere(tree, local_ids)
+  } else {
+    Elsewhere {}
+  }
+
+  decided = verdict.decide(local, others.whole, once, others.once)
   values = @values_of(tree, decided.possible)
   var problems = @problems
   if decided.outcome is not :flagged {
@@ -378,14 +383,39 @@ fn Facts.units(self) -> List<Unit> {
   @amounts.map(amount => amount.unit)
 }
 
-// Every region in the tree that defines the units is tried.
-fn Facts.regions_elsewhere(self, tree: Tree, local_ids: [RegionId]) -> List<RegionId> {
+// The meanings in other regions, with all of the area's parts and without any repeat.
+data Elsewhere { whole: List<Meaning> = [], once: List<Meaning> = [] }
+
+fn Facts.meanings_elsewhere(self, tree: Tree, local_ids: [RegionId]) -> Elsewhere {
+  // Every region in the tree that defines the units is tried.
   claim every id: RegionId {
-    result.has(id) == (tree.defines(id, @units()) and not local_ids.has(id))
+    if tree.defines(id, @units()) and not local_ids.has(id) {
+      result.whole.has(@meaning_in(tree, id, is_local: false))
+    }
+  }
+
+  claim every id: RegionId {
+    if tree.defines(id, @units()) and not local_ids.has(id) {
+      every meaning in @without_repeat(tree, id, is_local: false) { result.once.has(meaning) }
+    }
+  }
+
+  claim every meaning in result.whole {
+    tree.defines(meaning.region, @units())
+      and meaning == @meaning_in(tree, meaning.region, is_local: false)
+  }
+
+  claim every meaning in result.once {
+    tree.defines(meaning.region, @units())
+      and @without_repeat(tree, meaning.region, is_local: false).has(meaning)
   }
 
   local = Set.of(local_ids)
-  tree.defining_within(anywhere, @units()).filter(id => not local.has(id))
+  ids = tree.defining_within(anywhere, @units()).filter(id => not local.has(id))
+  Elsewhere {
+    whole: @meanings_in(tree, ids, is_local: false),
+    once: @meanings_without_repeat(tree, ids, is_local: false),
+  }
 }
 
 fn Facts.meanings_in(self, tree: Tree, ids: [RegionId], is_local: Bool) -> List<Meaning> {
