@@ -1,5 +1,10 @@
 # Notes
 
+## Open questions
+- Should names that differ only by a sign be one shared name? If Punjab has a district "S.A.S. Nagar"
+  and a village "SAS Nagar", then "SAS Nagar, Punjab" gets the village's size, and isn't queued.
+  Sharing the name would keep both sizes, but also for sellers who spell it as the staff do.
+
 ## Rules that must always hold
 A decision that works outranks rules 1, 2, 3 and 7 on the most local definition, on ties, and on the
 figures that it ignores.

@@ -199,8 +199,8 @@ The proofs hold for any tree and any tolerance. They begin once a listing's cell
 location is found, and end before its result is written. They don't rule out a crash.
 
 Here, a listing's *local sizes* are what its area comes to in its most local regions. A size *fits* if
-it's within the tolerance of the sides and of what the price buys, where those can be read, and if what
-follows each part of the area is less than one of that part's units.
+it's within the tolerance of the sides, of what the price buys and of the remark's figure, where those
+can be read, and if what follows each part of the area is less than one of that part's units.
 
 Proved of a listing with no decision:
 - Its most local regions are the ones that it names, if they have its units, and otherwise all of
@@ -209,13 +209,14 @@ Proved of a listing with no decision:
 - In each region, its size is the exact sum of its parts. A unit price is measured in that same region,
   or else in one inside it where the area's units have the same sizes.
 - It's resolved only at a local size that fits, and only if no different local size fits too. So that
-  size never contradicts the sides or the price that were read. It's ambiguous only if two different
-  local sizes fit.
+  size never contradicts the sides, the price or the remark's figure that were read. It's ambiguous only
+  if two different local sizes fit.
 - It's flagged exactly when no local size fits, or when its area looks given twice and would fit
   without the repeat.
 - If it isn't flagged, its possible values are just the local sizes that fit.
-- If it's flagged, they're just all its local sizes, its size without any repeat, and each other
-  region's size that fits or that agrees with one figure. With no local size, it keeps every region's.
+- If it's flagged, they're just all its local sizes, their sizes without any repeat, and each other
+  region's size, with or without a repeat, that fits or that agrees with one figure. With no local
+  size, it keeps every region's.
 - It has a stated problem if it's flagged, if a figure can't be read, or if it's ambiguous and a part of
   its location names no region. A listing with a problem is counted among those to review.
 - Its result has its own id, wording, status, problems and possible values. It has a `square_meters`
@@ -227,14 +228,15 @@ Proved of decisions, once their rows are read and the queue's ' marks are taken 
 - A listing whose id has no decision gets just its usual result. Any other that isn't decided gets its
   usual result with one more problem, which says that it has changed exactly when no decision matches.
 - A listing is decided only by a decision that matches it. Its size is then within the tolerance of its
-  sides and of what its price buys, unless those are ignored or can't be read. For a unit price in a
-  local unit, that's only proved of some region's size for the unit, which may not be the right one.
+  sides, of what its price buys and of its remark's figure, unless those are ignored or can't be read.
+  For a unit price in a local unit, that's only proved of some region's size for the unit, which may
+  not be the right one.
 - A decided listing's result has the status `decided`, one size and no problems.
 
 Proved of remarks: an area that can be read whole is read that way. Any other is read exactly when it
-ends with a remark and what's before the remark can be read, and then nothing in the remark is added to
-its size. It's only tested that an area such as `2 katha (2722 sq ft)` can't be read whole, which is
-what keeps its two numbers from being added up.
+ends with a remark, what's before the remark can be read, and its last unit isn't found in another's
+name. Then nothing in the remark is added to its size. It's only tested that an area such as
+`2 katha (2722 sq ft)` can't be read whole, which is what keeps its two numbers from being added up.
 
 Also proved: a region with no definitions has its parent's sizes. Adding up an area's parts in square
 meters, and splitting that into any units again, gives exactly the same area.
@@ -244,7 +246,9 @@ Checked on every call: reducing a fraction stops the program if that would chang
 Only tested:
 - Reading the files, the area, the sides and the prices, and working out the areas that the sides and
   the prices give.
-- That a listing's whole result, with the words of its problems, is the same without its remark.
+- Which remarks are figures or can't be used, what area a figure gives, and that a remark with no number
+  changes nothing unless it may be part of a unit's name.
+- Which units' names include another's.
 - Splitting a location into names, finding its regions, which regions lie inside which, and the sizes
   that a region's own and inherited definitions give it.
 - That a plot in a place that isn't in the tree is never published while another size in its region
@@ -260,8 +264,8 @@ Only tested:
 - That a row of the queue matches its own listing, and that no run overwrites a decision. The old queue
   is looked at again just before it's replaced, but another program's save in that instant is missed.
 
-REVIEWS.md lists known bugs in three of those jobs: finding a region's name, noticing an area that's
-given twice, and keeping a decision from being overwritten.
+Two of the bugs in REVIEWS.md are still open. A postal code that names a region isn't found in another
+script's digits, and an area can't be read if its "and" has a capital.
 
 The tests compare the results and the queue with a plain model, on generated trees, listings,
 decisions and tolerances, and convert each printed value back. A script runs 100,000 listings against
