@@ -1,38 +1,32 @@
 # Notes
 
-## Open questions
-- Should names that differ only by a sign be one shared name? If Punjab has a district "S.A.S. Nagar"
-  and a village "SAS Nagar", then "SAS Nagar, Punjab" gets the village's size, and isn't queued.
-  Sharing the name would keep both sizes, but also for sellers who spell it as the staff do.
-
 ## Rules that must always hold
-A decision that works outranks rules 1, 2, 3 and 7 on the most local definition, on ties, and on the
-figures that it ignores.
+A decision that works outranks rules 1 and 2 on the most local definition, on ties, and on the figures
+that it ignores.
 
-1. The most local definition wins, unless the listing's own figures contradict it.
-2. A listing whose figures contradict its local definition is flagged, and is in the queue.
-3. A plot is never published with one size that its own figures contradict, a remark's included, or
-   while another size is just as possible.
-4. An unresolved area keeps all its possible values, also when it's given twice.
-5. Converting to square meters and back gives exactly the same area.
-6. Every listing comes out once, in order, with the seller's wording unchanged.
-7. A plot in a place that isn't in the tree is never published at one size while another size in its
-   region fits just as well.
-8. "Patna District" and "Dist. Patna" give just the answer that "Patna" gives, and so for any region,
+1. The most local definition wins, unless the listing's own figures contradict it. Then the listing is
+   flagged, and is in the queue.
+2. A plot is never published with one size that its own figures contradict, a remark's included, or
+   while another size is just as possible. In a place that isn't in the tree, that's any size in its
+   region that fits as well.
+3. An unresolved area keeps all its possible values, also when it's given twice.
+4. Converting to square meters and back gives exactly the same area.
+5. Every listing comes out once, in order, with the seller's wording unchanged.
+6. "Patna District" and "Dist. Patna" give just the answer that "Patna" gives, and so for any region,
    unless the staff gave that wording to another one.
-9. A decision never gives a size to a listing that no longer matches it, or a size that's
-   contradicted by a figure which the staff didn't set aside.
-10. A run never overwrites a decision.
-11. A listing whose id has no decision gets just the result that it gets without `--decisions`.
-12. Nothing in a remark is ever added to a plot's size.
-13. An area that can be read whole, brackets and all, is read that way, and has no remark.
+7. A decision affects only listings with its id. It never gives a size to one that no longer matches it,
+   or a size that's contradicted by a figure which the staff didn't set aside.
+8. A run never overwrites a decision.
+9. Nothing in a remark is ever added to a plot's size. An area that can be read whole, brackets and all,
+   is read that way, and has no remark.
 
 ## Other rules
 - A part of a location with no letter or digit is passed over, as in "Punjab, -". But a location with
   nothing else, such as "?", is unknown and not blank.
 - A part's names are taken from the left, and a shorter one only if the longest would leave a word
   over. "District" with no name in its part names no region.
-- A postal code may be in the digits of any script. If the staff make it a region's name, it's a name.
+- Six digits of any script are a postal code. If the staff make one a region's name, it finds that
+  region only in the digits that they wrote, so "१४४००१" doesn't find a region named 144001.
 - Case, punctuation, emoji and invisible characters don't matter in a region's name, so "SAS Nagar" and
   "S. A. S. Nagar" find each other. Vowel marks do matter, and so do a plain space and a sign between
   digits: "Ram Nagar" isn't Ramnagar, and "Ward 1-2" isn't Ward 12.
@@ -80,12 +74,11 @@ figures that it ignores.
   two, even a national one.
 - A file of listings that isn't valid CSV stops the run before anything is written.
 - Each run replaces the queue whole, and refuses a queue that's one of its inputs or the file that
-  its results go to. A cell that a spreadsheet would run as a formula gets a ' before it there.
-- So does any of a listing's cells that a spreadsheet would change, since a decision has to match it.
-  That includes an id with a digit, and a price that ends in one, unless it's a plain whole number of
-  up to 11 digits.
-- A ' that the queue could have added is always taken off a decision's cell. So `'007` decides the id
-  `007`, and the id `'007` needs `''007`, which is how the queue writes it.
+  its results go to.
+- The queue puts a ' before any cell that a spreadsheet would run as a formula, and any of a listing's
+  that it would change. That includes an id with a digit, and a price that ends in one, unless it's a
+  plain whole number of up to 11 digits. Such a ' is always taken off a decision's cell, so `'007`
+  decides the id `007`, and the id `'007` needs `''007`, which is how the queue writes it.
 - A cell of only spaces is a blank `size` or `ignore`, and spaces around either don't matter.
 - A decided number is compared by its value, so 529.90 is 529.9, and 353.264 picks nothing. It may
   pick a size whose parts don't nest, since only the sides, the price and the remark are figures.

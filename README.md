@@ -96,7 +96,9 @@ A part that names no region may be anywhere inside the region that the other par
 "Jullundur, Punjab" may have Punjab's marla or Jalandhar's, listed in the regions file's order. If the
 figures don't settle it, it's queued, so that the staff learn which spellings to add.
 
-This has two limits, and neither puts a listing in the queue:
+This has three limits, and none puts a listing in the queue:
+- Two of the staff's names that differ only by a sign stay two names, and each finds its own region. So
+  a village "SAS Nagar" takes the listings that leave the dots out of the district "S.A.S. Nagar".
 - A location that names only a state gets that state's own size, if it has one. So "Punjab" has
   Punjab's marla, even for a plot that's really in Jalandhar. If the state has none, all of its
   districts are equally possible.
