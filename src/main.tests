@@ -360,9 +360,11 @@ test "the queue can't replace a file of decisions, even one that has none" with 
 }
 
 const two_states = """
-  unit katha
+  unit bigha
+  unit katha, कट्ठा
   unit marla
   region Bihar
+    bigha = 20 katha
     region Patna
       katha = 1361.25 sq ft
     region Muzaffarpur
@@ -414,6 +416,12 @@ fn expect_run(options: Str, input: Str, summary: Str, lines: [Text], regions: St
   ran = run_command("resolve --regions regions {options}", input: input)
   expect ran.exit_code == 0 and ran.stdout.lines().map(line => "{line}") == lines
   expect ran.stderr.ends_with("landmeasure: {summary}\n")
+}
+
+// A file of listings may have other columns, so the decisions' rows serve as the listings too.
+fn expect_decisions(rows: Str, summary: Str, lines: [Text], regions: Str = two_states) {
+  write_file("d.csv", rows)
+  expect_run("--decisions d.csv", rows, summary, lines, regions)
 }
 
 test "a queue that's filled in settles its listings, and the next queue can be given too"
@@ -478,19 +486,7 @@ test "only the figures that a decision ignores are set aside" with scenarios {
       7,Patna,2 katha,30x90,,,,sides
       8,Bihar,2 katha,30x90,,,,sides
       """
-    write_file("d.csv", decisions)
-    input = """
-      id,location,area,sides,price,unit_price
-      1,Patna,2 katha,50 x 76 ft,,
-      2,Patna,2 katha,50 x 76 ft,,
-      3,Patna,2 katha,50 x 76 ft,,
-      4,Patna,2 katha,50 x 76 ft,1900000,500/sq ft
-      5,Patna,2 katha,50 x 76 ft,1900000,500/sq ft
-      6,Patna,2 katha,50 x 76 ft,1361250,500/sq ft
-      7,Patna,2 katha,30x90,,
-      8,Bihar,2 katha,30x90,,
-      """
-    expect_run("--decisions d.csv", input, "8 listings, 5 decided, 3 to review", [
+    expect_decisions(decisions, "8 listings, 5 decided, 3 to review", [
       result_line("1", "2 katha", "decided", [patna]),
       result_line("2", "2 katha", "flagged", [patna, muzaffarpur], [wrong_sides, no_fit]),
       result_line("3", "2 katha", "decided", [patna]),
@@ -530,18 +526,7 @@ test "a decided area stands in for the seller's" with scenarios {
       6,Bihar,2 katha,,,,353.26,
       7,Patna,approx 2 katha,,,,252.93,
       """
-    write_file("d.csv", decisions)
-    input = """
-      id,location,area,sides,price,unit_price
-      1,Patna,approx 2 katha,,,
-      2,Bihar,2-3 katha,,,
-      3,Bihar,2-3 katha,50 x 76 ft,,
-      4,Patna,2 katha (2722 sq ft),30 x 90 ft,,
-      5,Nowhere,2 katha,,,
-      6,Bihar,2 katha,,,
-      7,Patna,approx 2 katha,,,
-      """
-    expect_run("--decisions d.csv", input, "7 listings, 4 decided, 3 to review", [
+    expect_decisions(decisions, "7 listings, 4 decided, 3 to review", [
       result_line("1", "approx 2 katha", "decided", [patna]),
       result_line(
         "2",
@@ -661,25 +646,20 @@ test "only the last decision that matches is tried" with scenarios {
   })
 }
 
-const with_kachcha = """
-  unit bigha
+// Two of its units have another's name in theirs.
+const meerut = """
+  unit bigha, beegha
   unit bigha (kachcha)
-  unit katha, कट्ठा
-  unit marla
-  region Bihar
-    bigha = 20 katha
-    region Patna
-      katha = 1361.25 sq ft
-    region Muzaffarpur
-      katha = 1901.25 sq ft
-  region Punjab
-    marla = 272.25 sq ft
-    region Jalandhar
-      marla = 207 sq ft
+  unit biswa
+  unit kachcha biswa
   region Meerut
     bigha = 3025 sq yd
     bigha = 3 bigha (kachcha)
+    bigha = 20 biswa
+    biswa = 3 kachcha biswa
   """
+
+const with_meerut = "{two_states}\n{meerut}"
 
 // Each plot is a location, an area and the size that it should get.
 fn expect_resolved(plots: [(Text, Text, Printed)]) {
@@ -689,11 +669,12 @@ fn expect_resolved(plots: [(Text, Text, Printed)]) {
     lines.push(result_line("{at + 1}", area, "resolved", [size]))
   }
 
-  expect_run("--queue queue", input, "{plots.size} listings, 0 to review", lines, with_kachcha)
+  expect_run("--queue queue", input, "{plots.size} listings, 0 to review", lines, with_meerut)
   expect queued() == []
 }
 
-test "a remark is passed over, but stays in the wording" with scenarios {
+test "a remark that agrees with the area, or says nothing of it, just stays in the wording"
+    with scenarios {
   with_tool(() => expect_resolved([
     ("Patna", "2 katha (corner plot)", patna),
     ("Jalandhar", "10 marla (approx.)", ("192.31", "192.3092928", "Jalandhar, Punjab")),
@@ -720,7 +701,7 @@ test "brackets in a unit's name aren't a remark, but one may follow them" with s
     ])
     input = header + "3,Meerut,2 bigha (canal side),,,\n"
     lines = [unreadable_line("3", "2 bigha (canal side)", may_be_name)]
-    expect_run("--queue queue", input, "1 listing, 1 to review", lines, with_kachcha)
+    expect_run("--queue queue", input, "1 listing, 1 to review", lines, with_meerut)
   })
 }
 
@@ -728,7 +709,7 @@ fn unreadable_line(id: Str, wording: Str, reason: Str) -> Text {
   result_line(id, wording, "flagged", [], ["can't read the area: {reason}"])
 }
 
-test "a listing with a remark is queued only if it would be without it" with scenarios {
+test "a remark such as (corner plot) doesn't change which listings are queued" with scenarios {
   with_tool(() => {
     input = """
       id,location,area,sides,price,unit_price
@@ -743,7 +724,7 @@ test "a listing with a remark is queued only if it would be without it" with sce
       result_line("3", "2 katha (corner plot)", "flagged", [patna, muzaffarpur], [wrong_sides]),
       unreadable_line("4", "2 kata (corner plot)", `"kata" isn't a known unit`),
     ]
-    expect_run("--queue queue", input, "4 listings, 2 to review", lines, with_kachcha)
+    expect_run("--queue queue", input, "4 listings, 2 to review", lines, with_meerut)
     expect queued().map(row => row[3]) == ["2 katha (corner plot)", "2 kata (corner plot)"]
   })
 }
@@ -765,7 +746,7 @@ test "only one pair of round brackets at the end is a remark" with scenarios {
       unreadable_line("4", "2 bigha (old) 3 katha", `"bigha (old)" isn't a known unit`),
       unreadable_line("5", "2 katha (corner) (east facing)", `"katha (corner)" isn't a known unit`),
     ]
-    expect_run("--queue queue", input, "5 listings, 5 to review", lines, with_kachcha)
+    expect_run("--queue queue", input, "5 listings, 5 to review", lines, with_meerut)
   })
 }
 
@@ -799,13 +780,13 @@ test "a decision has to match the remark too, and its size can't have one" with 
       result_line("4", "2 katha (corner plot)", "resolved", [patna], [unreadable]),
     ]
     summary = "4 listings, 2 decided, 2 to review"
-    expect_run("--queue queue --decisions d.csv", input, summary, lines, with_kachcha)
+    expect_run("--queue queue --decisions d.csv", input, summary, lines, with_meerut)
   })
 }
 
 test "neither to-metric nor the regions file takes a remark" with scenarios {
   with_tool(() => {
-    write_file("regions", with_kachcha)
+    write_file("regions", with_meerut)
     expect run_command("to-metric --regions regions --location Patna '2 katha (corner plot)'")
       == refusal(1, `can't convert the area: "katha (corner plot)" isn't a known unit`)
     write_file("regions", "unit katha\nregion A\n  katha = 1 ha (old)\n")
@@ -833,17 +814,6 @@ const may_be_name = "the remark may be part of a unit's name"
 
 test "an area is refused if its remark may be part of a unit's name" with scenarios {
   with_tool(() => {
-    meerut = """
-      unit bigha, beegha
-      unit bigha (kachcha)
-      unit biswa
-      unit kachcha biswa
-      region Meerut
-        bigha = 3025 sq yd
-        bigha = 3 bigha (kachcha)
-        bigha = 20 biswa
-        biswa = 3 kachcha biswa
-      """
     write_file("d.csv", decision_header + "8,Meerut,2 bigha (kacha),,,,2 bigha (kachcha),\n")
     input = """
       id,location,area,sides,price,unit_price
@@ -937,8 +907,7 @@ test "a remark that only looks like a figure is queued, and contradicts nothing"
       result_line("6", "2 katha (2 halls)", "resolved", [patna]),
       result_line("7", "2 katha (Rs 500/sq ft)", "resolved", [patna]),
     ]
-    regions = "unit bigha\n" + two_states.replace("Bihar\n", "Bihar\n  bigha = 20 katha\n")
-    expect_run("--queue queue", input, "7 listings, 4 to review", lines, regions)
+    expect_run("--queue queue", input, "7 listings, 4 to review", lines)
   })
 }
 
@@ -956,12 +925,9 @@ test "a decision has to agree with a remark's figure, unless it's ignored" with 
       8,Patna,2 katha (3800 sq ft),50 x 76 ft,1900000,500/sq ft,252.93,all
       9,Patna,2 katha (30 x 90),,,,252.93,
       """
-    write_file("d.csv", decisions)
     (area, both) = ("2 katha (3800 sq ft)", [patna, muzaffarpur])
     both_wrong = "{wrong_sides}, and the remark gives 353.03 sq m"
-
-    // A file of listings may have other columns, so the same rows serve as the listings.
-    expect_run("--decisions d.csv", decisions, "9 listings, 5 decided, 4 to review", [
+    expect_decisions(decisions, "9 listings, 5 decided, 4 to review", [
       result_line("1", area, "decided", [muzaffarpur]),
       result_line("2", area, "flagged", both, [wrong_remark, no_fit]),
       result_line("3", area, "flagged", both, [wrong_remark, no_fit]),
