@@ -23,6 +23,23 @@ test "a file of regions that's missing or wrong stops the run" with scenarios {
   })
 }
 
+test "definitions that disagree stop the run before any output" with scenarios {
+  with_tool(() => {
+    regions = """
+      unit bigha
+      unit katha
+      region Bihar
+        bigha = 20 katha
+        region Patna
+          bigha = 2000 sq m
+          katha = 90 sq m
+      """
+    write_file("regions", regions)
+    expect run_command("resolve --regions regions", input: header + "1,Patna,2 katha,,,\n")
+      == refusal(1, "regions: line 7: in Patna, Bihar, the other definitions give katha = 100 sq m")
+  })
+}
+
 test "a damaged file of listings stops the run before any output" with scenarios {
   with_tool(() => {
     expect run_command(

@@ -2,7 +2,7 @@
 import json
 import server/scenarios { CommandResult, run_command, write_file }
 import /src/main { with_tool }
-import ./harness { header, refusal }
+import ./harness { header, refusal, two_states }
 
 test "an area converts to square meters and back" with scenarios {
   with_tool(() => {
@@ -13,6 +13,14 @@ test "an area converts to square meters and back" with scenarios {
     ) == CommandResult { stdout: "2 bigha 3 katha\tPatna, Bihar, India\n" }
     expect run_command("to-metric --regions regions --location Atlantis '1 katha'")
       == refusal(1, "can't convert the area: the location names no known region")
+  })
+}
+
+test "to-metric adds up an area that looks given twice" with scenarios {
+  with_tool(() => {
+    write_file("regions", two_states)
+    expect run_command("to-metric --regions regions --location Bihar '2 katha, 2722 sq ft'")
+      == CommandResult { stdout: "505.81060128\tPatna, Bihar\n606.14588448\tMuzaffarpur, Bihar\n" }
   })
 }
 

@@ -38,7 +38,9 @@ pub type Printed = (Text, Text, Text)
 pub const patna: Printed = ("252.93", "252.9285264", "Patna, Bihar")
 pub const muzaffarpur: Printed = ("353.26", "353.2638096", "Muzaffarpur, Bihar")
 
-// The values are in order of size.
+// A size in a standard unit that needs no rounding.
+pub fn anywhere(size: Str) -> Printed { (size, size, "anywhere") }
+
 pub fn result_line(
   id: Str,
   wording: Str,
@@ -51,8 +53,10 @@ pub fn result_line(
     line.add("\"square_meters\":{values[0].0},\"exact\":\"{values[0].1}\",")
   }
 
-  if values.last() is some(last) {
-    line.add("\"min_square_meters\":{values[0].0},\"max_square_meters\":{last.0},")
+  by_size =
+    values.map(value => value.0).sorted_by(size => size.to_float() else panic("it's a number"))
+  if by_size.last() is some(greatest) {
+    line.add("\"min_square_meters\":{by_size[0]},\"max_square_meters\":{greatest},")
   }
 
   possible = values.map(((rounded, exact, region)) => {

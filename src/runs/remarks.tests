@@ -280,3 +280,37 @@ test "a decision has to agree with a remark's figure, unless it's ignored" with 
     ])
   })
 }
+
+test "a remark binds a decision on an unreadable area, and ignoring it makes nothing readable"
+    with scenarios {
+  with_tool(() => {
+    decisions = """
+      id,location,area,sides,price,unit_price,size,ignore
+      1,Patna,about 2 katha (3800 sq ft),,,,2 katha,
+      2,Patna,about 2 katha (3800 sq ft),,,,2 katha,remark
+      3,Bihar,about 2 katha (3800 sq ft),,,,2 katha,
+      4,Patna,2 bigha (kacha),,,,,all
+      """
+    area = "about 2 katha (3800 sq ft)"
+    lines = [
+      result_line(
+        "1",
+        area,
+        "flagged",
+        [],
+        ["can't read the area: expected numbers and units, as in 2 acre 300 sq ft", no_fit],
+      ),
+      result_line("2", area, "decided", [patna]),
+      result_line("3", area, "decided", [muzaffarpur]),
+      result_line(
+        "4",
+        "2 bigha (kacha)",
+        "flagged",
+        [],
+        ["can't read the area: {may_be_name}", no_fit],
+      ),
+    ]
+    regions = "{two_states}\nunit kachcha bigha"
+    expect_decisions(decisions, "4 listings, 2 decided, 2 to review", lines, regions)
+  })
+}
