@@ -11,17 +11,13 @@ pub type Decisions { ids: Set<Text>, latest: Map<Listing, Decision> }
 
 pub type Found = undecided | changed | matching(Decision)
 
-spec fn has_both_prices(listing: Listing) -> Bool {
-  is_given(listing.price) and is_given(listing.unit_price)
-}
-
 // A decision on one of these is for the other too.
 spec fn are_alike(one: Listing, other: Listing) -> Bool {
   one.id == other.id
     and one.location == other.location
     and one.area == other.area
     and one.sides == other.sides
-    and if has_both_prices(one) or has_both_prices(other) {
+    and if listings.has_both_prices(one) or listings.has_both_prices(other) {
       one.price == other.price and one.unit_price == other.unit_price
     }
 }

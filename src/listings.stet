@@ -68,3 +68,7 @@ pub fn cell(rows: csv.Reader, column: Str) -> Text { rows.get(column) else "" }
 pub fn column_name(heading: Str) -> Text { heading.trim().lower_ascii().replace(" ", "_") }
 
 pub fn is_given(cell: Str) -> Bool { not unicode.trim(cell).is_empty() }
+
+pub spec fn has_both_prices(listing: Listing) -> Bool {
+  is_given(listing.price) and is_given(listing.unit_price)
+}

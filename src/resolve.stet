@@ -1,15 +1,13 @@
 // Tests the meanings of one listing's area against its location and its figures.
 import ./compound { nests, sum_bottom, sum_top }
 import ./convert
-import ./fraction { Fraction, at_most, same }
-import ./listings { Listing, is_given }
-import ./prices
+import ./figures { Figure, Source }
+import ./fraction { Fraction, same }
+import ./listings { Listing }
 import ./regions { Place, RegionId, Tree, anywhere }
-import ./remarks
-import ./sides
-import ./span { Span, Tolerance }
-import ./units { Amount, Unit, Unreadable }
-import ./verdict { Figure, Meaning, Outcome, Source, agrees, has_support, is_consistent }
+import ./span { Span, Tolerance, is_near_product }
+import ./units { Amount, Unit }
+import ./verdict { Allowance, Meaning, Outcome, agrees, has_support, is_consistent }
 
 // One possible size, and the regions whose definitions give it.
 pub data Value { square_meters: Fraction, regions: List<Text> }
@@ -28,49 +26,25 @@ pub data Resolution {
   meanings: List<Meaning> = [],
 }
 
-// What could be read from a listing. `bought` is the area that its price buys, `remarked` is
-// the one that its remark gives, and `problems` say why a figure is missing.
+// What could be read from a listing. `problems` say why a figure is missing.
 data Facts {
   amounts: List<Amount>,
-  sides: Span? = none,
-  bought: Amount? = none,
-  remarked: Span? = none,
+  figures: List<Figure> = [],
   tolerance: Tolerance,
   problems: List<Text> = [],
 }
 
-// The listing's sides, if it has any that can be read, are within the tolerance of this area.
-pub spec fn sides_allow(listing: Listing, area: Fraction, tolerance: Tolerance) -> Bool {
-  if is_given(listing.sides) and sides.read_area(listing.sides) returns enclosed {
-    enclosed.is_near(area, tolerance)
-  }
-}
-
-// So is what its price buys, at one of the tree's sizes for the unit price's unit.
-pub spec fn price_allows(
+// The listing's figure, if it has one that can be read, is within the tolerance of this area.
+pub spec fn figure_allows(
   tree: Tree,
   listing: Listing,
+  remark: Str,
+  source: Source,
   area: Fraction,
   tolerance: Tolerance,
 ) -> Bool {
-  if is_given(listing.price)
-      and is_given(listing.unit_price)
-      and prices.read_area(tree.vocabulary, listing.price, listing.unit_price) returns bought {
-    may_buy(tree, bought, area, tolerance)
-  }
-}
-
-// So is the remark, if it's a figure.
-pub spec fn remark_allows(tree: Tree, remark: Str, area: Fraction, tolerance: Tolerance) -> Bool {
-  if remarks.read(tree.vocabulary, remark) returns :figure(remarked) {
-    remarked.is_near(area, tolerance)
-  }
-}
-
-spec fn may_buy(tree: Tree, bought: Amount, area: Fraction, tolerance: Tolerance) -> Bool {
-  any region: RegionId {
-    tree.known_size(region, bought.unit) is some(size)
-      and is_near_product(area, bought.count, size, tolerance)
+  if figures.stated(tree.vocabulary, listing, remark, source) is some(extent) {
+    extent.may_be(tree, area, tolerance)
   }
 }
 
@@ -81,14 +55,12 @@ pub fn resolve(tree: Tree, listing: Listing, tolerance: Tolerance) -> Resolution
 
   // Each meaning carries the listing's own figures.
   claim every meaning in result.meanings {
-    every area: Fraction {
-      (if meaning.source_allows(:sides, area) { sides_allow(listing, area, tolerance) })
-        and (if meaning.source_allows(:price, area) {
-          price_allows(tree, listing, area, tolerance)
-        })
-        and if meaning.source_allows(:remark, area) {
-          remark_allows(tree, own_remark, area, tolerance)
+    every source: Source {
+      every area: Fraction {
+        if meaning.source_allows(source, area) {
+          figure_allows(tree, listing, own_remark, source, area, tolerance)
         }
+      }
     }
   }
 
@@ -125,9 +97,9 @@ pub fn resolved_value(tree: Tree, listing: Listing, remark: Str, tolerance: Tole
   }
 
   claim if result is some(value) {
-    sides_allow(listing, value.square_meters, tolerance)
-      and price_allows(tree, listing, value.square_meters, tolerance)
-      and remark_allows(tree, remark, value.square_meters, tolerance)
+    every source: Source {
+      figure_allows(tree, listing, remark, source, value.square_meters, tolerance)
+    }
   }
 
   facts = read_facts(tree, listing, remark, tolerance) catch _ { return none }
@@ -144,12 +116,10 @@ fn Facts.resolved_value_at(self, tree: Tree, place: Place) -> Value? {
   }
 
   claim if result is some(value) {
-    (@sides is none or @sides_agree(value.square_meters))
-      and (@remarked is none or @remark_agrees(value.square_meters))
-      and if @bought is some(bought) { may_buy(tree, bought, value.square_meters, @tolerance) }
+    every figure in @figures { figure.extent.may_be(tree, value.square_meters, @tolerance) }
   }
 
-  local_ids = tree.most_local(place, @units(), @bought?.unit)
+  local_ids = tree.most_local(place, @units(), @price_unit())
   once = @meanings_without_repeat(tree, local_ids, is_local: true)
   decided = verdict.decide(@meanings_in(tree, local_ids, is_local: true), [], once, [])
   :resolved(square_meters) = decided.outcome else return none
@@ -157,7 +127,7 @@ fn Facts.resolved_value_at(self, tree: Tree, place: Place) -> Value? {
 }
 
 fn Facts.resolve_at(self, tree: Tree, place: Place) -> Resolution {
-  spec local_regions = tree.most_local(place, @units(), @bought?.unit)
+  spec local_regions = tree.most_local(place, @units(), @price_unit())
   spec given_once = @meanings_without_repeat(tree, local_regions, true)
   spec is_flagged = result.outcome is :flagged
 
@@ -203,9 +173,9 @@ fn Facts.resolve_at(self, tree: Tree, place: Place) -> Resolution {
 
   // No plot is published with a size that its sides, its price or its remark contradict.
   claim if result.outcome is :resolved(area) {
-    (@sides is none or @sides_agree(area))
-      and (@remarked is none or @remark_agrees(area))
-      and (@bought is none or any id in local_regions { @price_agrees(area, tree, id, true) })
+    any id in local_regions {
+      every figure in @figures { @agrees_in(tree, id, true, figure, area) }
+    }
   }
 
   // No possible value is dropped, whether it's a local one or from anywhere else in the tree.
@@ -263,7 +233,7 @@ fn Facts.resolve_at(self, tree: Tree, place: Place) -> Resolution {
       }
   }
 
-  local_ids = tree.most_local(place, @units(), @bought?.unit)
+  local_ids = tree.most_local(place, @units(), @price_unit())
   local = @meanings_in(tree, local_ids, is_local: true)
   once = @meanings_without_repeat(tree, local_ids, is_local: true)
 
@@ -306,7 +276,7 @@ fn Facts.why_flagged(self, place: Place, local: [Meaning], once: [Meaning]) -> T
 }
 
 fn Facts.suggestion(self, tree: Tree, possible: [Meaning]) -> Value? {
-  if @sides is none and @bought is none and @remarked is none { return none }
+  if @figures.is_empty() { return none }
   [only] = @values_of(tree, possible.filter(meaning => meaning.fits())) else return none
   only
 }
@@ -321,60 +291,51 @@ fn read_facts(tree: Tree, listing: Listing, remark: Str, tolerance: Tolerance) -
   }
 
   // A figure that's given is either used or reported.
-  claim if succeeds and is_given(listing.sides) {
-    if sides.read_area(listing.sides) returns enclosed {
-      result.sides == some(enclosed)
-    } else {
-      result.sides is none and not result.problems.is_empty()
-    }
-  }
-
-  claim if succeeds and is_given(listing.price) and is_given(listing.unit_price) {
-    if prices.read_area(tree.vocabulary, listing.price, listing.unit_price) returns bought {
-      result.bought == some(bought)
-    } else {
-      result.bought is none and not result.problems.is_empty()
-    }
-  }
-
   claim if succeeds {
-    match remarks.read(tree.vocabulary, remark) {
-      :figure(remarked) => result.remarked == some(remarked)
-      :unusable => result.remarked is none and not result.problems.is_empty()
-      :passed_over => result.remarked is none
+    every source: Source {
+      if figures.stated(tree.vocabulary, listing, remark, source) is not none {
+        any figure in result.figures { figure.source == source }
+      } else if figures.is_offered(tree.vocabulary, listing, remark, source) {
+        not result.problems.is_empty()
+      }
     }
   }
 
-  // No figure is made up.
-  claim if succeeds and result.sides is not none { is_given(listing.sides) }
-  claim if succeeds and result.bought is not none {
-    is_given(listing.price) and is_given(listing.unit_price)
+  // No figure is changed or made up.
+  claim if succeeds {
+    every figure in result.figures {
+      identical(
+        figures.stated(tree.vocabulary, listing, remark, figure.source),
+        some(figure.extent),
+      )
+    }
   }
 
   var facts = Facts { amounts: tree.vocabulary.read_listed_area(listing.area), tolerance }
-  if is_given(listing.sides) {
-    {
-      facts.sides = sides.read_area(listing.sides)
-    } catch problem {
-      facts.problems.push("can't use the sides: {problem.reason}")
+  for source in Source.all {
+    match figures.read(tree.vocabulary, listing, remark, source) {
+      :usable(extent) => facts.figures.push(Figure { source, extent })
+      :unusable(problem) => facts.problems.push(problem)
+      :absent => {}
     }
-  }
-
-  if is_given(listing.price) and is_given(listing.unit_price) {
-    {
-      facts.bought = prices.read_area(tree.vocabulary, listing.price, listing.unit_price)
-    } catch problem {
-      facts.problems.push("can't use the prices: {problem.reason}")
-    }
-  }
-
-  match remarks.read(tree.vocabulary, remark) {
-    :figure(remarked) => facts.remarked = remarked
-    :unusable => facts.problems.push("can't use the remark")
-    :passed_over => {}
   }
 
   facts
+}
+
+// Only a price gives its area as an amount.
+fn Facts.price_unit(self) -> Unit? {
+  claim if result is some(unit) {
+    any figure in @figures { figure.extent is :amount(bought) and bought.unit == unit }
+  } else {
+    every figure in @figures { figure.extent is not :amount(_) }
+  }
+
+  for figure in @figures {
+    if figure.extent is :amount(bought) { return bought.unit }
+  }
+
+  none
 }
 
 fn Facts.units(self) -> List<Unit> {
@@ -447,33 +408,29 @@ fn Facts.meanings_without_repeat(
 // The meaning allows no area that one of the listing's figures rules out.
 spec fn Facts.has_figures_in(self, tree: Tree, meaning: Meaning) -> Bool {
   opaque
-  every area: Fraction {
-    (if @sides is some(enclosed) and meaning.source_allows(:sides, area) {
-      enclosed.is_near(area, @tolerance)
-    })
-      and (if @remarked is some(remarked) and meaning.source_allows(:remark, area) {
-        remarked.is_near(area, @tolerance)
-      })
-      and if @bought is some(bought) and meaning.source_allows(:price, area) {
-        may_buy(tree, bought, area, @tolerance)
-      }
+  every figure in @figures {
+    every area: Fraction {
+      if meaning.source_allows(figure.source, area) { figure.extent.may_be(tree, area, @tolerance) }
+    }
   }
 }
 
-spec fn Facts.sides_agree(self, area: Fraction) -> Bool {
-  @sides is some(enclosed) and enclosed.is_near(area, @tolerance)
-}
-
-spec fn Facts.remark_agrees(self, area: Fraction) -> Bool {
-  @remarked is some(remarked) and remarked.is_near(area, @tolerance)
-}
-
-spec fn Facts.price_agrees(self, area: Fraction, tree: Tree, id: RegionId, is_local: Bool) -> Bool {
-  bought = @bought else return false
-  any region: RegionId {
-    @may_size_price(tree, region, bought.unit, id, is_local)
-      and tree.known_size(region, bought.unit) is some(size)
-      and is_near_product(area, bought.count, size, @tolerance)
+// The area is within the tolerance of the figure, as that's measured in this region.
+spec fn Facts.agrees_in(
+  self,
+  tree: Tree,
+  id: RegionId,
+  is_local: Bool,
+  figure: Figure,
+  area: Fraction,
+) -> Bool {
+  match figure.extent {
+    :square_meters(given) => given.is_near(area, @tolerance)
+    :amount(given) => any region: RegionId {
+      @may_size_price(tree, region, given.unit, id, is_local)
+        and tree.known_size(region, given.unit) is some(size)
+        and is_near_product(area, given.count, size, @tolerance)
+    }
   }
 }
 
@@ -495,19 +452,6 @@ spec fn Facts.may_size_price(
     and tree.sizes_agree(region, id, @units())
 }
 
-// The area is within `tolerance` percent of `count` times `size`.
-spec fn is_near_product(
-  area: Fraction,
-  count: Fraction,
-  size: Fraction,
-  tolerance: Tolerance,
-) -> Bool {
-  opaque
-  given = area.top() * (count.bottom() * size.bottom())
-  bought = count.top() * size.top() * area.bottom()
-  max(given - bought, bought - given) * 10_000 <= tolerance.units * bought
-}
-
 fn Facts.meaning_in(self, tree: Tree, id: RegionId, is_local: Bool) -> Meaning {
   // The area is the sum of its parts, in this region's sizes.
   claim result.region == id
@@ -520,32 +464,18 @@ fn Facts.meaning_in(self, tree: Tree, id: RegionId, is_local: Bool) -> Meaning {
   // Every figure that was read is tested, at the listing's tolerance, and nothing else is.
   claim is_consistent(result)
     == (result.is_nested
-      and (@sides is none or @sides_agree(result.square_meters))
-      and (@remarked is none or @remark_agrees(result.square_meters))
-      and (@bought is none or @price_agrees(result.square_meters, tree, id, is_local)))
+      and every figure in @figures { @agrees_in(tree, id, is_local, figure, result.square_meters) })
   claim @has_figures_in(tree, result)
   claim has_support(result)
     == (is_consistent(result)
-      or @sides_agree(result.square_meters)
-      or @remark_agrees(result.square_meters)
-      or @price_agrees(result.square_meters, tree, id, is_local))
-
-  var figures = List<Figure>()
-  if @sides is some(enclosed) {
-    figures.push(Figure { source: :sides, allowed: [enclosed.widened(@tolerance)] })
-  }
-
-  if @price_figure(tree, id, is_local) is some(figure) { figures.push(figure) }
-  if @remarked is some(remarked) {
-    figures.push(Figure { source: :remark, allowed: [remarked.widened(@tolerance)] })
-  }
+      or any figure in @figures { @agrees_in(tree, id, is_local, figure, result.square_meters) })
 
   parts = convert.parts_in(tree, id, @amounts)
   Meaning {
     region: id,
     square_meters: compound.total(parts),
     is_nested: compound.is_nested(parts),
-    figures,
+    allowances: @figures.map(figure => @allowance_in(tree, id, is_local, figure)),
   }
 }
 
@@ -565,46 +495,36 @@ fn Facts.with_first_parts(self, count: Int) -> Facts {
   Facts { ..self, amounts: @amounts[..count] }
 }
 
-fn Facts.price_figure(self, tree: Tree, id: RegionId, is_local: Bool) -> Figure? {
-  claim (result is none) == (@bought is none)
-  claim if result is some(figure) {
-    figure.source is :price and every area: Fraction {
-      agrees(figure, area) == @price_agrees(area, tree, id, is_local)
-    }
+fn Facts.allowance_in(self, tree: Tree, id: RegionId, is_local: Bool, figure: Figure) -> Allowance {
+  claim result.source == figure.source
+  claim every area: Fraction {
+    agrees(result, area) == @agrees_in(tree, id, is_local, figure, area)
   }
 
-  bought = try @bought
-  sized_in: List<RegionId> = if tree.has_sizes(id, [bought.unit]) {
-    [id]
-  } else if is_local {
-    area_units = @units()
-    tree.defining_within(id, [bought.unit])
-      .filter(inner => tree.have_same_sizes(inner, id, area_units))
-  } else {
-    []
+  spans: List<Span> = match figure.extent {
+    :square_meters(given) => [given.widened(@tolerance)]
+    :amount(given) => @sizing_price(tree, given.unit, id, is_local)
+      .map(region => span.near_product(given.count, tree.size(region, given.unit), @tolerance))
   }
 
-  prove every region: RegionId {
-    sized_in.has(region) == @may_size_price(tree, region, bought.unit, id, is_local)
-  }
-
-  allowed =
-    sized_in.map(region => near_product(bought.count, tree.size(region, bought.unit), @tolerance))
-
-  prove every area: Fraction {
-    if @price_agrees(area, tree, id, is_local) { agrees(Figure { source: :price, allowed }, area) }
-  }
-
-  Figure { source: :price, allowed }
+  Allowance { source: figure.source, spans }
 }
 
-fn near_product(count: Fraction, size: Fraction, tolerance: Tolerance) -> Span {
-  claim every area: Fraction {
-    (at_most(result.low, area) and at_most(area, result.high))
-      == is_near_product(area, count, size, tolerance)
+fn Facts.sizing_price(
+  self,
+  tree: Tree,
+  unit: Unit,
+  id: RegionId,
+  is_local: Bool,
+) -> List<RegionId> {
+  claim every region: RegionId {
+    result.has(region) == @may_size_price(tree, region, unit, id, is_local)
   }
 
-  span.exactly(count.times(size)).widened(tolerance)
+  if tree.has_sizes(id, [unit]) { return [id] }
+  if not is_local { return [] }
+  area_units = @units()
+  tree.defining_within(id, [unit]).filter(inner => tree.have_same_sizes(inner, id, area_units))
 }
 
 // Merges the meanings that come to the same size.
@@ -625,9 +545,7 @@ fn Facts.values_of(self, tree: Tree, meanings: [Meaning]) -> List<Value> {
     }
 
     var used = @units()
-    if @bought is some(bought) and tree.has_sizes(meaning.region, [bought.unit]) {
-      used.push(bought.unit)
-    }
+    if @price_unit() is some(unit) and tree.has_sizes(meaning.region, [unit]) { used.push(unit) }
 
     by_size.get_or_insert(meaning.square_meters.reduced(), Set())
       .add(tree.origin(meaning.region, used))
@@ -646,18 +564,8 @@ fn Facts.contradiction(self, local: [Meaning]) -> Text {
     reasons.push("the later parts of the area make up a whole unit of an earlier part")
   }
 
-  if @sides is some(enclosed) and rules_out_all(:sides, local) {
-    reasons.push("the sides give {enclosed.describe()} sq m")
-  }
-
-  if @bought is some(bought) and rules_out_all(:price, local) {
-    is_sized = local.any(meaning => meaning.figures.all(figure => not figure.allowed.is_empty()))
-    doubt = if is_sized { "" } else { ", which isn't defined there" }
-    reasons.push("the price buys {bought.count.rounded(2)} {bought.unit.label()}{doubt}")
-  }
-
-  if @remarked is some(remarked) and rules_out_all(:remark, local) {
-    reasons.push("the remark gives {remarked.describe()} sq m")
+  for figure in @figures {
+    if rules_out_all(figure.source, local) { reasons.push(describe(figure, local)) }
   }
 
   if reasons.is_empty() { reasons.push("no one size fits all of the figures") }
@@ -667,9 +575,27 @@ fn Facts.contradiction(self, local: [Meaning]) -> Text {
 }
 
 fn rules_out_all(source: Source, meanings: [Meaning]) -> Bool {
-  meanings.all(meaning => {
-    meaning.figures.any(
-      figure => figure.source == source and not figure.allows(meaning.square_meters)
-    )
-  })
+  meanings.all(meaning => not allowance_from(source, meaning).allows(meaning.square_meters))
+}
+
+fn allowance_from(source: Source, meaning: Meaning) -> read Allowance {
+  meaning.allowances.first_where(allowance => allowance.source == source)
+    else panic("a meaning has an allowance for each figure")
+}
+
+table opening(source: Source) -> Str {
+  :sides  => "the sides give"
+  :price  => "the price buys"
+  :remark => "the remark gives"
+}
+
+fn describe(figure: Figure, local: [Meaning]) -> Text {
+  match figure.extent {
+    :square_meters(given) => "{opening(figure.source)} {given.describe()} sq m"
+    :amount(given) => {
+      is_sized = local.any(meaning => not allowance_from(figure.source, meaning).spans.is_empty())
+      doubt = if is_sized { "" } else { ", which isn't defined there" }
+      "{opening(figure.source)} {given.count.rounded(2)} {given.unit.label()}{doubt}"
+    }
+  }
 }

@@ -1,12 +1,12 @@
 // Gives a listing the size that the staff decided on, or says why their decision doesn't work.
 import unicode
 import ./decisions { Decision, Decisions }
+import ./figures { Source }
 import ./fraction { Fraction, same }
 import ./listings { Listing, is_given }
 import ./regions { Tree }
-import ./resolve { Resolution, Value, price_allows, remark_allows, sides_allow }
+import ./resolve { Resolution, Value, figure_allows }
 import ./span { Tolerance }
-import ./verdict { Source }
 import ./wording
 
 // The figures that the staff found wrong.
@@ -58,9 +58,9 @@ pub fn settle(
   claim if result.outcome is :decided(area) {
     found is :matching(decision)
       and read_ignored(decision.ignore) is some(ignored)
-      and (ignored.has_sides or sides_allow(listing, area, tolerance))
-      and (ignored.has_price or price_allows(tree, listing, area, tolerance))
-      and (ignored.has_remark or remark_allows(tree, remark, area, tolerance))
+      and (ignored.has_sides or figure_allows(tree, listing, remark, :sides, area, tolerance))
+      and (ignored.has_price or figure_allows(tree, listing, remark, :price, area, tolerance))
+      and (ignored.has_remark or figure_allows(tree, listing, remark, :remark, area, tolerance))
   }
 
   // That's then its only value, and it has no problem to put it in the queue.
@@ -114,7 +114,9 @@ fn by_number(usual: Resolution, number: Fraction, ignored: Ignored) -> Value {
   area = picked.square_meters
   is_agreed = usual.meanings.any(meaning => {
     meaning.square_meters.equals(area)
-      and meaning.figures.all(figure => ignored.has(figure.source) or figure.allows(area))
+      and meaning.allowances.all(
+        allowance => ignored.has(allowance.source) or allowance.allows(area)
+      )
   })
 
   if not is_agreed { fail Refusal.no_fit }

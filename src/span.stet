@@ -53,6 +53,28 @@ pub fn Span.widened(self, tolerance: Tolerance) -> Span {
   }
 }
 
+// The area is within `tolerance` percent of `count` times `size`.
+pub spec fn is_near_product(
+  area: Fraction,
+  count: Fraction,
+  size: Fraction,
+  tolerance: Tolerance,
+) -> Bool {
+  opaque
+  given = area.top() * (count.bottom() * size.bottom())
+  bought = count.top() * size.top() * area.bottom()
+  max(given - bought, bought - given) * 10_000 <= tolerance.units * bought
+}
+
+pub fn near_product(count: Fraction, size: Fraction, tolerance: Tolerance) -> Span {
+  claim every area: Fraction {
+    (at_most(result.low, area) and at_most(area, result.high))
+      == is_near_product(area, count, size, tolerance)
+  }
+
+  exactly(count.times(size)).widened(tolerance)
+}
+
 pub fn Span.describe(self) -> Text {
   (low, high) = (@low.rounded(2), @high.rounded(2))
   if low == high { low } else if @low.is_zero() { "at most {high}" } else { "{low} to {high}" }

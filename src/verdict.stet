@@ -1,20 +1,19 @@
 // Decides among the possible meanings of a listing's area.
+import ./figures { Source }
 import ./fraction { Fraction, at_most, same }
 import ./regions { RegionId }
 import ./span { Span }
 
-pub type Source = sides | price | remark
-
-// What one of a listing's own figures says of its area. It has several spans if it's a price for a
-// unit whose own size is in doubt, and none if that unit has no size.
-pub data Figure { source: Source, allowed: List<Span> }
+// The areas that one of a listing's figures allows in a region. There are several spans if it's a
+// price for a unit whose own size is in doubt, and none if that unit has no size.
+pub data Allowance { source: Source, spans: List<Span> }
 
 // The listing as it reads by the definitions of one region.
 pub data Meaning {
   region: RegionId,
   square_meters: Fraction,
   is_nested: Bool,
-  figures: List<Figure>,
+  allowances: List<Allowance>,
 }
 
 pub type Outcome =
@@ -34,42 +33,44 @@ pub fn Outcome.status(self) -> Text {
 
 pub data Verdict { outcome: Outcome, possible: List<Meaning> }
 
-pub spec fn agrees(figure: Figure, area: Fraction) -> Bool {
-  any allowed in figure.allowed { at_most(allowed.low, area) and at_most(area, allowed.high) }
+pub spec fn agrees(allowance: Allowance, area: Fraction) -> Bool {
+  any allowed in allowance.spans { at_most(allowed.low, area) and at_most(area, allowed.high) }
 }
 
 pub spec fn is_consistent(meaning: Meaning) -> Bool {
-  meaning.is_nested and every figure in meaning.figures { agrees(figure, meaning.square_meters) }
+  meaning.is_nested
+    and every allowance in meaning.allowances { agrees(allowance, meaning.square_meters) }
 }
 
 // The listing's sides, its price or its remark allows this area in the meaning's region.
 pub spec fn Meaning.source_allows(self, source: Source, area: Fraction) -> Bool {
-  every figure in @figures {
-    if figure.source == source { agrees(figure, area) }
+  every allowance in @allowances {
+    if allowance.source == source { agrees(allowance, area) }
   }
 }
 
 pub spec fn has_support(meaning: Meaning) -> Bool {
-  is_consistent(meaning) or any figure in meaning.figures { agrees(figure, meaning.square_meters) }
+  is_consistent(meaning)
+    or any allowance in meaning.allowances { agrees(allowance, meaning.square_meters) }
 }
 
-pub fn Figure.allows(self, area: Fraction) -> Bool {
+pub fn Allowance.allows(self, area: Fraction) -> Bool {
   claim result == agrees(self, area)
 
-  @allowed.any(allowed => allowed.includes(area))
+  @spans.any(allowed => allowed.includes(area))
 }
 
 // Returns true if nothing in the listing contradicts this meaning.
 pub fn Meaning.fits(self) -> Bool {
   claim result == is_consistent(self)
 
-  @is_nested and @figures.all(figure => figure.allows(@square_meters))
+  @is_nested and @allowances.all(allowance => allowance.allows(@square_meters))
 }
 
 fn Meaning.is_supported(self) -> Bool {
   claim result == has_support(self)
 
-  @fits() or @figures.any(figure => figure.allows(@square_meters))
+  @fits() or @allowances.any(allowance => allowance.allows(@square_meters))
 }
 
 pub fn must_flag(local: [Meaning], once: [Meaning]) -> Bool {

@@ -4,9 +4,9 @@ fn meaning(square_meters: u64, figures: [u64]) -> Meaning {
     region: 1,
     square_meters: fraction.whole(square_meters),
     is_nested: true,
-    figures: figures.map(area => Figure {
+    allowances: figures.map(area => Allowance {
       source: :sides,
-      allowed: [span.exactly(fraction.whole(area))],
+      spans: [span.exactly(fraction.whole(area))],
     }),
   }
 }
