@@ -6,7 +6,7 @@ import ./fraction { Fraction, same }
 import ./listings { Listing }
 import ./regions { Place, RegionId, Tree, anywhere }
 import ./span { Span, Tolerance, is_near_product }
-import ./units { Amount, Unit }
+import ./units { Amount, ListedArea, Unit, Vocabulary }
 import ./verdict { Allowance, Meaning, Outcome, agrees, has_support, is_consistent }
 
 // One possible size, and the regions whose definitions give it.
@@ -27,7 +27,7 @@ pub data Resolution {
 }
 
 // What could be read from a listing. `problems` say why a figure is missing.
-data Facts {
+pub data Facts {
   amounts: List<Amount>,
   figures: List<Figure> = [],
   tolerance: Tolerance,
@@ -49,7 +49,7 @@ pub spec fn figure_allows(
 }
 
 pub fn resolve(tree: Tree, listing: Listing, tolerance: Tolerance) -> Resolution {
-  spec own_remark = tree.vocabulary.remark_of(listing.area)
+  spec listed = tree.vocabulary.read_listed_area(listing.area)
 
   claim result.outcome is not :decided(_)
 
@@ -58,7 +58,7 @@ pub fn resolve(tree: Tree, listing: Listing, tolerance: Tolerance) -> Resolution
     every source: Source {
       every area: Fraction {
         if meaning.source_allows(source, area) {
-          figure_allows(tree, listing, own_remark, source, area, tolerance)
+          figure_allows(tree, listing, listed.remark, source, area, tolerance)
         }
       }
     }
@@ -66,14 +66,14 @@ pub fn resolve(tree: Tree, listing: Listing, tolerance: Tolerance) -> Resolution
 
   // A flagged listing always has a reason, which is what puts it in the queue.
   claim if result.outcome is :flagged { not result.problems.is_empty() }
-  claim if read_facts(tree, listing, own_remark, tolerance) returns facts {
+  claim if read_facts(tree.vocabulary, listing, listed, Source.all, tolerance) returns facts {
     result == facts.resolve_at(tree, tree.locate(listing.location))
   } else {
     result.outcome is :flagged and result.values.is_empty()
   }
 
-  remark = tree.vocabulary.remark_of(listing.area)
-  facts = read_facts(tree, listing, remark, tolerance) catch problem {
+  area = tree.vocabulary.read_listed_area(listing.area)
+  facts = read_facts(tree.vocabulary, listing, area, Source.all, tolerance) catch problem {
     problems: List<Text> = ["can't read the area: {problem.reason}"]
     return Resolution { outcome: :flagged, values: [], problems }
   }
@@ -81,32 +81,9 @@ pub fn resolve(tree: Tree, listing: Listing, tolerance: Tolerance) -> Resolution
   facts.resolve_at(tree, tree.locate(listing.location))
 }
 
-// The listing's value if it comes out resolved, with this remark's figure in place of its own.
-// Unlike `resolve`, this never searches the whole tree for the values of one that's flagged.
-pub fn resolved_value(tree: Tree, listing: Listing, remark: Str, tolerance: Tolerance) -> Value? {
-  claim if read_facts(tree, listing, remark, tolerance) returns facts {
-    if facts.resolve_at(tree, tree.locate(listing.location)) returns full {
-      if full.outcome is :resolved(area) {
-        result is some(value) and same(value.square_meters, area)
-      } else {
-        result is none
-      }
-    }
-  } else {
-    result is none
-  }
-
-  claim if result is some(value) {
-    every source: Source {
-      figure_allows(tree, listing, remark, source, value.square_meters, tolerance)
-    }
-  }
-
-  facts = read_facts(tree, listing, remark, tolerance) catch _ { return none }
-  facts.resolved_value_at(tree, tree.locate(listing.location))
-}
-
-fn Facts.resolved_value_at(self, tree: Tree, place: Place) -> Value? {
+// The listing's value if it comes out resolved. Unlike `resolve_at`, this never searches the whole
+// tree for the values of one that's flagged.
+pub fn Facts.resolved_value_at(self, tree: Tree, place: Place) -> Value? {
   claim if @resolve_at(tree, place) returns full {
     if full.outcome is :resolved(area) {
       result is some(value) and same(value.square_meters, area)
@@ -281,10 +258,16 @@ fn Facts.suggestion(self, tree: Tree, possible: [Meaning]) -> Value? {
   only
 }
 
-// Fails if the area can't be read. A figure that can't be read is a problem, but contradicts
-// nothing.
-fn read_facts(tree: Tree, listing: Listing, remark: Str, tolerance: Tolerance) -> Facts {
-  claim if tree.vocabulary.read_listed_area(listing.area) returns amounts {
+// Reads only the figures from `sources`. Fails if the area can't be read. A figure that can't be
+// read is a problem, but contradicts nothing.
+pub fn read_facts(
+  vocabulary: Vocabulary,
+  listing: Listing,
+  area: ListedArea,
+  sources: [Source],
+  tolerance: Tolerance,
+) -> Facts {
+  claim if area.reading is :amounts(amounts) {
     succeeds and result.amounts == amounts and result.tolerance == tolerance
   } else {
     fails
@@ -292,10 +275,10 @@ fn read_facts(tree: Tree, listing: Listing, remark: Str, tolerance: Tolerance) -
 
   // A figure that's given is either used or reported.
   claim if succeeds {
-    every source: Source {
-      if figures.stated(tree.vocabulary, listing, remark, source) is not none {
+    every source in sources {
+      if figures.stated(vocabulary, listing, area.remark, source) is not none {
         any figure in result.figures { figure.source == source }
-      } else if figures.is_offered(tree.vocabulary, listing, remark, source) {
+      } else if figures.is_offered(vocabulary, listing, area.remark, source) {
         not result.problems.is_empty()
       }
     }
@@ -304,16 +287,14 @@ fn read_facts(tree: Tree, listing: Listing, remark: Str, tolerance: Tolerance) -
   // No figure is changed or made up.
   claim if succeeds {
     every figure in result.figures {
-      identical(
-        figures.stated(tree.vocabulary, listing, remark, figure.source),
-        some(figure.extent),
-      )
+      extent = figures.stated(vocabulary, listing, area.remark, figure.source)
+      sources.has(figure.source) and identical(extent, some(figure.extent))
     }
   }
 
-  var facts = Facts { amounts: tree.vocabulary.read_listed_area(listing.area), tolerance }
-  for source in Source.all {
-    match figures.read(tree.vocabulary, listing, remark, source) {
+  var facts = Facts { amounts: area.amounts(), tolerance }
+  for source in sources {
+    match figures.read(vocabulary, listing, area.remark, source) {
       :usable(extent) => facts.figures.push(Figure { source, extent })
       :unusable(problem) => facts.problems.push(problem)
       :absent => {}

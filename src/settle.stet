@@ -42,7 +42,7 @@ pub fn settle(
 ) -> Resolution {
   spec usual = resolve.resolve(tree, listing, tolerance)
   spec found = decisions.find(listing)
-  spec remark = tree.vocabulary.remark_of(listing.area)
+  spec remark = tree.vocabulary.read_listed_area(listing.area).remark
 
   // A listing whose id has no decision gets just its usual result.
   claim if found is :undecided { result == usual }
@@ -132,16 +132,27 @@ fn by_area(
   ignored: Ignored,
   tolerance: Tolerance,
 ) -> Value {
-  var corrected = listing
-  if is_given(area) {
-    _ = tree.vocabulary.read_area(area) catch _ { fail Refusal.unreadable }
-    corrected.area = area
+  spec remark = tree.vocabulary.read_listed_area(listing.area).remark
+
+  claim if succeeds {
+    every source: Source {
+      ignored.has(source)
+        or figure_allows(tree, listing, remark, source, result.square_meters, tolerance)
+    }
   }
 
-  if ignored.has(:sides) { corrected.sides = "" }
-  if ignored.has(:price) { corrected.price = "" }
-  remark = if ignored.has(:remark) { "" } else { tree.vocabulary.remark_of(listing.area) }
-  resolve.resolved_value(tree, corrected, remark, tolerance) else fail Refusal.no_fit
+  var corrected = tree.vocabulary.read_listed_area(listing.area)
+  if is_given(area) {
+    amounts = tree.vocabulary.read_area(area) catch _ { fail Refusal.unreadable }
+    corrected.reading = :amounts(amounts)
+  }
+
+  trusted = Source.all.filter(source => not ignored.has(source))
+  facts = resolve.read_facts(tree.vocabulary, listing, corrected, trusted, tolerance) catch _ {
+    fail Refusal.no_fit
+  }
+
+  facts.resolved_value_at(tree, tree.locate(listing.location)) else fail Refusal.no_fit
 }
 
 fn decided(value: Value) -> Resolution {

@@ -30,6 +30,19 @@ pub data Amount { count: Fraction, unit: Unit }
 // Why some wording can't be used, in words for the staff.
 pub data Unreadable { reason: Text }
 
+pub type AreaReading = amounts(List<Amount>) | unreadable(reason: Text)
+
+// A listing's area, and the words of its remark, which are "" if it has none. The remark is kept
+// even if the rest can't be read, since the staff's decision still has to agree with it.
+pub data ListedArea { reading: AreaReading, remark: Text = "" }
+
+pub fn ListedArea.amounts(self) -> List<Amount> {
+  match @reading {
+    :amounts(amounts) => amounts
+    :unreadable(reason) => fail Unreadable { reason }
+  }
+}
+
 pub type Vocabulary {
   by_key: Map<Text, Unit>,
   longest_name: Size = 0,
@@ -130,9 +143,9 @@ pub fn Vocabulary.read_area(
 
 // A listing's area may end with a remark in brackets. But so may a unit's name, as in
 // "bigha (kachcha)", so the whole text is tried first.
-pub fn Vocabulary.read_listed_area(self, text: Str) -> List<Amount> {
+pub fn Vocabulary.read_listed_area(self, text: Str) -> ListedArea {
   // An area that can be read whole is never cut short.
-  claim if @read_area(text) returns whole { succeeds and result == whole }
+  claim if @read_area(text) returns whole { result.reading == :amounts(whole) }
 
   // Any other is read only from what's before its remark, so the remark can't add to its size.
   // Nor is it read if the remark could change its last unit.
@@ -140,35 +153,38 @@ pub fn Vocabulary.read_listed_area(self, text: Str) -> List<Amount> {
     if wording.cut_remark(text) is some((before, _))
         and @read_area(before) returns amounts
         and not @ends_in_part_of_name(amounts) {
-      succeeds and result == amounts
+      result.reading == :amounts(amounts)
     } else {
-      fails
+      result.reading is :unreadable(_)
     }
   }
 
-  @read_area(text) catch problem {
-    (before, _) = wording.cut_remark(text) else fail problem
-    amounts = @read_area(before)
-    if @ends_in_part_of_name(amounts) {
-      fail Unreadable { reason: "the remark may be part of a unit's name" }
-    }
-
-    amounts
+  claim if wording.cut_remark(text) is some((_, remark)) and not (@read_area(text) returns _) {
+    result.remark == remark
+  } else {
+    result.remark == ""
   }
+
+  reading = @reading_of(text)
+  if reading is :unreadable(_) and wording.cut_remark(text) is some((before, remark)) {
+    return ListedArea { reading: @reading_before_remark(before), remark }
+  }
+
+  ListedArea { reading }
 }
 
-// The words of a listed area's remark, or "" if it has none. The rest needn't be readable, since
-// the staff's decision on such an area still has to agree with its remark.
-pub fn Vocabulary.remark_of(self, text: Str) -> Text {
-  claim if wording.cut_remark(text) is some((_, remark)) and not (@read_area(text) returns _) {
-    result == remark
-  } else {
-    result == ""
+fn Vocabulary.reading_of(self, text: Str) -> AreaReading {
+  amounts = @read_area(text) catch problem { return :unreadable(problem.reason) }
+  :amounts(amounts)
+}
+
+fn Vocabulary.reading_before_remark(self, text: Str) -> AreaReading {
+  reading = @reading_of(text)
+  if reading is :amounts(amounts) and @ends_in_part_of_name(amounts) {
+    return :unreadable("the remark may be part of a unit's name")
   }
 
-  (_, words) = wording.cut_remark(text) else return ""
-  _ = @read_area(text) catch _ { return words }
-  ""
+  reading
 }
 
 // Case, spaces and dots don't matter, so "Sq. Ft." is "sqft".
