@@ -7,7 +7,9 @@ import ./listings { Listing }
 import ./regions { Place, RegionId, Tree, anywhere }
 import ./span { Span, Tolerance, is_near_product }
 import ./units { Amount, ListedArea, Unit, Vocabulary }
-import ./verdict { Allowance, Meaning, Outcome, agrees, has_support, is_consistent }
+import ./verdict {
+  Allowance, Meaning, Outcome, Verdict, agrees, has_support, is_consistent, is_possible,
+}
 
 // One possible size, and the regions whose definitions give it.
 pub data Value { square_meters: Fraction, regions: List<Text> }
@@ -96,160 +98,84 @@ pub fn Facts.resolved_value_at(self, tree: Tree, place: Place) -> Value? {
     every figure in @figures { figure.extent.may_be(tree, value.square_meters, @tolerance) }
   }
 
-  local_ids = tree.most_local(place, @units(), @price_unit())
-  once = @meanings_without_repeat(tree, local_ids, is_local: true)
-  decided = verdict.decide(@meanings_in(tree, local_ids, is_local: true), [], once, [])
-  :resolved(square_meters) = decided.outcome else return none
-  Value { square_meters, regions: @values_of(tree, decided.possible)[0].regions }
+  found = verdict.decide(@meanings_in(tree, @local_regions(tree, place), is_local: true))
+  :resolved(square_meters) = found.outcome else return none
+  Value { square_meters, regions: @values_of(tree, found.possible)[0].regions }
 }
 
 fn Facts.resolve_at(self, tree: Tree, place: Place) -> Resolution {
-  spec local_regions = tree.most_local(place, @units(), @price_unit())
-  spec given_once = @meanings_without_repeat(tree, local_regions, true)
-  spec is_flagged = result.outcome is :flagged
+  spec most_local = tree.most_local(place, @units(), @price_unit())
+  spec local = @meanings_in(tree, most_local, is_local: true)
+  spec others = @meanings_in(tree, @other_regions(tree, most_local), is_local: false)
 
-  claim result.outcome is not :decided(_)
+  claim result.outcome.follows_from(local)
   claim every meaning in result.meanings { @has_figures_in(tree, meaning) }
-
-  // A listing is flagged exactly when it contradicts every one of its most local definitions, or
-  // fits one with its area taken as given twice. Then it has a problem, which puts it in the queue.
-  claim is_flagged
-    == ((every id in local_regions { not is_consistent(@meaning_in(tree, id, true)) })
-      or any meaning in given_once { is_consistent(meaning) })
-
-  claim if is_flagged or not @problems.is_empty() { not result.problems.is_empty() }
-
-  // So has one that's left ambiguous in an unlisted place, which may only need another spelling.
-  claim if result.outcome is :ambiguous and place is :unlisted_in(_) {
-    not result.problems.is_empty()
-  }
-
-  // It gets a size only from one of those that it fits, and only if no other size fits as well.
-  claim if result.outcome is :resolved(area) {
-    (any id in local_regions {
-      meaning = @meaning_in(tree, id, true)
-      is_consistent(meaning) and meaning.square_meters == area
-    })
-      and every id in local_regions {
-        meaning = @meaning_in(tree, id, true)
-        if is_consistent(meaning) { same(meaning.square_meters, area) }
-      }
-  }
-
-  // It's ambiguous only if there's a real choice of sizes.
-  claim if result.outcome is :ambiguous {
-    any first in local_regions {
-      any second in local_regions {
-        (one, other) = (@meaning_in(tree, first, true), @meaning_in(tree, second, true))
-        is_consistent(one)
-          and is_consistent(other)
-          and not same(one.square_meters, other.square_meters)
-      }
-    }
-  }
 
   // No plot is published with a size that its sides, its price or its remark contradict.
   claim if result.outcome is :resolved(area) {
-    any id in local_regions {
-      every figure in @figures { @agrees_in(tree, id, true, figure, area) }
+    any region in most_local {
+      basis = Basis { region, is_local: true, part_count: @amounts.size }
+      every figure in @figures { @agrees_on(tree, basis, figure, area) }
     }
   }
 
   // No possible value is dropped, whether it's a local one or from anywhere else in the tree.
-  claim every id in local_regions {
-    meaning = @meaning_in(tree, id, true)
-    if is_flagged or is_consistent(meaning) { has_size(result.values, meaning.square_meters) }
-  }
-
-  claim every meaning in given_once {
-    if is_flagged { has_size(result.values, meaning.square_meters) }
-  }
-
-  claim every id: RegionId {
-    if is_flagged and tree.defines(id, @units()) and not local_regions.has(id) {
-      meaning = @meaning_in(tree, id, false)
-      if local_regions.is_empty() or has_support(meaning) {
-        has_size(result.values, meaning.square_meters)
-      }
-    }
-  }
-
-  claim every id: RegionId {
-    if is_flagged and tree.defines(id, @units()) and not local_regions.has(id) {
-      every meaning in @without_repeat(tree, id, false) {
-        if local_regions.is_empty() or has_support(meaning) {
-          has_size(result.values, meaning.square_meters)
-        }
-      }
-    }
+  claim every meaning in local + others {
+    if is_possible(meaning, local) { has_size(result.values, meaning.square_meters) }
   }
 
   // No other value is kept.
   claim every value in result.values {
-    (any id in local_regions {
-      meaning = @meaning_in(tree, id, true)
-      same(value.square_meters, meaning.square_meters) and (is_flagged or is_consistent(meaning))
-    })
-      or (any meaning in given_once {
-        is_flagged and same(value.square_meters, meaning.square_meters)
-      })
-      or any id: RegionId {
-        is_flagged and tree.defines(id, @units()) and {
-          meaning = @meaning_in(tree, id, false)
-          same(value.square_meters, meaning.square_meters)
-            and (local_regions.is_empty() or has_support(meaning))
-        }
-      }
-      or any id: RegionId {
-        is_flagged
-          and tree.defines(id, @units())
-          and any meaning in @without_repeat(tree, id, false) {
-            same(value.square_meters, meaning.square_meters)
-              and (local_regions.is_empty() or has_support(meaning))
-          }
-      }
+    any meaning in local + others {
+      is_possible(meaning, local) and same(value.square_meters, meaning.square_meters)
+    }
   }
 
-  local_ids = tree.most_local(place, @units(), @price_unit())
-  local = @meanings_in(tree, local_ids, is_local: true)
-  once = @meanings_without_repeat(tree, local_ids, is_local: true)
+  // These listings have a problem, which puts them in the queue.
+  claim if result.outcome is :flagged
+      or not @problems.is_empty()
+      or (result.outcome is :ambiguous and place is :unlisted_in(_)) {
+    not result.problems.is_empty()
+  }
+
+  local_ids = @local_regions(tree, place)
+  var weighed = @meanings_in(tree, local_ids, is_local: true)
 
   // There may be thousands of other meanings, and they only matter to a flagged listing.
-  others = if verdict.must_flag(local, once) {
-    @meanings_elsewhere(tree, local_ids)
-  } else {
-    Elsewhere {}
+  if verdict.must_flag(weighed) {
+    weighed.append(@meanings_in(tree, @other_regions(tree, local_ids), is_local: false))
   }
 
-  decided = verdict.decide(local, others.whole, once, others.once)
-  values = @values_of(tree, decided.possible)
-  var problems = @problems
-  if decided.outcome is not :flagged {
-    if place is :contradictory { problems.push(place.why_unsized([])) }
-    if place is :unlisted_in(_) and decided.outcome is :ambiguous {
-      problems.push("part of the location names no known region")
-    }
-
-    return Resolution { outcome: decided.outcome, values, problems, meanings: decided.possible }
-  }
-
-  problems.push(@why_flagged(place, local, once))
+  Verdict { outcome, possible } = verdict.decide(weighed)
   Resolution {
-    outcome: :flagged,
-    values,
-    problems,
-    suggestion: @suggestion(tree, decided.possible),
-    meanings: decided.possible,
+    values: @values_of(tree, possible),
+    problems: @problems_with(place, outcome, possible),
+    suggestion: if outcome is :flagged { @suggestion(tree, possible) } else { none },
+    outcome,
+    meanings: possible,
   }
 }
 
-fn Facts.why_flagged(self, place: Place, local: [Meaning], once: [Meaning]) -> Text {
-  if local.is_empty() { return place.why_unsized(@units()) }
-  if once.any(meaning => meaning.fits()) {
+fn Facts.problems_with(self, place: Place, outcome: Outcome, possible: [Meaning]) -> List<Text> {
+  var problems = @problems
+  match (outcome, place) {
+    (:flagged, _) => problems.push(@why_flagged(place, possible))
+    (_, :contradictory) => problems.push(place.why_unsized([]))
+    // The tree may only need another spelling.
+    (:ambiguous, :unlisted_in(_)) => problems.push("part of the location names no known region")
+    else => {}
+  }
+
+  problems
+}
+
+fn Facts.why_flagged(self, place: Place, possible: [Meaning]) -> Text {
+  if possible.any(meaning => meaning.shows_repeat()) {
     return "the last part of the area may be the same area again"
   }
 
-  @contradiction(local)
+  local = possible.filter(meaning => meaning.is_local and not meaning.omits_repeat)
+  if local.is_empty() { place.why_unsized(@units()) } else { @contradiction(local) }
 }
 
 fn Facts.suggestion(self, tree: Tree, possible: [Meaning]) -> Value? {
@@ -325,65 +251,59 @@ fn Facts.units(self) -> List<Unit> {
   @amounts.map(amount => amount.unit)
 }
 
-// The meanings in other regions, with all of the area's parts and without any repeat.
-data Elsewhere { whole: List<Meaning> = [], once: List<Meaning> = [] }
+// One way to take a listing's area: as its first `part_count` parts, in one region's sizes.
+data Basis { region: RegionId, is_local: Bool, part_count: Size }
 
-fn Facts.meanings_elsewhere(self, tree: Tree, local_ids: [RegionId]) -> Elsewhere {
+fn Facts.local_regions(self, tree: Tree, place: Place) -> List<RegionId> {
+  tree.most_local(place, @units(), @price_unit())
+}
+
+fn Facts.other_regions(self, tree: Tree, local_ids: [RegionId]) -> List<RegionId> {
   // Every region in the tree that defines the units is tried.
   claim every id: RegionId {
-    if tree.defines(id, @units()) and not local_ids.has(id) {
-      result.whole.has(@meaning_in(tree, id, is_local: false))
-    }
-  }
-
-  claim every id: RegionId {
-    if tree.defines(id, @units()) and not local_ids.has(id) {
-      every meaning in @without_repeat(tree, id, is_local: false) { result.once.has(meaning) }
-    }
-  }
-
-  claim every meaning in result.whole {
-    tree.defines(meaning.region, @units())
-      and meaning == @meaning_in(tree, meaning.region, is_local: false)
-  }
-
-  claim every meaning in result.once {
-    tree.defines(meaning.region, @units())
-      and @without_repeat(tree, meaning.region, is_local: false).has(meaning)
+    result.has(id) == (tree.defines(id, @units()) and not local_ids.has(id))
   }
 
   local = Set.of(local_ids)
-  ids = tree.defining_within(anywhere, @units()).filter(id => not local.has(id))
-  Elsewhere {
-    whole: @meanings_in(tree, ids, is_local: false),
-    once: @meanings_without_repeat(tree, ids, is_local: false),
-  }
+  tree.defining_within(anywhere, @units()).filter(id => not local.has(id))
 }
 
 fn Facts.meanings_in(self, tree: Tree, ids: [RegionId], is_local: Bool) -> List<Meaning> {
-  claim every id in ids { result.has(@meaning_in(tree, id, is_local)) }
-  claim every meaning in result {
-    ids.has(meaning.region) and meaning == @meaning_in(tree, meaning.region, is_local)
-  }
+  spec tried = @bases_in(tree, ids, is_local)
 
-  ids.map(id => @meaning_in(tree, id, is_local))
+  claim result.size == tried.size
+    and every at, basis in tried { identical(result[at], @meaning_on(tree, basis)) }
+
+  @bases_in(tree, ids, is_local).map(basis => @meaning_on(tree, basis))
 }
 
-fn Facts.meanings_without_repeat(
-  self,
-  tree: Tree,
-  ids: [RegionId],
-  is_local: Bool,
-) -> List<Meaning> {
-  claim every id in ids {
-    every meaning in @without_repeat(tree, id, is_local) { result.has(meaning) }
+fn Facts.bases_in(self, tree: Tree, ids: [RegionId], is_local: Bool) -> List<Basis> {
+  // In each region, the area is taken whole, and up to each part that may begin a repeat.
+  claim every basis: Basis {
+    result.has(basis)
+      == (ids.has(basis.region)
+        and basis.is_local == is_local
+        and (basis.part_count == @amounts.size
+          or @repeat_starts(tree, basis.region).has(basis.part_count)))
   }
 
-  claim every meaning in result {
-    ids.has(meaning.region) and @without_repeat(tree, meaning.region, is_local).has(meaning)
+  var bases = List<Basis>()
+  for region in ids {
+    bases.push(Basis { region, is_local, part_count: @amounts.size })
+    for part_count in @repeat_starts(tree, region) {
+      bases.push(Basis { region, is_local, part_count })
+    }
   }
 
-  ids.flat_map(id => @without_repeat(tree, id, is_local))
+  bases
+}
+
+fn Facts.repeat_starts(self, tree: Tree, id: RegionId) -> List<Int> {
+  claim every start in result { 1 <= start < @amounts.size }
+
+  if @amounts.size < 2 { return [] }
+  in_local_units = @amounts.map(amount => amount.unit is :local(_))
+  compound.repeat_starts(convert.parts_in(tree, id, @amounts), in_local_units)
 }
 
 // The meaning allows no area that one of the listing's figures rules out.
@@ -396,19 +316,12 @@ spec fn Facts.has_figures_in(self, tree: Tree, meaning: Meaning) -> Bool {
   }
 }
 
-// The area is within the tolerance of the figure, as that's measured in this region.
-spec fn Facts.agrees_in(
-  self,
-  tree: Tree,
-  id: RegionId,
-  is_local: Bool,
-  figure: Figure,
-  area: Fraction,
-) -> Bool {
+// The area is within the tolerance of the figure, as that's measured on this basis.
+spec fn Facts.agrees_on(self, tree: Tree, basis: Basis, figure: Figure, area: Fraction) -> Bool {
   match figure.extent {
     :square_meters(given) => given.is_near(area, @tolerance)
     :amount(given) => any region: RegionId {
-      @may_size_price(tree, region, given.unit, id, is_local)
+      @may_size_price(tree, basis, region, given.unit)
         and tree.known_size(region, given.unit) is some(size)
         and is_near_product(area, given.count, size, @tolerance)
     }
@@ -418,94 +331,70 @@ spec fn Facts.agrees_in(
 // The location may be too wide to give the price's unit a size, as for "1200 sq ft" in Bihar at so
 // much per katha. Then any size that's used there will do, if it's used with the same sizes for the
 // area's units.
-spec fn Facts.may_size_price(
-  self,
-  tree: Tree,
-  region: RegionId,
-  unit: Unit,
-  id: RegionId,
-  is_local: Bool,
-) -> Bool {
-  if tree.knows(id, [unit]) { return region == id }
-  is_local
-    and tree.contains(id, region)
+spec fn Facts.may_size_price(self, tree: Tree, basis: Basis, region: RegionId, unit: Unit) -> Bool {
+  if tree.knows(basis.region, [unit]) { return region == basis.region }
+  basis.is_local
+    and tree.contains(basis.region, region)
     and tree.defines(region, [unit])
-    and tree.sizes_agree(region, id, @units())
+    and tree.sizes_agree(region, basis.region, @units().first_items(basis.part_count))
 }
 
-fn Facts.meaning_in(self, tree: Tree, id: RegionId, is_local: Bool) -> Meaning {
+fn Facts.meaning_on(self, tree: Tree, basis: Basis) -> Meaning {
+  spec area = result.square_meters
+
+  claim result.region == basis.region and result.is_local == basis.is_local
+  claim result.omits_repeat == (basis.part_count != @amounts.size)
+
   // The area is the sum of its parts, in this region's sizes.
-  claim result.region == id
-  claim if convert.parts_in(tree, id, @amounts) returns parts {
-    result.square_meters.top() == sum_top(parts)
-      and result.square_meters.bottom() == sum_bottom(parts)
+  claim if convert.parts_in(tree, basis.region, @amounts[..basis.part_count]) returns parts {
+    area.top() == sum_top(parts)
+      and area.bottom() == sum_bottom(parts)
       and result.is_nested == nests(parts)
   }
 
   // Every figure that was read is tested, at the listing's tolerance, and nothing else is.
   claim is_consistent(result)
-    == (result.is_nested
-      and every figure in @figures { @agrees_in(tree, id, is_local, figure, result.square_meters) })
-  claim @has_figures_in(tree, result)
+    == (result.is_nested and every figure in @figures { @agrees_on(tree, basis, figure, area) })
   claim has_support(result)
-    == (is_consistent(result)
-      or any figure in @figures { @agrees_in(tree, id, is_local, figure, result.square_meters) })
+    == (is_consistent(result) or any figure in @figures { @agrees_on(tree, basis, figure, area) })
+  claim @has_figures_in(tree, result)
 
-  parts = convert.parts_in(tree, id, @amounts)
+  parts = convert.parts_in(tree, basis.region, @amounts[..basis.part_count])
   Meaning {
-    region: id,
+    region: basis.region,
+    is_local: basis.is_local,
+    omits_repeat: basis.part_count < @amounts.size,
     square_meters: compound.total(parts),
     is_nested: compound.is_nested(parts),
-    allowances: @figures.map(figure => @allowance_in(tree, id, is_local, figure)),
+    allowances: @figures.map(figure => @allowance_on(tree, basis, figure)),
   }
 }
 
-// The area's meanings without its last parts, if those may only repeat the rest in this region.
-fn Facts.without_repeat(self, tree: Tree, id: RegionId, is_local: Bool) -> List<Meaning> {
-  claim every meaning in result {
-    @amounts.size > 1 and meaning.region == id and @has_figures_in(tree, meaning)
-  }
-
-  if @amounts.size < 2 { return [] }
-  in_local_units = @amounts.map(amount => amount.unit is :local(_))
-  compound.repeat_starts(convert.parts_in(tree, id, @amounts), in_local_units)
-    .map(start => @with_first_parts(start).meaning_in(tree, id, is_local))
-}
-
-fn Facts.with_first_parts(self, count: Int) -> Facts {
-  Facts { ..self, amounts: @amounts[..count] }
-}
-
-fn Facts.allowance_in(self, tree: Tree, id: RegionId, is_local: Bool, figure: Figure) -> Allowance {
+fn Facts.allowance_on(self, tree: Tree, basis: Basis, figure: Figure) -> Allowance {
   claim result.source == figure.source
   claim every area: Fraction {
-    agrees(result, area) == @agrees_in(tree, id, is_local, figure, area)
+    agrees(result, area) == @agrees_on(tree, basis, figure, area)
   }
 
   spans: List<Span> = match figure.extent {
     :square_meters(given) => [given.widened(@tolerance)]
-    :amount(given) => @sizing_price(tree, given.unit, id, is_local)
+    :amount(given) => @sizing_price(tree, basis, given.unit)
       .map(region => span.near_product(given.count, tree.size(region, given.unit), @tolerance))
   }
 
   Allowance { source: figure.source, spans }
 }
 
-fn Facts.sizing_price(
-  self,
-  tree: Tree,
-  unit: Unit,
-  id: RegionId,
-  is_local: Bool,
-) -> List<RegionId> {
+fn Facts.sizing_price(self, tree: Tree, basis: Basis, unit: Unit) -> List<RegionId> {
   claim every region: RegionId {
-    result.has(region) == @may_size_price(tree, region, unit, id, is_local)
+    result.has(region) == @may_size_price(tree, basis, region, unit)
   }
 
-  if tree.has_sizes(id, [unit]) { return [id] }
-  if not is_local { return [] }
+  if tree.has_sizes(basis.region, [unit]) { return [basis.region] }
+  if not basis.is_local { return [] }
   area_units = @units()
-  tree.defining_within(id, [unit]).filter(inner => tree.have_same_sizes(inner, id, area_units))
+  tree.defining_within(basis.region, [unit])
+    .filter(inner => tree.have_same_sizes(inner, basis.region, area_units[..basis.part_count]))
 }
 
 // Merges the meanings that come to the same size.

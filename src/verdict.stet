@@ -11,6 +11,8 @@ pub data Allowance { source: Source, spans: List<Span> }
 // The listing as it reads by the definitions of one region.
 pub data Meaning {
   region: RegionId,
+  is_local: Bool,      // the region is one of the listing's most local
+  omits_repeat: Bool,  // the area's last parts are taken as the same area again, and left out
   square_meters: Fraction,
   is_nested: Bool,
   allowances: List<Allowance>,
@@ -54,6 +56,48 @@ pub spec fn has_support(meaning: Meaning) -> Bool {
     or any allowance in meaning.allowances { agrees(allowance, meaning.square_meters) }
 }
 
+// The listing fits one of its most local definitions, with all of its area's parts added up.
+pub spec fn is_local_fit(meaning: Meaning) -> Bool {
+  meaning.is_local and not meaning.omits_repeat and is_consistent(meaning)
+}
+
+// The listing contradicts every one of its most local definitions, or fits one with its area taken
+// as given twice.
+pub spec fn calls_for_flag(meanings: [Meaning]) -> Bool {
+  (every meaning in meanings { not is_local_fit(meaning) }) or any meaning in meanings {
+    meaning.is_local and meaning.omits_repeat and is_consistent(meaning)
+  }
+}
+
+// A listing is flagged exactly when that's called for. It gets a size only from a local fit, and
+// only if no other size fits as well. It's ambiguous only if there's a real choice of sizes.
+pub spec fn Outcome.follows_from(self, meanings: [Meaning]) -> Bool {
+  (self is :flagged) == calls_for_flag(meanings) and match self {
+    :resolved(area) => (any meaning in meanings {
+      is_local_fit(meaning) and identical(meaning.square_meters, area)
+    })
+      and every meaning in meanings {
+        if is_local_fit(meaning) { same(meaning.square_meters, area) }
+      }
+    :ambiguous => any one in meanings {
+      any other in meanings {
+        is_local_fit(one)
+          and is_local_fit(other)
+          and not same(one.square_meters, other.square_meters)
+      }
+    }
+    :flagged => true
+    :decided(_) => false
+  }
+}
+
+// A flagged listing keeps all its local meanings. One from elsewhere needs support, unless there's
+// no local one at all. Any other listing keeps just its local fits.
+pub spec fn is_possible(meaning: Meaning, meanings: [Meaning]) -> Bool {
+  if not calls_for_flag(meanings) { return is_local_fit(meaning) }
+  meaning.is_local or has_support(meaning) or every other in meanings { not other.is_local }
+}
+
 pub fn Allowance.allows(self, area: Fraction) -> Bool {
   claim result == agrees(self, area)
 
@@ -73,86 +117,40 @@ fn Meaning.is_supported(self) -> Bool {
   @fits() or @allowances.any(allowance => allowance.allows(@square_meters))
 }
 
-pub fn must_flag(local: [Meaning], once: [Meaning]) -> Bool {
-  not local.any(meaning => meaning.fits()) or once.any(meaning => meaning.fits())
+pub fn must_flag(meanings: [Meaning]) -> Bool {
+  claim result == calls_for_flag(meanings)
+
+  not meanings.any(meaning => meaning.is_local and meaning.fits())
+    or meanings.any(meaning => meaning.shows_repeat())
 }
 
-// `local` has the meanings by the most local definitions, and `others` those by any other region's.
-// If the area may be given twice, `once` and `others_once` have those meanings without the repeat.
-pub fn decide(
-  local: [Meaning],
-  others: [Meaning],
-  once: [Meaning],
-  others_once: [Meaning],
-) -> Verdict {
-  claim result.outcome is not :decided(_)
+// Only a local definition can flag an area for being given twice.
+pub fn Meaning.shows_repeat(self) -> Bool { @is_local and @omits_repeat and @fits() }
 
-  // A listing is flagged exactly when it contradicts every one of its most local meanings, or when
-  // nothing rules out that its area is given twice.
-  claim (result.outcome is :flagged)
-    == ((every meaning in local { not is_consistent(meaning) })
-      or any meaning in once { is_consistent(meaning) })
+// The possible meanings keep their order, except that those that omit a repeat come last.
+pub fn decide(take meanings: List<Meaning>) -> Verdict {
+  claim result.outcome.follows_from(old meanings)
 
-  // It's given a size only by a local meaning that it fits, and only if no other size fits as well.
-  claim if result.outcome is :resolved(area) {
-    (any meaning in local { is_consistent(meaning) and meaning.square_meters == area })
-      and every meaning in local {
-        if is_consistent(meaning) { same(meaning.square_meters, area) }
-      }
+  // No possible meaning is dropped, and no other is kept.
+  claim every meaning in old meanings {
+    if is_possible(meaning, old meanings) { result.possible.has(meaning) }
   }
 
-  // Otherwise the most local definition wins, unless there's a real choice of sizes.
-  claim if result.outcome is :ambiguous {
-    any one in local {
-      any other in local {
-        is_consistent(one)
-          and is_consistent(other)
-          and not same(one.square_meters, other.square_meters)
-      }
+  claim every meaning in result.possible {
+    (old meanings).has(meaning) and is_possible(meaning, old meanings)
+  }
+
+  if must_flag(meanings) {
+    if meanings.any(meaning => meaning.is_local) {
+      meanings.retain(meaning => meaning.is_local or meaning.is_supported())
     }
+
+    meanings.sort_by(meaning => meaning.omits_repeat)
+    return Verdict { outcome: :flagged, possible: meanings }
   }
 
-  // No possible value is dropped.
-  claim every meaning in local {
-    if is_consistent(meaning) or result.outcome is :flagged { result.possible.has(meaning) }
-  }
-
-  claim if result.outcome is :flagged {
-    every meaning in others + others_once {
-      if local.is_empty() or has_support(meaning) { result.possible.has(meaning) }
-    }
-  }
-
-  claim if result.outcome is :flagged {
-    every meaning in once { result.possible.has(meaning) }
-  }
-
-  // Unless it's flagged, it keeps no value that's from elsewhere or that it contradicts.
-  claim if result.outcome is not :flagged {
-    every meaning in result.possible { local.has(meaning) and is_consistent(meaning) }
-  }
-
-  // If it's flagged, a value from elsewhere needs support, unless there's no local one at all.
-  claim if result.outcome is :flagged {
-    every meaning in result.possible {
-      local.has(meaning)
-        or once.has(meaning)
-        or ((others + others_once).has(meaning) and (local.is_empty() or has_support(meaning)))
-    }
-  }
-
-  if must_flag(local, once) {
-    possible = local + rivals(others, local) + once + rivals(others_once, local)
-    return Verdict { outcome: :flagged, possible }
-  }
-
-  fitting = local.filter(meaning => meaning.fits())
-  area = fitting[0].square_meters
-  is_settled = fitting.all(meaning => meaning.square_meters.equals(area))
-  Verdict { outcome: if is_settled { :resolved(area) } else { :ambiguous }, possible: fitting }
-}
-
-// Those of other regions' meanings that a flagged listing keeps.
-fn rivals(others: [Meaning], local: [Meaning]) -> List<Meaning> {
-  others.filter(meaning => local.is_empty() or meaning.is_supported())
+  meanings.retain(meaning => meaning.is_local and meaning.fits())
+  area = meanings[0].square_meters
+  is_settled = meanings.all(meaning => meaning.square_meters.equals(area))
+  Verdict { outcome: if is_settled { :resolved(area) } else { :ambiguous }, possible: meanings }
 }

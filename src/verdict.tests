@@ -1,7 +1,9 @@
 // A meaning of so many square meters, in a listing whose figures give these areas.
-fn meaning(square_meters: u64, figures: [u64]) -> Meaning {
+fn meaning(square_meters: u64, figures: [u64], is_local: Bool) -> Meaning {
   Meaning {
     region: 1,
+    is_local,
+    omits_repeat: false,
     square_meters: fraction.whole(square_meters),
     is_nested: true,
     allowances: figures.map(area => Allowance {
@@ -11,12 +13,10 @@ fn meaning(square_meters: u64, figures: [u64]) -> Meaning {
   }
 }
 
-fn decided(local: [u64], others: [u64], figures: [u64]) -> Text {
+fn verdict_on(local: [u64], others: [u64], figures: [u64]) -> Text {
   verdict = decide(
-    local.map(area => meaning(area, figures)),
-    others.map(area => meaning(area, figures)),
-    [],
-    [],
+    local.map(area => meaning(area, figures, is_local: true))
+      + others.map(area => meaning(area, figures, is_local: false))
   )
   outcome = match verdict.outcome {
     :resolved(area) => "resolved as {area.exact()}"
@@ -28,7 +28,7 @@ fn decided(local: [u64], others: [u64], figures: [u64]) -> Text {
   "{outcome}: {verdict.possible.map(kept => kept.square_meters.exact()).join(" ")}"
 }
 
-test decided {
+test verdict_on {
   [10], [20], []               => "resolved as 10: 10"
   [10], [10, 20], [10]         => "resolved as 10: 10"
   [10, 10], [], []             => "resolved as 10: 10 10"
