@@ -4,22 +4,16 @@ import ./convert
 import ./figures { Figure, Source }
 import ./fraction { Fraction, same }
 import ./listings { Listing }
+import ./problems { problems_of }
 import ./regions { Place, RegionId, Tree, anywhere }
 import ./span { Span, Tolerance, is_near_product }
 import ./units { Amount, ListedArea, Unit, Vocabulary }
+import ./values { Value, has_size, suggestion, values_of }
 import ./verdict {
   Allowance, Meaning, Outcome, Verdict, agrees, has_support, is_consistent, is_possible,
 }
 
-// One possible size, and the regions whose definitions give it.
-pub data Value { square_meters: Fraction, regions: List<Text> }
-
-spec fn has_size(values: [Value], area: Fraction) -> Bool {
-  any value in values { same(value.square_meters, area) }
-}
-
-// `problems` are for the staff. `suggestion` is the one value that fits a flagged listing's
-// figures. `meanings` are the ones that give the values, which a decided size is checked against.
+// `meanings` are the ones that give the values, which a decided size is checked against.
 pub data Resolution {
   outcome: Outcome,
   values: List<Value>,
@@ -100,7 +94,7 @@ pub fn Facts.resolved_value_at(self, tree: Tree, place: Place) -> Value? {
 
   found = verdict.decide(@meanings_in(tree, @local_regions(tree, place), is_local: true))
   :resolved(square_meters) = found.outcome else return none
-  Value { square_meters, regions: @values_of(tree, found.possible)[0].regions }
+  Value { square_meters, regions: values_of(tree, self, found.possible)[0].regions }
 }
 
 fn Facts.resolve_at(self, tree: Tree, place: Place) -> Resolution {
@@ -148,40 +142,12 @@ fn Facts.resolve_at(self, tree: Tree, place: Place) -> Resolution {
 
   Verdict { outcome, possible } = verdict.decide(weighed)
   Resolution {
-    values: @values_of(tree, possible),
-    problems: @problems_with(place, outcome, possible),
-    suggestion: if outcome is :flagged { @suggestion(tree, possible) } else { none },
+    values: values_of(tree, self, possible),
+    problems: problems_of(self, place, outcome, possible),
+    suggestion: if outcome is :flagged { suggestion(tree, self, possible) } else { none },
     outcome,
     meanings: possible,
   }
-}
-
-fn Facts.problems_with(self, place: Place, outcome: Outcome, possible: [Meaning]) -> List<Text> {
-  var problems = @problems
-  match (outcome, place) {
-    (:flagged, _) => problems.push(@why_flagged(place, possible))
-    (_, :contradictory) => problems.push(place.why_unsized([]))
-    // The tree may only need another spelling.
-    (:ambiguous, :unlisted_in(_)) => problems.push("part of the location names no known region")
-    else => {}
-  }
-
-  problems
-}
-
-fn Facts.why_flagged(self, place: Place, possible: [Meaning]) -> Text {
-  if possible.any(meaning => meaning.shows_repeat()) {
-    return "the last part of the area may be the same area again"
-  }
-
-  local = possible.filter(meaning => meaning.is_local and not meaning.omits_repeat)
-  if local.is_empty() { place.why_unsized(@units()) } else { @contradiction(local) }
-}
-
-fn Facts.suggestion(self, tree: Tree, possible: [Meaning]) -> Value? {
-  if @figures.is_empty() { return none }
-  [only] = @values_of(tree, possible.filter(meaning => meaning.fits())) else return none
-  only
 }
 
 // Reads only the figures from `sources`. Fails if the area can't be read. A figure that can't be
@@ -231,7 +197,7 @@ pub fn read_facts(
 }
 
 // Only a price gives its area as an amount.
-fn Facts.price_unit(self) -> Unit? {
+pub fn Facts.price_unit(self) -> Unit? {
   claim if result is some(unit) {
     any figure in @figures { figure.extent is :amount(bought) and bought.unit == unit }
   } else {
@@ -245,7 +211,7 @@ fn Facts.price_unit(self) -> Unit? {
   none
 }
 
-fn Facts.units(self) -> List<Unit> {
+pub fn Facts.units(self) -> List<Unit> {
   claim result.size == @amounts.size and every at, amount in @amounts { result[at] == amount.unit }
 
   @amounts.map(amount => amount.unit)
@@ -395,77 +361,4 @@ fn Facts.sizing_price(self, tree: Tree, basis: Basis, unit: Unit) -> List<Region
   area_units = @units()
   tree.defining_within(basis.region, [unit])
     .filter(inner => tree.have_same_sizes(inner, basis.region, area_units[..basis.part_count]))
-}
-
-// Merges the meanings that come to the same size.
-fn Facts.values_of(self, tree: Tree, meanings: [Meaning]) -> List<Value> {
-  claim every meaning in meanings { has_size(result, meaning.square_meters) }
-  claim every value in result {
-    any meaning in meanings { same(value.square_meters, meaning.square_meters) }
-  }
-
-  var by_size = Map<Fraction, Set<RegionId>>()
-  for at, meaning in meanings {
-    invariant every done in meanings[..at] {
-      any size in by_size.keys() { same(size, done.square_meters) }
-    }
-
-    invariant every size in by_size.keys() {
-      any done in meanings { same(size, done.square_meters) }
-    }
-
-    var used = @units()
-    if @price_unit() is some(unit) and tree.has_sizes(meaning.region, [unit]) { used.push(unit) }
-
-    by_size.get_or_insert(meaning.square_meters.reduced(), Set())
-      .add(tree.origin(meaning.region, used))
-  }
-
-  by_size.map((square_meters, origins) => Value {
-    square_meters,
-    regions: origins.map(id => tree.path(id)),
-  })
-}
-
-// Says why none of these local meanings fits.
-fn Facts.contradiction(self, local: [Meaning]) -> Text {
-  var reasons = List<Text>()
-  if local.all(meaning => not meaning.is_nested) {
-    reasons.push("the later parts of the area make up a whole unit of an earlier part")
-  }
-
-  for figure in @figures {
-    if rules_out_all(figure.source, local) { reasons.push(describe(figure, local)) }
-  }
-
-  if reasons.is_empty() { reasons.push("no one size fits all of the figures") }
-  local_span =
-    span.around(local.map(meaning => meaning.square_meters)) else panic("there's a local meaning")
-  "the area is {local_span.describe()} sq m at this location, but {reasons.join(", and ")}"
-}
-
-fn rules_out_all(source: Source, meanings: [Meaning]) -> Bool {
-  meanings.all(meaning => not allowance_from(source, meaning).allows(meaning.square_meters))
-}
-
-fn allowance_from(source: Source, meaning: Meaning) -> read Allowance {
-  meaning.allowances.first_where(allowance => allowance.source == source)
-    else panic("a meaning has an allowance for each figure")
-}
-
-table opening(source: Source) -> Str {
-  :sides  => "the sides give"
-  :price  => "the price buys"
-  :remark => "the remark gives"
-}
-
-fn describe(figure: Figure, local: [Meaning]) -> Text {
-  match figure.extent {
-    :square_meters(given) => "{opening(figure.source)} {given.describe()} sq m"
-    :amount(given) => {
-      is_sized = local.any(meaning => not allowance_from(figure.source, meaning).spans.is_empty())
-      doubt = if is_sized { "" } else { ", which isn't defined there" }
-      "{opening(figure.source)} {given.count.rounded(2)} {given.unit.label()}{doubt}"
-    }
-  }
 }

@@ -1,7 +1,8 @@
 // The CSV file of listings that the staff should look at.
 import csv
 import ./listings { Listing }
-import ./resolve { Resolution, Value }
+import ./resolve { Resolution }
+import ./values { Value }
 
 const columns: List<Text> = [
   "line", "id", "location", "area", "sides", "price", "unit_price",

@@ -5,8 +5,9 @@ import ./figures { Source }
 import ./fraction { Fraction, same }
 import ./listings { Listing, is_given }
 import ./regions { Tree }
-import ./resolve { Resolution, Value, figure_allows }
+import ./resolve { Resolution, figure_allows }
 import ./span { Tolerance }
+import ./values { Value }
 import ./wording
 
 // The figures that the staff found wrong.
