@@ -61,6 +61,20 @@ pub spec fn Extent.may_be(self, tree: Tree, area: Fraction, tolerance: Tolerance
   }
 }
 
+// The listing's figure, if it has one that can be read, is within the tolerance of this area.
+pub spec fn figure_allows(
+  tree: Tree,
+  listing: Listing,
+  remark: Str,
+  source: Source,
+  area: Fraction,
+  tolerance: Tolerance,
+) -> Bool {
+  if stated(tree.vocabulary, listing, remark, source) is some(extent) {
+    extent.may_be(tree, area, tolerance)
+  }
+}
+
 // `remark` is the one that ends the listing's area.
 pub fn read(vocabulary: Vocabulary, listing: Listing, remark: Str, source: Source) -> Reading {
   spec extent = stated(vocabulary, listing, remark, source)

@@ -1,7 +1,7 @@
 // Words a listing's problems for the staff.
+import ./facts { Facts }
 import ./figures { Figure, Source }
 import ./regions { Place }
-import ./resolve { Facts }
 import ./span
 import ./verdict { Allowance, Meaning, Outcome }
 

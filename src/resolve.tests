@@ -1,6 +1,7 @@
 import unicode
 import ./region_file
 import ./samples
+import ./convert
 
 fn resolved(
   location: Str,

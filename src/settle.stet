@@ -1,11 +1,12 @@
 // Gives a listing the size that the staff decided on, or says why their decision doesn't work.
 import unicode
 import ./decisions { Decision, Decisions }
-import ./figures { Source }
+import ./facts { read_facts }
+import ./figures { Source, figure_allows }
 import ./fraction { Fraction, same }
 import ./listings { Listing, is_given }
 import ./regions { Tree }
-import ./resolve { Resolution, figure_allows }
+import ./resolve { Resolution }
 import ./span { Tolerance }
 import ./values { Value }
 import ./wording
@@ -149,11 +150,11 @@ fn by_area(
   }
 
   trusted = Source.all.filter(source => not ignored.has(source))
-  facts = resolve.read_facts(tree.vocabulary, listing, corrected, trusted, tolerance) catch _ {
+  facts = read_facts(tree.vocabulary, listing, corrected, trusted, tolerance) catch _ {
     fail Refusal.no_fit
   }
 
-  facts.resolved_value_at(tree, tree.locate(listing.location)) else fail Refusal.no_fit
+  resolve.resolved_value(tree, facts, tree.locate(listing.location)) else fail Refusal.no_fit
 }
 
 fn decided(value: Value) -> Resolution {

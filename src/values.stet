@@ -1,7 +1,7 @@
 // Merges a listing's meanings into its possible values.
+import ./facts { Facts }
 import ./fraction { Fraction, same }
 import ./regions { RegionId, Tree }
-import ./resolve { Facts }
 import ./verdict { Meaning }
 
 // One possible size, and the regions whose definitions give it.
