@@ -12,24 +12,32 @@ pub data Facts {
   problems: List<Text> = [],
 }
 
-// Reads only the figures from `sources`. Fails if the area can't be read. A figure that can't be
-// read is a problem, but contradicts nothing.
+// What the staff put in place of a listing's area, and which of its figures they set aside.
+pub data Correction { amounts: List<Amount>? = none, ignored: List<Source> = [] }
+
+// Fails if the area can't be read. A figure that can't be read is a problem, but contradicts
+// nothing.
 pub fn read_facts(
   vocabulary: Vocabulary,
   listing: Listing,
-  area: ListedArea,
-  sources: [Source],
   tolerance: Tolerance,
+  correction: Correction = Correction {},
 ) -> Facts {
-  claim if area.reading is :amounts(amounts) {
-    succeeds and result.amounts == amounts and result.tolerance == tolerance
+  spec area = vocabulary.cut_listed_area(listing.area)
+
+  claim if correction.amounts is some(amounts) {
+    succeeds and result.amounts == amounts
+  } else if vocabulary.read_listed_area(area) returns amounts {
+    succeeds and result.amounts == amounts
   } else {
     fails
   }
 
-  // A figure that's given is either used or reported.
-  claim if succeeds {
-    every source in sources {
+  claim if succeeds { result.tolerance == tolerance }
+
+  // A figure that's given is either used or reported, unless it's set aside.
+  claim every source: Source {
+    if succeeds and not correction.ignored.has(source) {
       if figures.stated(vocabulary, listing, area.remark, source) is not none {
         any figure in result.figures { figure.source == source }
       } else if figures.is_offered(vocabulary, listing, area.remark, source) {
@@ -42,13 +50,26 @@ pub fn read_facts(
   claim if succeeds {
     every figure in result.figures {
       extent = figures.stated(vocabulary, listing, area.remark, figure.source)
-      sources.has(figure.source) and identical(extent, some(figure.extent))
+      identical(extent, some(figure.extent)) and not correction.ignored.has(figure.source)
     }
   }
 
-  var facts = Facts { amounts: area.amounts(), tolerance }
-  for source in sources {
-    match figures.read(vocabulary, listing, area.remark, source) {
+  // Cutting an area may mean reading it, which is wasted if neither of its pieces is wanted.
+  is_wanted = correction.amounts is none or not correction.ignored.has(:remark)
+  listed = if is_wanted {
+    vocabulary.cut_listed_area(listing.area)
+  } else {
+    ListedArea { amounts: "" }
+  }
+
+  var facts = Facts {
+    amounts: correction.amounts else vocabulary.read_listed_area(listed),
+    tolerance,
+  }
+
+  for source in Source.all {
+    if correction.ignored.has(source) { continue }
+    match figures.read(vocabulary, listing, listed.remark, source) {
       :usable(extent) => facts.figures.push(Figure { source, extent })
       :unusable(problem) => facts.problems.push(problem)
       :absent => {}

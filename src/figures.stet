@@ -21,7 +21,7 @@ pub type Reading = usable(Extent) | unusable(problem: Text) | absent
 pub spec fn stated(
   vocabulary: Vocabulary,
   listing: Listing,
-  remark: Str,
+  remark: Str?,
   source: Source,
 ) -> Extent? {
   match source {
@@ -31,7 +31,8 @@ pub spec fn stated(
       if has_both_prices(listing)
         and prices.read_area(vocabulary, listing.price, listing.unit_price) returns bought =>
           :amount(bought)
-    :remark if remarks.read(vocabulary, remark) is :figure(remarked) => :square_meters(remarked)
+    :remark if remark is some(words) and remarks.read(vocabulary, words) is :figure(remarked) =>
+      :square_meters(remarked)
     else => none
   }
 }
@@ -40,13 +41,13 @@ pub spec fn stated(
 pub spec fn is_offered(
   vocabulary: Vocabulary,
   listing: Listing,
-  remark: Str,
+  remark: Str?,
   source: Source,
 ) -> Bool {
   match source {
     :sides => is_given(listing.sides)
     :price => has_both_prices(listing)
-    :remark => remarks.read(vocabulary, remark) is not :passed_over
+    :remark => remark is some(words) and remarks.read(vocabulary, words) is not :passed_over
   }
 }
 
@@ -65,7 +66,7 @@ pub spec fn Extent.may_be(self, tree: Tree, area: Fraction, tolerance: Tolerance
 pub spec fn figure_allows(
   tree: Tree,
   listing: Listing,
-  remark: Str,
+  remark: Str?,
   source: Source,
   area: Fraction,
   tolerance: Tolerance,
@@ -76,7 +77,7 @@ pub spec fn figure_allows(
 }
 
 // `remark` is the one that ends the listing's area.
-pub fn read(vocabulary: Vocabulary, listing: Listing, remark: Str, source: Source) -> Reading {
+pub fn read(vocabulary: Vocabulary, listing: Listing, remark: Str?, source: Source) -> Reading {
   spec extent = stated(vocabulary, listing, remark, source)
 
   claim if result is :usable(found) { identical(extent, some(found)) } else { extent is none }
@@ -107,8 +108,9 @@ fn read_price(vocabulary: Vocabulary, listing: Listing) -> Reading {
   :usable(:amount(bought))
 }
 
-fn read_remark(vocabulary: Vocabulary, remark: Str) -> Reading {
-  match remarks.read(vocabulary, remark) {
+fn read_remark(vocabulary: Vocabulary, remark: Str?) -> Reading {
+  words = remark else return :absent
+  match remarks.read(vocabulary, words) {
     :figure(remarked) => :usable(:square_meters(remarked))
     :unusable => :unusable("can't use the remark")
     :passed_over => :absent

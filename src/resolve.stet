@@ -20,7 +20,7 @@ pub data Resolution {
 }
 
 pub fn resolve(tree: Tree, listing: Listing, tolerance: Tolerance) -> Resolution {
-  spec listed = tree.vocabulary.read_listed_area(listing.area)
+  spec remark = tree.vocabulary.cut_listed_area(listing.area).remark
 
   claim result.outcome is not :decided(_)
 
@@ -29,7 +29,7 @@ pub fn resolve(tree: Tree, listing: Listing, tolerance: Tolerance) -> Resolution
     every source: Source {
       every area: Fraction {
         if meaning.source_allows(source, area) {
-          figure_allows(tree, listing, listed.remark, source, area, tolerance)
+          figure_allows(tree, listing, remark, source, area, tolerance)
         }
       }
     }
@@ -37,14 +37,13 @@ pub fn resolve(tree: Tree, listing: Listing, tolerance: Tolerance) -> Resolution
 
   // A flagged listing always has a reason, which is what puts it in the queue.
   claim if result.outcome is :flagged { not result.problems.is_empty() }
-  claim if read_facts(tree.vocabulary, listing, listed, Source.all, tolerance) returns facts {
+  claim if read_facts(tree.vocabulary, listing, tolerance) returns facts {
     result == resolve_at(tree, facts, tree.locate(listing.location))
   } else {
     result.outcome is :flagged and result.values.is_empty()
   }
 
-  area = tree.vocabulary.read_listed_area(listing.area)
-  facts = read_facts(tree.vocabulary, listing, area, Source.all, tolerance) catch problem {
+  facts = read_facts(tree.vocabulary, listing, tolerance) catch problem {
     problems: List<Text> = ["can't read the area: {problem.reason}"]
     return Resolution { outcome: :flagged, values: [], problems }
   }

@@ -1,7 +1,7 @@
 // Gives a listing the size that the staff decided on, or says why their decision doesn't work.
 import unicode
 import ./decisions { Decision, Decisions }
-import ./facts { read_facts }
+import ./facts { Correction, read_facts }
 import ./figures { Source, figure_allows }
 import ./fraction { Fraction, same }
 import ./listings { Listing, is_given }
@@ -44,7 +44,7 @@ pub fn settle(
 ) -> Resolution {
   spec usual = resolve.resolve(tree, listing, tolerance)
   spec found = decisions.find(listing)
-  spec remark = tree.vocabulary.read_listed_area(listing.area).remark
+  spec remark = tree.vocabulary.cut_listed_area(listing.area).remark
 
   // A listing whose id has no decision gets just its usual result.
   claim if found is :undecided { result == usual }
@@ -134,7 +134,7 @@ fn by_area(
   ignored: Ignored,
   tolerance: Tolerance,
 ) -> Value {
-  spec remark = tree.vocabulary.read_listed_area(listing.area).remark
+  spec remark = tree.vocabulary.cut_listed_area(listing.area).remark
 
   claim if succeeds {
     every source: Source {
@@ -143,14 +143,12 @@ fn by_area(
     }
   }
 
-  var corrected = tree.vocabulary.read_listed_area(listing.area)
+  var correction = Correction { ignored: Source.all.filter(source => ignored.has(source)) }
   if is_given(area) {
-    amounts = tree.vocabulary.read_area(area) catch _ { fail Refusal.unreadable }
-    corrected.reading = :amounts(amounts)
+    correction.amounts = tree.vocabulary.read_area(area) catch _ { fail Refusal.unreadable }
   }
 
-  trusted = Source.all.filter(source => not ignored.has(source))
-  facts = read_facts(tree.vocabulary, listing, corrected, trusted, tolerance) catch _ {
+  facts = read_facts(tree.vocabulary, listing, tolerance, correction) catch _ {
     fail Refusal.no_fit
   }
 

@@ -30,18 +30,8 @@ pub data Amount { count: Fraction, unit: Unit }
 // Why some wording can't be used, in words for the staff.
 pub data Unreadable { reason: Text }
 
-pub type AreaReading = amounts(List<Amount>) | unreadable(reason: Text)
-
-// A listing's area, and the words of its remark, which are "" if it has none. The remark is kept
-// even if the rest can't be read, since the staff's decision still has to agree with it.
-pub data ListedArea { reading: AreaReading, remark: Text = "" }
-
-pub fn ListedArea.amounts(self) -> List<Amount> {
-  match @reading {
-    :amounts(amounts) => amounts
-    :unreadable(reason) => fail Unreadable { reason }
-  }
-}
+// A listing's area, cut into the text of its amounts and the words of any remark.
+pub data ListedArea { amounts: Str, remark: Str? = none }
 
 pub type Vocabulary {
   by_key: Map<Text, Unit>,
@@ -142,49 +132,43 @@ pub fn Vocabulary.read_area(
 }
 
 // A listing's area may end with a remark in brackets. But so may a unit's name, as in
-// "bigha (kachcha)", so the whole text is tried first.
-pub fn Vocabulary.read_listed_area(self, text: Str) -> ListedArea {
-  // An area that can be read whole is never cut short.
-  claim if @read_area(text) returns whole { result.reading == :amounts(whole) }
-
-  // Any other is read only from what's before its remark, so the remark can't add to its size.
-  // Nor is it read if the remark could change its last unit.
-  claim if not (@read_area(text) returns _) {
-    if wording.cut_remark(text) is some((before, _))
-        and @read_area(before) returns amounts
-        and not @ends_in_part_of_name(amounts) {
-      result.reading == :amounts(amounts)
-    } else {
-      result.reading is :unreadable(_)
-    }
-  }
-
-  claim if wording.cut_remark(text) is some((_, remark)) and not (@read_area(text) returns _) {
-    result.remark == remark
+// "bigha (kachcha)", so an area that can be read whole has none. The rest needn't be readable,
+// since the staff's decision on such an area still has to agree with its remark.
+pub fn Vocabulary.cut_listed_area(self, text: Str) -> ListedArea {
+  claim if wording.cut_remark(text) is some((before, remark)) and not (@read_area(text) returns _) {
+    result.amounts == before and result.remark == some(remark)
   } else {
-    result.remark == ""
+    result.amounts == text and result.remark is none
   }
 
-  reading = @reading_of(text)
-  if reading is :unreadable(_) and wording.cut_remark(text) is some((before, remark)) {
-    return ListedArea { reading: @reading_before_remark(before), remark }
+  if wording.cut_remark(text) is some((before, remark)) and not @can_read_area(text) {
+    ListedArea { amounts: before, remark }
+  } else {
+    ListedArea { amounts: text }
   }
-
-  ListedArea { reading }
 }
 
-fn Vocabulary.reading_of(self, text: Str) -> AreaReading {
-  amounts = @read_area(text) catch problem { return :unreadable(problem.reason) }
-  :amounts(amounts)
+fn Vocabulary.can_read_area(self, text: Str) -> Bool {
+  _ = @read_area(text) catch _ { return false }
+  true
 }
 
-fn Vocabulary.reading_before_remark(self, text: Str) -> AreaReading {
-  reading = @reading_of(text)
-  if reading is :amounts(amounts) and @ends_in_part_of_name(amounts) {
-    return :unreadable("the remark may be part of a unit's name")
+// Fails if the remark could change the last unit.
+pub fn Vocabulary.read_listed_area(self, listed: ListedArea) -> List<Amount> {
+  // The remark can't add to the size.
+  claim if @read_area(listed.amounts) returns amounts
+      and (listed.remark is none or not @ends_in_part_of_name(amounts)) {
+    succeeds and result == amounts
+  } else {
+    fails
   }
 
-  reading
+  amounts = @read_area(listed.amounts)
+  if listed.remark is not none and @ends_in_part_of_name(amounts) {
+    fail Unreadable { reason: "the remark may be part of a unit's name" }
+  }
+
+  amounts
 }
 
 // Case, spaces and dots don't matter, so "Sq. Ft." is "sqft".

@@ -15,8 +15,12 @@ fn area(text: Str) -> Text {
   describe(sample().read_area(text)) catch problem { problem.reason }
 }
 
+fn Vocabulary.read_listed(self, text: Str) -> List<Amount> {
+  @read_listed_area(@cut_listed_area(text))
+}
+
 fn listed_area(text: Str) -> Text {
-  describe(sample().read_listed_area(text).amounts()) catch problem { problem.reason }
+  describe(sample().read_listed(text)) catch problem { problem.reason }
 }
 
 test area {
@@ -140,14 +144,11 @@ test "a unit is never read in place of one whose name includes its own" (
   for line in each(lines, lines.reversed()) { vocabulary.declare(line) }
 
   remark = each("kachcha", drawn.replace("(", "").replace(")", ""))
-  found = describe(vocabulary.read_listed_area("1 ha 2 {typed} ({remark})").amounts()) catch e {
-    e.reason
-  }
+  found = describe(vocabulary.read_listed("1 ha 2 {typed} ({remark})")) catch e { e.reason }
 
   is_whole = unit_key("{typed} ({remark})") == unit_key(longer)
   expect found == if is_whole { "1 hectare 2 small" } else { may_be_name }
-  expect describe(vocabulary.read_listed_area("2 {typed} 1 ha ({remark})").amounts())
-    .ends_with("1 hectare")
+  expect describe(vocabulary.read_listed("2 {typed} 1 ha ({remark})")).ends_with("1 hectare")
 }
 
 test "a unit takes a remark if its name is only in its own other names, or inside a word" {
@@ -155,5 +156,5 @@ test "a unit takes a remark if its name is only in its own other names, or insid
   vocabulary.declare(["biswa", "pucca biswa"])
   vocabulary.declare(["biswansi", "old katha"])
   unit = each("biswa", "hectare", "sq m", "sq ft", "sq yd", "acre")
-  expect describe(vocabulary.read_listed_area("2 {unit} (corner)").amounts()) == "2 {unit}"
+  expect describe(vocabulary.read_listed("2 {unit} (corner)")) == "2 {unit}"
 }
