@@ -71,6 +71,7 @@ pub spec fn figure_allows(
   area: Fraction,
   tolerance: Tolerance,
 ) -> Bool {
+  opaque
   if stated(tree.vocabulary, listing, remark, source) is some(extent) {
     extent.may_be(tree, area, tolerance)
   }

@@ -3,14 +3,14 @@ import ./compound { nests, sum_bottom, sum_top }
 import ./convert
 import ./facts { Facts }
 import ./figures { Figure }
-import ./fraction { Fraction }
+import ./fraction { Fraction, at_most }
 import ./regions { Place, RegionId, Tree, anywhere }
-import ./span { Span, is_near_product }
-import ./units { Unit }
-import ./verdict { Allowance, Meaning, agrees, has_support, is_consistent }
+import ./span { Span, Tolerance, is_near_product }
+import ./units { Amount, Unit }
+import ./verdict { Allowance, Meaning, agrees, has_support, is_consistent, is_local_fit }
 
 // One way to take a listing's area: as its first `part_count` parts, in one region's sizes.
-pub data Basis { region: RegionId, is_local: Bool, part_count: Size }
+data Basis { region: RegionId, is_local: Bool, part_count: Size }
 
 pub fn local_regions(tree: Tree, facts: Facts, place: Place) -> List<RegionId> {
   tree.most_local(place, facts.units(), facts.price_unit())
@@ -31,6 +31,16 @@ pub fn meanings_in(tree: Tree, facts: Facts, ids: [RegionId], is_local: Bool) ->
 
   claim result.size == tried.size
     and every at, basis in tried { identical(result[at], meaning_on(tree, facts, basis)) }
+
+  claim every meaning in result {
+    meaning.is_local == is_local and has_figures_in(tree, facts, meaning)
+  }
+
+  claim every meaning in result {
+    if is_local_fit(meaning) {
+      ids.has(meaning.region) and figures_agree(tree, facts, meaning.region, meaning.square_meters)
+    }
+  }
 
   bases_in(tree, facts, ids, is_local).map(basis => meaning_on(tree, facts, basis))
 }
@@ -76,14 +86,14 @@ pub spec fn has_figures_in(tree: Tree, facts: Facts, meaning: Meaning) -> Bool {
   }
 }
 
+// The area is within the tolerance of every figure, as those are measured in this local region.
+pub spec fn figures_agree(tree: Tree, facts: Facts, region: RegionId, area: Fraction) -> Bool {
+  basis = Basis { region, is_local: true, part_count: facts.amounts.size }
+  every figure in facts.figures { agrees_on(tree, facts, basis, figure, area) }
+}
+
 // The area is within the tolerance of the figure, as that's measured on this basis.
-pub spec fn agrees_on(
-  tree: Tree,
-  facts: Facts,
-  basis: Basis,
-  figure: Figure,
-  area: Fraction,
-) -> Bool {
+spec fn agrees_on(tree: Tree, facts: Facts, basis: Basis, figure: Figure, area: Fraction) -> Bool {
   match figure.extent {
     :square_meters(given) => given.is_near(area, facts.tolerance)
     :amount(given) => any region: RegionId {
@@ -152,8 +162,8 @@ fn allowance_on(tree: Tree, facts: Facts, basis: Basis, figure: Figure) -> Allow
 
   spans: List<Span> = match figure.extent {
     :square_meters(given) => [given.widened(facts.tolerance)]
-    :amount(given) => sizing_price(tree, facts, basis, given.unit)
-      .map(region => span.near_product(given.count, tree.size(region, given.unit), facts.tolerance))
+    :amount(given) =>
+      spans_near(tree, given, sizing_price(tree, facts, basis, given.unit), facts.tolerance)
   }
 
   Allowance { source: figure.source, spans }
@@ -169,4 +179,16 @@ fn sizing_price(tree: Tree, facts: Facts, basis: Basis, unit: Unit) -> List<Regi
   area_units = facts.units()
   tree.defining_within(basis.region, [unit])
     .filter(inner => tree.have_same_sizes(inner, basis.region, area_units[..basis.part_count]))
+}
+
+// The areas that are within the tolerance of an amount, in each of these regions.
+fn spans_near(tree: Tree, amount: Amount, ids: [RegionId], tolerance: Tolerance) -> List<Span> {
+  claim every area: Fraction {
+    (any near in result { at_most(near.low, area) and at_most(area, near.high) }) == any id in ids {
+      tree.known_size(id, amount.unit) is some(size)
+        and is_near_product(area, amount.count, size, tolerance)
+    }
+  }
+
+  ids.map(id => span.near_product(amount.count, tree.size(id, amount.unit), tolerance))
 }

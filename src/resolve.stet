@@ -1,9 +1,9 @@
 // Tests the meanings of one listing's area against its location and its figures.
-import ./facts { Facts, read_facts }
+import ./facts { Correction, Facts, read_facts }
 import ./figures { Source, figure_allows }
 import ./fraction { Fraction, same }
 import ./listings { Listing }
-import ./meanings { Basis, agrees_on, has_figures_in, local_regions, meanings_in, other_regions }
+import ./meanings { figures_agree, has_figures_in, local_regions, meanings_in, other_regions }
 import ./problems { problems_of }
 import ./regions { Place, Tree }
 import ./span { Tolerance }
@@ -51,29 +51,6 @@ pub fn resolve(tree: Tree, listing: Listing, tolerance: Tolerance) -> Resolution
   resolve_at(tree, facts, tree.locate(listing.location))
 }
 
-// The listing's value if it comes out resolved. Unlike `resolve_at`, this never searches the whole
-// tree for the values of one that's flagged.
-pub fn resolved_value(tree: Tree, facts: Facts, place: Place) -> Value? {
-  claim if resolve_at(tree, facts, place) returns full {
-    if full.outcome is :resolved(area) {
-      result is some(value) and same(value.square_meters, area)
-    } else {
-      result is none
-    }
-  }
-
-  claim if result is some(value) {
-    every figure in facts.figures {
-      figure.extent.may_be(tree, value.square_meters, facts.tolerance)
-    }
-  }
-
-  found =
-    verdict.decide(meanings_in(tree, facts, local_regions(tree, facts, place), is_local: true))
-  :resolved(square_meters) = found.outcome else return none
-  Value { square_meters, regions: values_of(tree, facts, found.possible)[0].regions }
-}
-
 fn resolve_at(tree: Tree, facts: Facts, place: Place) -> Resolution {
   spec most_local = tree.most_local(place, facts.units(), facts.price_unit())
   spec local = meanings_in(tree, facts, most_local, is_local: true)
@@ -84,10 +61,7 @@ fn resolve_at(tree: Tree, facts: Facts, place: Place) -> Resolution {
 
   // No plot is published with a size that its sides, its price or its remark contradict.
   claim if result.outcome is :resolved(area) {
-    any region in most_local {
-      basis = Basis { region, is_local: true, part_count: facts.amounts.size }
-      every figure in facts.figures { agrees_on(tree, facts, basis, figure, area) }
-    }
+    any region in most_local { figures_agree(tree, facts, region, area) }
   }
 
   // No possible value is dropped, whether it's a local one or from anywhere else in the tree.
@@ -125,4 +99,51 @@ fn resolve_at(tree: Tree, facts: Facts, place: Place) -> Resolution {
     outcome,
     meanings: possible,
   }
+}
+
+// The corrected listing's value, if it comes out resolved. Unlike `resolve`, this never searches
+// the whole tree for the values of one that's flagged.
+pub fn resolved_value(
+  tree: Tree,
+  listing: Listing,
+  tolerance: Tolerance,
+  correction: Correction,
+) -> Value? {
+  spec remark = tree.vocabulary.cut_listed_area(listing.area).remark
+
+  claim if read_facts(tree.vocabulary, listing, tolerance, correction) returns facts {
+    result == resolved_value_at(tree, facts, tree.locate(listing.location))
+  } else {
+    result is none
+  }
+
+  claim every source: Source {
+    if result is some(value) and not correction.ignored.has(source) {
+      figure_allows(tree, listing, remark, source, value.square_meters, tolerance)
+    }
+  }
+
+  facts = read_facts(tree.vocabulary, listing, tolerance, correction) catch _ { return none }
+  resolved_value_at(tree, facts, tree.locate(listing.location))
+}
+
+fn resolved_value_at(tree: Tree, facts: Facts, place: Place) -> Value? {
+  claim if resolve_at(tree, facts, place) returns full {
+    if full.outcome is :resolved(area) {
+      result is some(value) and same(value.square_meters, area)
+    } else {
+      result is none
+    }
+  }
+
+  claim if result is some(value) {
+    every figure in facts.figures {
+      figure.extent.may_be(tree, value.square_meters, facts.tolerance)
+    }
+  }
+
+  local_ids = local_regions(tree, facts, place)
+  found = verdict.decide(meanings_in(tree, facts, local_ids, is_local: true))
+  :resolved(square_meters) = found.outcome else return none
+  Value { square_meters, regions: values_of(tree, facts, found.possible)[0].regions }
 }

@@ -1,7 +1,7 @@
 // Gives a listing the size that the staff decided on, or says why their decision doesn't work.
 import unicode
 import ./decisions { Decision, Decisions }
-import ./facts { Correction, read_facts }
+import ./facts { Correction }
 import ./figures { Source, figure_allows }
 import ./fraction { Fraction, same }
 import ./listings { Listing, is_given }
@@ -134,25 +134,12 @@ fn by_area(
   ignored: Ignored,
   tolerance: Tolerance,
 ) -> Value {
-  spec remark = tree.vocabulary.cut_listed_area(listing.area).remark
-
-  claim if succeeds {
-    every source: Source {
-      ignored.has(source)
-        or figure_allows(tree, listing, remark, source, result.square_meters, tolerance)
-    }
-  }
-
   var correction = Correction { ignored: Source.all.filter(source => ignored.has(source)) }
   if is_given(area) {
     correction.amounts = tree.vocabulary.read_area(area) catch _ { fail Refusal.unreadable }
   }
 
-  facts = read_facts(tree.vocabulary, listing, tolerance, correction) catch _ {
-    fail Refusal.no_fit
-  }
-
-  resolve.resolved_value(tree, facts, tree.locate(listing.location)) else fail Refusal.no_fit
+  resolve.resolved_value(tree, listing, tolerance, correction) else fail Refusal.no_fit
 }
 
 fn decided(value: Value) -> Resolution {

@@ -98,6 +98,11 @@ pub spec fn is_possible(meaning: Meaning, meanings: [Meaning]) -> Bool {
   meaning.is_local or has_support(meaning) or every other in meanings { not other.is_local }
 }
 
+// Unlike `has`, this doesn't take 1/2 for 2/4.
+spec fn is_among(meaning: Meaning, meanings: [Meaning]) -> Bool {
+  any other in meanings { identical(other, meaning) }
+}
+
 pub fn Allowance.allows(self, area: Fraction) -> Bool {
   claim result == agrees(self, area)
 
@@ -133,11 +138,11 @@ pub fn decide(take meanings: List<Meaning>) -> Verdict {
 
   // No possible meaning is dropped, and no other is kept.
   claim every meaning in old meanings {
-    if is_possible(meaning, old meanings) { result.possible.has(meaning) }
+    if is_possible(meaning, old meanings) { is_among(meaning, result.possible) }
   }
 
   claim every meaning in result.possible {
-    (old meanings).has(meaning) and is_possible(meaning, old meanings)
+    is_among(meaning, old meanings) and is_possible(meaning, old meanings)
   }
 
   if must_flag(meanings) {
