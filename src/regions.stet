@@ -1,4 +1,6 @@
 // The tree of regions, and the size of each unit in each of them.
+part locations
+
 import unicode
 import ./definitions { Conflict, Definition, Sizes }
 import ./fraction { Fraction, same }
@@ -298,173 +300,6 @@ pub fn Tree.size(self, id: RegionId, unit: Unit) -> Fraction {
   claim @known_size(id, unit) == some(result)
 
   @regions[@regions[id].sized_by].sizes.get(unit) else panic("the region has a size for the unit")
-}
-
-// Finds the regions that a location such as "Boring Road, Patna, Bihar" may mean. The parts that
-// are names must all be on one path up the tree.
-pub fn Tree.locate(self, location: Str) -> Place {
-  if location.chars.all(character => character == ',' or character.is_space()) {
-    return :within([anywhere])
-  }
-
-  // Two of the staff's names may differ only by a sign, so a name's own words are tried first.
-  parts = location.split(',').map(part => spellings.of(part))
-  place = @place_of(parts, [:by_words, :despite_signs])
-  if place is :contradictory { @place_of(parts, [:despite_signs]) } else { place }
-}
-
-// "S A S Nagar" matches "S.A.S. Nagar" by its words, and "SAS Nagar" only despite the signs.
-type Matching = by_words | despite_signs
-
-// Each part, and each name in it, is read by the first of the matchings that finds a region.
-fn Tree.place_of(self, parts: [Spelling], matchings: [Matching]) -> Place {
-  var known = List<List<Text>>(), is_unlisted = false
-  for piece in Set.of(parts.flat_map(part => @split_part(part, matchings))) {
-    keys = @keys_for(piece, matchings)
-    if not keys.is_empty() {
-      known.push(keys)
-    } else if has_letter_or_digit(piece) {
-      is_unlisted = true
-    }
-  }
-
-  if known.is_empty() { return :unknown }
-  matches = @named_on_one_path(known)
-  if matches.is_empty() { return :contradictory }
-  if is_unlisted { :unlisted_in(matches) } else { :within(matches) }
-}
-
-// The keys of the staff's names that a spelling stands for.
-fn Tree.keys_for(self, spelling: Str, matchings: [Matching]) -> List<Text> {
-  for matching in matchings {
-    var keys: List<Text> = match matching {
-      :by_words => [spellings.key(spelling)]
-      :despite_signs => @keys_alike(spelling)
-    }
-
-    keys.retain(key => @by_name.has(key))
-    if not keys.is_empty() { return keys }
-  }
-
-  []
-}
-
-// The last may be the spelling as one word, which needn't be a name.
-fn Tree.keys_alike(self, spelling: Str) -> List<Text> {
-  letters = spellings.letters(spelling)
-  var keys = List<Text>()
-  for name in @by_letters.get(letters) else [] {
-    if spellings.are_alike(name, spelling) { keys.push_unique(spellings.key(name)) }
-  }
-
-  if not spelling.has(' ') { keys.push(letters) }
-  keys
-}
-
-// Splits a part such as "Dist. Patna Bihar - 800001" into its names and postal codes. A part that
-// has any other word, or no name, stays whole.
-fn Tree.split_part(self, part: Str, matchings: [Matching]) -> List<Spelling> {
-  for matching in matchings {
-    if @pieces_of(part, matching) is some(pieces) { return pieces }
-  }
-
-  [part]
-}
-
-fn Tree.pieces_of(self, part: Str, matching: Matching) -> List<Spelling>? {
-  key = spellings.key(part)
-
-  // These come first, since in "Dist. Old Fort" a region named "Dist Old" could take a word away.
-  before_district = part.first_bytes(key.trim_suffix(" district").size)
-  after_dist = part.last_bytes(key.trim_prefix("dist ").size)
-  if @is_name(part, matching) { return [part] }
-  for whole in [before_district, after_dist] {
-    if whole != part and @is_name(whole, matching) { return [whole] }
-  }
-
-  // Where each word begins, and where one more would.
-  var starts: List<Int> = [0]
-  for word in key.words() { starts.push(starts[starts.size - 1] + word.size + 1) }
-
-  ends = @piece_ends(part, starts, matching)
-  var pieces = List<Spelling>(), first = 0
-  while first < ends.size {
-    end = try ends[first]
-    piece = part[starts[first]..starts[end] - 1]
-    if not is_district_word(piece) { pieces.push(piece) }
-    first = end
-  }
-
-  if pieces.any(piece => @is_name(piece, matching)) { pieces } else { none }
-}
-
-// For each word, the end of the longest name, postal code or district word that begins there and
-// leaves only more of those.
-fn Tree.piece_ends(self, part: Str, starts: [Int], matching: Matching) -> List<Int?> {
-  word_count = starts.size - 1
-  var ends = List<Int?>.filled(word_count, none)
-  for first in reverse 0..word_count {
-    for end in first + 1..=word_count {
-      piece = part[starts[first]..starts[end] - 1]
-      gap_count = end - first - 1
-      if gap_count > 0 and piece.size - gap_count > @longest_name { break }
-      if end < word_count and ends[end] is none { continue }
-      if is_district_word(piece) or is_postal_code(piece) or @is_name(piece, matching) {
-        ends[first] = end
-      }
-    }
-  }
-
-  ends
-}
-
-fn Tree.is_name(self, spelling: Str, matching: Matching) -> Bool {
-  not @keys_for(spelling, [matching]).is_empty()
-}
-
-fn is_district_word(key: Str) -> Bool { key is "district" | "dist" }
-
-fn is_postal_code(key: Str) -> Bool {
-  key.char_count() == 6 and key.chars.all(character => unicode.is_digit(character))
-}
-
-// A spelling may be empty, or have only marks.
-fn has_letter_or_digit(spelling: Str) -> Bool {
-  spelling.chars.any(character => unicode.category(character).label[0] is 'L' | 'N')
-}
-
-// The regions that have one of these names, and are at or inside a region with each of the others.
-// Each name is given as the keys that it stands for. The regions are in order.
-fn Tree.named_on_one_path(self, names: [List<Text>]) -> List<RegionId> {
-  require not names.is_empty()
-
-  // Thousands of regions may share a name, so the rarer names narrow the search first.
-  rarest_first = names.sorted_by(keys => keys.sum(key => @named(key).size))
-  var matches = rarest_first[0].flat_map(key => copy @named(key))
-  for keys in rarest_first[1..] {
-    kept = matches.filter(id => keys.any(key => @is_within_any(id, @named(key))))
-    matches = Set.of(kept + keys.flat_map(key => @those_inside(matches, @named(key)))).keys()
-  }
-
-  matches.sort()
-  matches.dedup()
-  matches
-}
-
-// The regions that have a name with this key, in order.
-fn Tree.named(self, key: Str) -> [RegionId] {
-  ids = @by_name.get(key) else return []
-  ids
-}
-
-// Those of `ids`, which are in order, that are at or inside one of the outer regions.
-fn Tree.those_inside(self, outer: [RegionId], ids: [RegionId]) -> List<RegionId> {
-  outer.flat_map(id => copy in_range(ids, id, @regions[id].end))
-}
-
-// The region is at or inside one of `ids`, which are in order.
-fn Tree.is_within_any(self, id: RegionId, ids: [RegionId]) -> Bool {
-  lineage(@regions, id).any(above => not in_range(ids, above, above + 1).is_empty())
 }
 
 // `ids` are in order.
