@@ -1,6 +1,21 @@
 // Finds the regions that a location names.
 part of regions
 
+type NameIndex {
+  by_words: Map<Words, List<RegionId>> = Map(),   // each list is in order
+  by_letters: Map<Text, List<Spelling>> = Map(),  // only the names of several words
+  longest_name: Size = 0,                         // the size of its letters
+}
+
+// The regions have to be added in order.
+fn NameIndex.add(edit self, name: Str, id: RegionId) {
+  spelling = spellings.of(name)
+  letters = spellings.letters(spelling)
+  @longest_name = max(@longest_name, letters.size)
+  @by_words.get_or_insert(spellings.as_words(spelling), []).push_unique(id)
+  if letters != spelling { @by_letters.get_or_insert(letters, []).push_unique(spelling) }
+}
+
 // Finds the regions that a location such as "Boring Road, Patna, Bihar" may mean. The parts that
 // are names must all be on one path up the tree.
 pub fn Tree.locate(self, location: Str) -> Place {
@@ -19,11 +34,11 @@ type Matching = by_words | despite_signs
 
 // Each part, and each name in it, is read by the first of the matchings that finds a region.
 fn Tree.place_of(self, parts: [Spelling], matchings: [Matching]) -> Place {
-  var known = List<List<Text>>(), is_unlisted = false
-  for piece in Set.of(parts.flat_map(part => @split_part(part, matchings))) {
-    keys = @keys_for(piece, matchings)
-    if not keys.is_empty() {
-      known.push(keys)
+  var known = List<List<Words>>(), is_unlisted = false
+  for piece in Set.of(parts.flat_map(part => @name_index.split_part(part, matchings))) {
+    names = @name_index.names_for(piece, matchings)
+    if not names.is_empty() {
+      known.push(names)
     } else if has_letter_or_digit(piece) {
       is_unlisted = true
     }
@@ -35,36 +50,36 @@ fn Tree.place_of(self, parts: [Spelling], matchings: [Matching]) -> Place {
   if is_unlisted { :unlisted_in(matches) } else { :within(matches) }
 }
 
-// The keys of the staff's names that a spelling stands for.
-fn Tree.keys_for(self, spelling: Str, matchings: [Matching]) -> List<Text> {
+// The staff's names that a spelling stands for.
+fn NameIndex.names_for(self, spelling: Str, matchings: [Matching]) -> List<Words> {
   for matching in matchings {
-    var keys: List<Text> = match matching {
-      :by_words => [spellings.key(spelling)]
-      :despite_signs => @keys_alike(spelling)
+    var names: List<Words> = match matching {
+      :by_words => [spellings.as_words(spelling)]
+      :despite_signs => @names_alike(spelling)
     }
 
-    keys.retain(key => @by_name.has(key))
-    if not keys.is_empty() { return keys }
+    names.retain(name => @by_words.has(name))
+    if not names.is_empty() { return names }
   }
 
   []
 }
 
 // The last may be the spelling as one word, which needn't be a name.
-fn Tree.keys_alike(self, spelling: Str) -> List<Text> {
+fn NameIndex.names_alike(self, spelling: Str) -> List<Words> {
   letters = spellings.letters(spelling)
-  var keys = List<Text>()
+  var names = List<Words>()
   for name in @by_letters.get(letters) else [] {
-    if spellings.are_alike(name, spelling) { keys.push_unique(spellings.key(name)) }
+    if spellings.are_alike(name, spelling) { names.push_unique(spellings.as_words(name)) }
   }
 
-  if not spelling.has(' ') { keys.push(letters) }
-  keys
+  if not spelling.has(' ') { names.push(letters) }
+  names
 }
 
 // Splits a part such as "Dist. Patna Bihar - 800001" into its names and postal codes. A part that
 // has any other word, or no name, stays whole.
-fn Tree.split_part(self, part: Str, matchings: [Matching]) -> List<Spelling> {
+fn NameIndex.split_part(self, part: Str, matchings: [Matching]) -> List<Spelling> {
   for matching in matchings {
     if @pieces_of(part, matching) is some(pieces) { return pieces }
   }
@@ -72,12 +87,14 @@ fn Tree.split_part(self, part: Str, matchings: [Matching]) -> List<Spelling> {
   [part]
 }
 
-fn Tree.pieces_of(self, part: Str, matching: Matching) -> List<Spelling>? {
-  key = spellings.key(part)
+fn NameIndex.pieces_of(self, part: Str, matching: Matching) -> List<Spelling>? {
+  // A word is at the same offset here as in `part`, so what's found in one can be cut from the
+  // other.
+  spaced = spellings.as_words(part)
 
   // These come first, since in "Dist. Old Fort" a region named "Dist Old" could take a word away.
-  before_district = part.first_bytes(key.trim_suffix(" district").size)
-  after_dist = part.last_bytes(key.trim_prefix("dist ").size)
+  before_district = part.first_bytes(spaced.trim_suffix(" district").size)
+  after_dist = part.last_bytes(spaced.trim_prefix("dist ").size)
   if @is_name(part, matching) { return [part] }
   for whole in [before_district, after_dist] {
     if whole != part and @is_name(whole, matching) { return [whole] }
@@ -85,7 +102,7 @@ fn Tree.pieces_of(self, part: Str, matching: Matching) -> List<Spelling>? {
 
   // Where each word begins, and where one more would.
   var starts: List<Int> = [0]
-  for word in key.words() { starts.push(starts[starts.size - 1] + word.size + 1) }
+  for word in spaced.words() { starts.push(starts[starts.size - 1] + word.size + 1) }
 
   ends = @piece_ends(part, starts, matching)
   var pieces = List<Spelling>(), first = 0
@@ -101,7 +118,7 @@ fn Tree.pieces_of(self, part: Str, matching: Matching) -> List<Spelling>? {
 
 // For each word, the end of the longest name, postal code or district word that begins there and
 // leaves only more of those.
-fn Tree.piece_ends(self, part: Str, starts: [Int], matching: Matching) -> List<Int?> {
+fn NameIndex.piece_ends(self, part: Str, starts: [Int], matching: Matching) -> List<Int?> {
   word_count = starts.size - 1
   var ends = List<Int?>.filled(word_count, none)
   for first in reverse 0..word_count {
@@ -119,14 +136,14 @@ fn Tree.piece_ends(self, part: Str, starts: [Int], matching: Matching) -> List<I
   ends
 }
 
-fn Tree.is_name(self, spelling: Str, matching: Matching) -> Bool {
-  not @keys_for(spelling, [matching]).is_empty()
+fn NameIndex.is_name(self, spelling: Str, matching: Matching) -> Bool {
+  not @names_for(spelling, [matching]).is_empty()
 }
 
-fn is_district_word(key: Str) -> Bool { key is "district" | "dist" }
+fn is_district_word(spelling: Str) -> Bool { spelling is "district" | "dist" }
 
-fn is_postal_code(key: Str) -> Bool {
-  key.char_count() == 6 and key.chars.all(character => unicode.is_digit(character))
+fn is_postal_code(spelling: Str) -> Bool {
+  spelling.char_count() == 6 and spelling.chars.all(character => unicode.is_digit(character))
 }
 
 // A spelling may be empty, or have only marks.
@@ -134,17 +151,17 @@ fn has_letter_or_digit(spelling: Str) -> Bool {
   spelling.chars.any(character => unicode.category(character).label[0] is 'L' | 'N')
 }
 
-// The regions that have one of these names, and are at or inside a region with each of the others.
-// Each name is given as the keys that it stands for. The regions are in order.
-fn Tree.named_on_one_path(self, names: [List<Text>]) -> List<RegionId> {
-  require not names.is_empty()
+// The regions that one of a location's pieces names, and that are at or inside a region named by
+// each of the others. A piece is given as the names that it stands for. The regions are in order.
+fn Tree.named_on_one_path(self, pieces: [List<Words>]) -> List<RegionId> {
+  require not pieces.is_empty()
 
   // Thousands of regions may share a name, so the rarer names narrow the search first.
-  rarest_first = names.sorted_by(keys => keys.sum(key => @named(key).size))
-  var matches = rarest_first[0].flat_map(key => copy @named(key))
-  for keys in rarest_first[1..] {
-    kept = matches.filter(id => keys.any(key => @is_within_any(id, @named(key))))
-    matches = Set.of(kept + keys.flat_map(key => @those_inside(matches, @named(key)))).keys()
+  rarest_first = pieces.sorted_by(names => names.sum(name => @named(name).size))
+  var matches = rarest_first[0].flat_map(name => copy @named(name))
+  for names in rarest_first[1..] {
+    kept = matches.filter(id => names.any(name => @is_within_any(id, @named(name))))
+    matches = Set.of(kept + names.flat_map(name => @those_inside(matches, @named(name)))).keys()
   }
 
   matches.sort()
@@ -152,9 +169,9 @@ fn Tree.named_on_one_path(self, names: [List<Text>]) -> List<RegionId> {
   matches
 }
 
-// The regions that have a name with this key, in order.
-fn Tree.named(self, key: Str) -> [RegionId] {
-  ids = @by_name.get(key) else return []
+// The regions that have a name with these words, in order.
+fn Tree.named(self, words: Str) -> [RegionId] {
+  ids = @name_index.by_words.get(words) else return []
   ids
 }
 

@@ -88,9 +88,9 @@ test "calling any region a district changes nothing, unless that wording is anot
   for name in names {
     for wording in ["{name} District", "Dist. {name}"] {
       // "Dist. Fort District" is such a wording both for "Dist Fort" and for "Fort District".
-      key = name_key(wording)
+      words = spellings.words_of(wording)
       if names.any(
-        other => other != name and [other, "{other} district", "dist {other}"].has(key)
+        other => other != name and [other, "{other} district", "dist {other}"].has(words)
       ) {
         continue
       }

@@ -52,9 +52,9 @@ fn read_money(text: Str) -> Fraction? {
 }
 
 fn scale_factor(words: Str) -> u64? {
-  key = units.key(words)
-  if key.is_empty() { return 1 }
-  Scale.all.first_where(scale => scale.spellings.words().has(key))?.factor
+  word = units.compact(words)
+  if word.is_empty() { return 1 }
+  Scale.all.first_where(scale => scale.spellings.words().has(word))?.factor
 }
 
 // The dot of "Rs.500" or "₹.500" goes with the currency, but that of "$.50" is a decimal point.

@@ -1,6 +1,7 @@
 // Reads the staff's file of units and regions. README.md describes it.
 import ./definitions { Definition }
 import ./regions { Outline, RegionConflict, RegionId, Tree, anywhere }
+import ./spellings
 import ./units { Unreadable, Vocabulary }
 import ./wording
 
@@ -72,15 +73,15 @@ fn Reader.enclosing_region(edit self, indent: Int) -> RegionId {
 fn Reader.open_region(edit self, parent: RegionId, indent: Int, names: [Str]) {
   edit taken = @open[@open.size - 1].child_names
   for name in names {
-    key = regions.name_key(name)
-    if key.is_empty() { fail Unreadable { reason: "a region's name is missing" } }
-    if taken.has(key) {
+    words = spellings.words_of(name)
+    if words.is_empty() { fail Unreadable { reason: "a region's name is missing" } }
+    if taken.has(words) {
       fail Unreadable { reason: "there's already a region named \"{name}\" here" }
     }
   }
 
-  // A region's own names may have one key, as "St. Thomas" and "St Thomas" do.
-  taken.extend(names.map(name => regions.name_key(name)))
+  // A region's own names may have the same words, as "St. Thomas" and "St Thomas" do.
+  taken.extend(names.map(name => spellings.words_of(name)))
 
   @open.push(Open { id: @outlines.size, indent })
   @outlines.push(Outline { names: names.map(name => "{name}"), parent })

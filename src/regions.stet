@@ -4,7 +4,7 @@ part locations
 import unicode
 import ./definitions { Conflict, Definition, Sizes }
 import ./fraction { Fraction, same }
-import ./spellings { Spelling }
+import ./spellings { Spelling, Words }
 import ./units { Unit, Vocabulary }
 
 // A region's position in its tree. A parent comes before its children, and a region's descendants
@@ -29,9 +29,7 @@ type Resizers { by_unit: Map<Unit, List<RegionId>> }
 pub type Tree {
   pub readonly vocabulary: Vocabulary,
   regions: List<Region>,
-  by_name: Map<Text, List<RegionId>>,     // each list is in order
-  by_letters: Map<Text, List<Spelling>>,  // only the names of several words
-  longest_name: Size,                     // the size of its letters
+  name_index: NameIndex,
   resizers: Resizers,
 }
   // A search from `anywhere` reaches every region.
@@ -180,8 +178,7 @@ pub fn Tree.new(take vocabulary: Vocabulary, outlines: [Outline]) -> Tree {
     }
   }
 
-  var regions = List<Region>(), by_name = Map<Text, List<RegionId>>()
-  var by_letters = Map<Text, List<Spelling>>()
+  var regions = List<Region>(), name_index = NameIndex {}
   for id, outline in outlines {
     // `anywhere` reaches every region so far.
     invariant regions.size == id and if id > 0 { regions[anywhere].end == id }
@@ -216,12 +213,7 @@ pub fn Tree.new(take vocabulary: Vocabulary, outlines: [Outline]) -> Tree {
       regions[above].end = id + 1
     }
 
-    for name in outline.names {
-      spelling = spellings.of(name)
-      letters = spellings.letters(spelling)
-      by_name.get_or_insert(spellings.key(spelling), []).push_unique(id)
-      if letters != spelling { by_letters.get_or_insert(letters, []).push_unique(spelling) }
-    }
+    for name in outline.names { name_index.add(name, id) }
 
     if regions[id].sized_by == id {
       levels = upward.map(above => outlines[above].definitions)
@@ -231,9 +223,8 @@ pub fn Tree.new(take vocabulary: Vocabulary, outlines: [Outline]) -> Tree {
     }
   }
 
-  longest_name = by_name.map((key, _) => key.size - key.count(" ")).max() else 0
   resizers = Resizers.new(regions)
-  Tree { vocabulary, regions, by_name, by_letters, longest_name, resizers }
+  Tree { vocabulary, regions, name_index, resizers }
 }
 
 fn Resizers.new(regions: [Region]) -> Resizers {
@@ -391,6 +382,3 @@ pub fn Tree.have_same_sizes(self, first: RegionId, second: RegionId, wanted: [Un
       and one.equals(other)
   })
 }
-
-// Regions are told apart by the words of their names, whatever signs are around or between them.
-pub fn name_key(name: Str) -> Text { spellings.key(spellings.of(name)) }

@@ -6,7 +6,7 @@ import ./span { Span }
 import ./units { Unreadable }
 import ./wording { Term }
 
-// The spellings are in the form of `units.key`, and may also end in s.
+// The spellings are in the form of `units.compact`, and may also end in s.
 table Length | tenths_of_mm: u64 | spellings: Str {
   meter      | 10_000            | "m mt mtr meter metre"
   yard       | 9144              | "yd yard gaj"
@@ -82,7 +82,7 @@ fn add_up(terms: [Term]) -> Fraction {
 
 fn meters_in(spelling: Str) -> Fraction {
   length = find_length(spelling) else {
-    if units.key(spelling).is_empty() { fail Unreadable { reason: "a unit is missing" } }
+    if units.compact(spelling).is_empty() { fail Unreadable { reason: "a unit is missing" } }
     fail Unreadable { reason: "\"{spelling}\" isn't a known unit of length" }
   }
 
@@ -90,10 +90,10 @@ fn meters_in(spelling: Str) -> Fraction {
 }
 
 fn find_length(spelling: Str) -> Length? {
-  key = units.key(spelling)
+  word = units.compact(spelling)
   Length.all.first_where(
-    length => length.spellings.words().has(key.trim_suffix("s"))
-      or length.spellings.words().has(key)
+    length => length.spellings.words().has(word.trim_suffix("s"))
+      or length.spellings.words().has(word)
   )
 }
 

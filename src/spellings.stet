@@ -5,6 +5,9 @@ import unicode
 // it, which another writer may close up, and a space for any other gap.
 pub type Spelling = Text
 
+// The same with a space for every gap, as in "s a s nagar west".
+pub type Words = Text
+
 // An invisible character, such as a joiner, may be in the middle of a word.
 pub fn of(name: Str) -> Spelling {
   var plain = "", gap: Char? = none, follows_digit = false
@@ -32,8 +35,11 @@ pub fn of(name: Str) -> Spelling {
   unicode.name_key(plain)
 }
 
-// Two spellings have the same key if they have the same words.
-pub fn key(spelling: Str) -> Text { spelling.replace("-", " ") }
+// This swaps a byte for a byte, so each word stays at the same offset.
+pub fn as_words(spelling: Str) -> Words { spelling.replace("-", " ") }
+
+// Names are told apart by their words, whatever signs are around or between them.
+pub fn words_of(name: Str) -> Words { as_words(of(name)) }
 
 pub fn letters(spelling: Str) -> Text { spelling.replace("-", "").replace(" ", "") }
 
@@ -43,7 +49,7 @@ pub fn are_alike(one: Str, other: Str) -> Bool {
 }
 
 fn keeps_spaces(spelling: Str, other: Str) -> Bool {
-  Set.of(space_positions(key(spelling))).has_all(Set.of(space_positions(other)))
+  Set.of(space_positions(as_words(spelling))).has_all(Set.of(space_positions(other)))
 }
 
 // For each space, the size of the letters before it.

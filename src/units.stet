@@ -74,7 +74,7 @@ pub fn Vocabulary.declare(edit self, spellings: [Str]) {
 
 fn Vocabulary.index_name(edit self, spelling: Str, unit: Unit) {
   @longest_name = max(@longest_name, spelling.size)
-  plain = names.key(names.of(spelling))
+  plain = names.words_of(spelling)
   words = plain.words().list()
   @phrases.get_or_insert(unit, Set()).add(unit_key(plain))
   for first in 0..words.size {
@@ -172,16 +172,17 @@ pub fn Vocabulary.read_listed_area(self, listed: ListedArea) -> List<Amount> {
 }
 
 // Case, spaces and dots don't matter, so "Sq. Ft." is "sqft".
-pub fn key(spelling: Str) -> Text {
+pub fn compact(spelling: Str) -> Text {
   unicode.name_key(spelling).replace(" ", "").replace(".", "").replace("²", "2")
 }
 
-// A name and its plural have the same key, even if the name itself ends in s.
-fn unit_key(spelling: Str) -> Text { key(spelling).trim_end_chars("s") }
+// What a unit is looked up by. A name and its plural have the same key, even if the name itself
+// ends in s.
+fn unit_key(spelling: Str) -> Text { compact(spelling).trim_end_chars("s") }
 
 // A name has to read back whole from the middle of an area, so it can't have a digit.
 fn is_name(spelling: Str) -> Bool {
   wording.read_terms("1 {spelling} 1") is some([term, _])
     and not unit_key(spelling).is_empty()
-    and key(term.words) == key(spelling)
+    and compact(term.words) == compact(spelling)
 }
