@@ -1,4 +1,3 @@
-import ./region_file
 import ./samples
 
 fn located(location: Str) -> Text {
@@ -127,10 +126,15 @@ test "a part of names reads as it would with commas, and with any other word as 
 }
 
 test "a part is read by its longest names, unless that leaves a word over" {
-  tree = region_file.read_tree(
-    "region Delhi\n region New\n region New Delhi\n region Delhi Gate\n  region New\n"
-      + " region North District\n region Fort, 110006\n"
-  )
+  tree = samples.tree_of([
+    "region Delhi",
+    " region New",
+    " region New Delhi",
+    " region Delhi Gate",
+    "  region New",
+    " region North District",
+    " region Fort, 110006",
+  ])
   (part, commas) = each(
     ("New Delhi Delhi", "New Delhi, Delhi"),
     ("New Delhi Gate", "New, Delhi Gate"),
@@ -148,7 +152,7 @@ test "names that differ only in a vowel mark are different names" {
   marks = List.filled_by(5, at => Char.of(u32(first_mark + at)) else panic("it's a character"))
   names = marks.flat_map(mark => ["{first}{mark}{last}", "{first}{last}{mark}"])
     + ["{first}{last}", "{first} {last}"]
-  tree = region_file.read_tree(names.map(name => "region {name}\n").join(""))
+  tree = samples.tree_of(names.map(name => "region {name}"))
   for at, name in names { expect tree.locate(name) == :within([at + 1]) }
 }
 
@@ -186,7 +190,7 @@ test "a name is found whatever signs the staff and the seller each put in it" (
   seller_signs: List<(u8, Sign)>,
 ) {
   name = each("SAS Nagar", "HP", "पुराना किला")
-  tree = region_file.read_tree("region State\n region {with_signs(name, staff_signs)}\n")
+  tree = samples.tree_of(["region State", " region {with_signs(name, staff_signs)}"])
   typed = with_signs(name, seller_signs)
   for location in [typed, "{typed}, State", "{typed} District", "Dist.{typed}-State"] {
     expect (location, tree.locate(location)) == (location, :within([2]))
@@ -196,10 +200,10 @@ test "a name is found whatever signs the staff and the seller each put in it" (
 }
 
 fn located_among_alike(location: Str) -> Place {
-  region_file.read_tree(
-    "region East\n region Rampur\n region Ram-pur\n region H.P.\n region Ward 12\n"
-      + "region West\n region HP\n region Old Fort\n region Eastwest\n"
-  ).locate(location)
+  samples.tree_of([
+    "region East", " region Rampur", " region Ram-pur", " region H.P.", " region Ward 12",
+    "region West", " region HP", " region Old Fort", " region Eastwest",
+  ]).locate(location)
 }
 
 test located_among_alike {

@@ -1,4 +1,3 @@
-import ./region_file
 import ./samples
 
 // The regions that a unit's most local sizes come from.
@@ -28,13 +27,13 @@ test origins {
 }
 
 test "the most local definition wins at any depth, and the rest are inherited from the top" {
-  var text = "unit bigha\nunit katha\nregion Top\n bigha = 20 katha\n"
+  var lines: List<Text> = ["region Top", " bigha = 20 katha"]
   for depth in 1..=40 {
-    text.add("{" ".repeat(depth)}region R{depth}\n")
-    if depth % 4 == 1 { text.add("{" ".repeat(depth)} katha = {depth} m2\n") }
+    lines.push("{" ".repeat(depth)}region R{depth}")
+    if depth % 4 == 1 { lines.push("{" ".repeat(depth)} katha = {depth} m2") }
   }
 
-  tree = region_file.read_tree(text)
+  tree = samples.tree_of(lines)
   for depth in 1..=40 {
     [id] = tree.most_local(tree.locate("R{depth}, Top"), [:local("bigha")]) else panic("one region")
     expect tree.size(id, :local("bigha")).exact() == "{20 * (depth - (depth - 1) % 4)}"

@@ -1,4 +1,3 @@
-import ./region_file
 import ./samples
 
 fn plot(location: Str, area: Str, sides: Str = "", price: Str = "") -> Listing {
@@ -76,6 +75,11 @@ test "a number picks the possible value that rounds to it" {
   expect tried(plot("Patna", "approx 2 katha"), "252.93") == not_possible
 }
 
+test "a number may pick another region's single size" {
+  expect tried(plot("Gaya", "2 katha, 2722 sq ft", "30 x 90 ft"), "252.93")
+    == "252.9285264 in Patna, Aurangabad"
+}
+
 test "ignoring a figure doesn't add to the values that a number picks from" {
   expect tried(plot("Bihar", "2 katha", "50 x 76 ft"), "252.93", "sides") == not_possible
 }
@@ -89,17 +93,13 @@ test "a number has to agree with each figure that isn't ignored" {
   expect tried(plot("Bihar", "2 katha", "30x90"), "353.26") == in_muzaffarpur
 }
 
-fn tree_of(regions: [Str]) -> Tree {
-  region_file.read_tree("unit katha\nunit marla\n" + regions.join("\n"))
-}
-
 test "a number that two values round to picks neither" {
-  tree = tree_of(["region A", " katha = 10.001 m2", "region B", " katha = 10.002 m2"])
+  tree = samples.tree_of(["region A", " katha = 10.001 m2", "region B", " katha = 10.002 m2"])
   expect tried(plot("", "1 katha"), each("10", "10.001"), "", tree) == not_possible
 }
 
 test "a price has to agree in a region that gives the picked value" {
-  tree = tree_of([
+  tree = samples.tree_of([
     "region A", " katha = 100 m2", " marla = 20 m2",
     "region B", " katha = 100 m2", " marla = 25 m2",
     "region C", " katha = 120 m2", " marla = 40 m2",
@@ -112,11 +112,6 @@ test "a price has to agree in a region that gives the picked value" {
   expect tried(listing, "120", "", tree) == no_fit
 }
 
-test "a number may pick another region's single size" {
-  expect tried(plot("Gaya", "2 katha, 2722 sq ft", "30 x 90 ft"), "252.93")
-    == "252.9285264 in Patna, Aurangabad"
-}
-
 test "a remark's figure counts even if the rest of the area can't be read" {
   listing = plot("Patna", "about 2 katha (3800 sq ft)")
   expect tried(listing, "2 katha", each("", "both")) == no_fit
@@ -124,7 +119,7 @@ test "a remark's figure counts even if the rest of the area can't be read" {
 }
 
 test "ignoring a remark doesn't say which unit the seller meant" {
-  tree = tree_of(["unit old katha", "region A", " katha = 100 m2", " old katha = 30 m2"])
+  tree = samples.tree_of(["unit old katha", "region A", " katha = 100 m2", " old katha = 30 m2"])
   expect tried(plot("A", "2 katha (old)"), "", each("remark", "all"), tree) == no_fit
   expect tried(plot("A", "2 katha (old)"), "2 old katha", "", tree) == "60 in A"
 }
