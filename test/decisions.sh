@@ -1,20 +1,8 @@
 #!/bin/sh
 # Takes 100,000 listings through the whole round, from a queue to their decided sizes.
-set -eu
+. "$(dirname "$0")/helpers.sh"
 
-expect_count() {
-  count=$(grep -c -- "$2" "$1" || true)
-  [ "$count" = "$3" ] || { echo "expected $3 lines with '$2' in $1, but got $count"; exit 1; }
-}
-
-# 750 districts, which have 100 different sizes of katha, and 75,000 villages.
-awk 'BEGIN {
-  print "unit katha\nregion Country"
-  for (district = 0; district < 750; district++) {
-    print "  region D" district "\n    katha = " 100 + district % 100 " m2"
-    for (village = 0; village < 100; village++) print "    region V" district "-" village
-  }
-}' > regions
+write_country
 
 # Every listing is queued, for its sides or its area. The ids have zeros that a spreadsheet would drop.
 awk 'BEGIN {
@@ -38,8 +26,7 @@ awk 'NR == 1 { print; next }
   print
 }' queue > monday
 
-timeout 45 "$PROGRAM" resolve --regions regions --decisions monday --queue queue listings > out 2> err ||
-  { echo "the decisions failed or took too long"; exit 1; }
+resolve_quickly --decisions monday --queue queue
 expect_count err '100,000 listings, 75000 decided, 25000 to review' 1
 expect_count queue "the decision doesn't give one size that fits the listing" 25000
 
@@ -55,7 +42,5 @@ awk '{
 # One decision at the very end of a long queue is enough to keep it.
 sed '$s/,"*,"*$/,2 katha,/' queue > forgotten
 cp forgotten before
-code=0
-"$PROGRAM" resolve --regions regions --queue forgotten listings > out 2> err || code=$?
-[ "$code" = 2 ] || { echo "expected exit code 2, but got $code"; exit 1; }
+expect_exit 2 "$PROGRAM" resolve --regions regions --queue forgotten listings
 cmp forgotten before

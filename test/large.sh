@@ -1,20 +1,8 @@
 #!/bin/sh
 # Runs the built program on a country's worth of regions, and on very long cells.
-set -eu
+. "$(dirname "$0")/helpers.sh"
 
-expect_count() {
-  count=$(grep -c -- "$2" "$1" || true)
-  [ "$count" = "$3" ] || { echo "expected $3 lines with '$2' in $1, but got $count"; exit 1; }
-}
-
-# 750 districts, which have 100 different sizes of katha, and 75,000 villages.
-awk 'BEGIN {
-  print "unit bigha\nunit katha\nregion Country\n  bigha = 20 katha"
-  for (district = 0; district < 750; district++) {
-    print "  region D" district "\n    katha = " 100 + district % 100 " m2"
-    for (village = 0; village < 100; village++) print "    region V" district "-" village
-  }
-}' > regions
+write_country
 
 # Of each thousand listings, one has no location and one has the wrong sides.
 awk 'BEGIN {
@@ -49,7 +37,7 @@ awk '{
 }' out
 
 queued=$(sed 1d queue | cut -d , -f 2)
-[ "$queued" = "$(seq 1 1000 99999)" ] || { echo "the wrong listings are queued: $queued"; exit 1; }
+[ "$queued" = "$(seq 1 1000 99999)" ] || fail "the wrong listings are queued: $queued"
 
 # Listings with no location and sixteen long numbers, whose arithmetic would be done in every district.
 for digits in 100 4999; do
@@ -67,8 +55,8 @@ for digits in 100 4999; do
       print id ",," area "," sides "," number(9) "," number(1) "/katha"
     }
   }' > listings
-  timeout 45 "$PROGRAM" resolve --regions regions listings > out ||
-    { echo "numbers of $digits digits failed or took too long"; exit 1; }
+  echo "trying $digits digits"
+  resolve_quickly
   expect_count out '"status":"flagged"' 30
   expect_count out "can't read the area" $((digits > 100 ? 30 : 0))
 done
@@ -108,7 +96,7 @@ expect_count out '"id":"words".*"status":"resolved","square_meters":101,' 1
 number() { awk -v digits="$1" 'BEGIN { printf "1."; while (--digits) printf "3" }'; }
 expect_back() {
   back=$("$PROGRAM" from-metric --regions regions --location D1 --units katha "$2" | cut -f 1)
-  [ "$back" = "$1" ] || { echo "the longest area didn't convert back"; exit 1; }
+  [ "$back" = "$1" ] || fail "the longest area didn't convert back"
 }
 
 area="$(number 100) katha"
