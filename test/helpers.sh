@@ -40,8 +40,8 @@ expect_quick() {
   echo "trying $1: $2"
   echo "$header" > listings
   awk -v location="$1" -v cells="$2" '{
-    here = location
-    sub(/@/, $0, here)
+    at = index(location, "@")
+    here = at ? substr(location, 1, at - 1) $0 substr(location, at + 1) : location
     print NR - 1 ",\"" here "\"," cells
   }' >> listings
   resolve_quickly
